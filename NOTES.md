@@ -1,0 +1,20 @@
+# Notes
+
+## Open questions
+SPEC.md is a brief, so these were decided here. Each is the owner's to change.
+
+- **Only triangles?** A salesperson trades at derived prices, so a triangle on a screen can be a loop of up to nine quotes. With only triangles of quotes checked, a derived bid could be above its own ask. So a quote is held back if it would make a profitable loop of *any* length.
+- **Does "held back" mean refused?** No. The quote is kept, prices nothing, and goes live by itself if the conflict ends before it expires.
+- **How short is a short chain?** Three quotes at most, which is enough for NOK/MXN by way of EUR and USD.
+- **Does a quoted pair always show its own quote?** No. A quote is a chain of one, and a longer chain wins a side if its price is better.
+- **Which wins, a screen's pace or an expiry?** The expiry. The screen gets a whole batch early.
+- **Who may connect?** A desk needs a token. A screen needs none, and can see every desk's quotes, so listen only on a network that's trusted with them.
+
+## Rules that must always hold
+1. Nobody can make a profit by trading around our prices, and a quote is held back only if somebody could.
+2. Each side of a price comes from the best chain of fresh quotes.
+3. Rounding never works against the bank: a bid is rounded down and an ask up, once, from the exact rate.
+4. After each batch, all that's on my screen comes from one moment's quotes, however slowly I read.
+5. When a quote behind a price on my screen expires, I'm sent a new price or a withdrawal at once, whatever my pace.
+6. When I ask why, I'm told the quotes that made the price on my screen.
+7. Only a desk can change its own quotes.
