@@ -1,0 +1,21 @@
+// The desks' quotes, and the rules for changing them.
+import ./quote { Quote, Slot, TwoWay }
+
+pub const max_quotes_per_desk = 100
+
+pub type Market { pub readonly live: List<Quote> = [], last_id: Int = 0 }
+
+pub fn Market.new() -> Market { Market {} }
+
+pub data TooManyQuotes {}
+
+// Adds a quote in place of the desk's last one for that pair, and returns its id.
+pub fn Market.submit(edit self, slot: Slot, prices: TwoWay, expires: MonotonicTime) -> Int {
+  others = @live.count(quote => quote.slot.desk == slot.desk and quote.slot != slot)
+  if others >= max_quotes_per_desk { fail TooManyQuotes {} }
+
+  @last_id += 1
+  @live.retain(quote => quote.slot != slot)
+  @live.push(Quote { id: @last_id, slot, prices, expires })
+  @last_id
+}

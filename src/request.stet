@@ -1,0 +1,58 @@
+// Parses the lines that clients send. README.md describes the protocol.
+import ./quote { Amount, Pair, Price, TwoWay }
+
+const max_lifetime = 24h
+
+pub type Request = sign_in(token: Text) | desk(DeskRequest)
+
+// What only a desk that has signed in may ask for.
+pub type DeskRequest = quote(pair: Pair, prices: TwoWay, lifetime: Duration) | list
+
+// Why a request was refused. The client is sent the case's name.
+pub type Refusal =
+  | bad_command
+  | bad_pair
+  | bad_price
+  | bid_above_ask
+  | bad_duration
+  | bad_token
+  | try_later
+  | not_a_desk
+  | too_many_quotes
+
+// After these, the client may be speaking some other protocol, or guessing at tokens.
+pub fn Refusal.ends_connection(self) -> Bool { self is :bad_command | :bad_token | :try_later }
+
+pub fn parse(line: [u8]) -> Request fails Refusal {
+  text = line.utf8() else fail Refusal.bad_command
+  match text.words().list() {
+    ["desk", token] => :sign_in(token)
+    ["quote", pair, bid, ask, lifetime] => :desk(
+      :quote(parse_pair(pair), parse_two_way(bid, ask), parse_duration(lifetime, 1ms, max_lifetime))
+    )
+    ["quotes"] => :desk(:list)
+    else => fail Refusal.bad_command
+  }
+}
+
+fn parse_pair(word: Str) -> Pair { Pair.parse(word) else fail Refusal.bad_pair }
+
+// A price with too many decimal places is refused, since rounding it would change the quote.
+fn parse_price(word: Str) -> Price {
+  amount = Amount.read(word) else fail Refusal.bad_price
+  Price.of(amount) else fail Refusal.bad_price
+}
+
+fn parse_two_way(bid_word: Str, ask_word: Str) -> TwoWay {
+  bid = parse_price(bid_word)
+  ask = parse_price(ask_word)
+  if bid > ask { fail Refusal.bid_above_ask }
+  TwoWay { bid, ask }
+}
+
+fn parse_duration(word: Str, shortest: Duration, longest: Duration) -> Duration {
+  milliseconds = word.to_int() else fail Refusal.bad_duration
+  duration = Duration.from_ms(milliseconds)
+  if not shortest <= duration <= longest { fail Refusal.bad_duration }
+  duration
+}

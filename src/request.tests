@@ -1,0 +1,29 @@
+test "a quote's prices and lifetime may be at their limits" {
+  expect parse("quote EUR/USD 0.0000000001 100000000 86400000")
+      is :desk(:quote(_, prices, lifetime))
+    and prices.bid.units == 1
+    and prices.ask == 100_000_000
+    and lifetime == 24h
+  expect parse("quote EUR/USD 1.1 1.1 1") is :desk(:quote(_, _, lifetime)) and lifetime == 1ms
+}
+
+test "a price that's out of range, or would need rounding, is refused" {
+  price = each("0", "-1", "1.00000000001", "100000000.0000000001", "1e999", "NaN", "1,5")
+  expect parse("quote EUR/USD {price} 100000000 1000") fails :bad_price
+  expect parse("quote EUR/USD 0.1 {price} 1000") fails :bad_price
+}
+
+test "a lifetime that's out of range is refused" {
+  lifetime = each("0", "-1", "86400001", "9223372036854775807", "99999999999999999999", "1.5", "1s")
+  expect parse("quote EUR/USD 1 2 {lifetime}") fails :bad_duration
+}
+
+expect parse("quote EUR/USD 1.1000000001 1.1 1000") fails :bid_above_ask
+expect parse("quote EUR/EUR 1 1 1000") fails :bad_pair
+expect parse("quote EUR/USD 1 2") fails :bad_command
+expect parse("") fails :bad_command
+expect parse([0xff]) fails :bad_command
+
+test "no line makes the parser panic" (line: List<u8>) {
+  _ = parse(line) catch _ {}
+}
