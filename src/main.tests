@@ -1,7 +1,7 @@
 // These tests run the real main on a simulated network and clock, so a wait takes no time and a
 // race can be repeated.
 import tasks
-import server/scenarios { checkpoint, send_sigterm, wait, write_bytes }
+import server/scenarios { checkpoint, close, move_clock, send_sigterm, wait, write_bytes }
 
 with scenarios
 
@@ -44,9 +44,31 @@ test "a refused quote leaves the last one in place" {
   })
 }
 
+test "a desk can pull its own quote, but not another's" {
+  with_server(() => {
+    expect send("london", "quote EUR/USD 1.08 1.09 60000") == "live 1\n"
+    expect send("tokyo", "pull EUR/USD") == "error no_such_quote\n"
+    expect send("london", "pull EUR/USD") == "ok\n"
+    expect send("london", "quotes") == "quotes\nend\n"
+  })
+}
+
+test "a quote lasts for its lifetime, even if its desk reconnects or the date is changed" {
+  with_server(() => {
+    expect send("london", "quote EUR/USD 1.08 1.09 5000") == "live 1\n"
+    close("london")
+    move_clock(1h)
+    expect send("london", "desk {token_of("london")}") == "ok london\n"
+    expect send("london", "quotes") == "quotes\nquote 1 EUR/USD 1.08 1.09 live\nend\n"
+    move_clock(-2h)
+    wait(5s)
+    expect send("london", "quotes") == "quotes\nend\n"
+  })
+}
+
 test "a desk's commands need its token" {
   with_server(() => {
-    for line in ["quote EUR/USD 1.08 1.09 60000", "quotes"] {
+    for line in ["quote EUR/USD 1.08 1.09 60000", "pull EUR/USD", "quotes"] {
       expect send("stranger", line) == "error not_a_desk\n"
     }
 

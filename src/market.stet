@@ -19,3 +19,12 @@ pub fn Market.submit(edit self, slot: Slot, prices: TwoWay, expires: MonotonicTi
   @live.push(Quote { id: @last_id, slot, prices, expires })
   @last_id
 }
+
+// Removes a desk's quote before it expires. Returns false if it had none for that pair.
+pub fn Market.pull(edit self, slot: Slot) -> Bool {
+  had_quote = @live.any(quote => quote.slot == slot)
+  @live.retain(quote => quote.slot != slot)
+  had_quote
+}
+
+pub fn Market.expire(edit self, now: MonotonicTime) { @live.retain(quote => quote.is_fresh(now)) }

@@ -36,3 +36,5 @@ pub data TwoWay { bid: Price, ask: Price } where bid <= ask
 pub data Slot { desk: Text, pair: Pair }
 
 pub data Quote { id: Int, slot: Slot, prices: TwoWay, expires: MonotonicTime }
+
+pub fn Quote.is_fresh(self, now: MonotonicTime) -> Bool { now < @expires }

@@ -6,7 +6,7 @@ const max_lifetime = 24h
 pub type Request = sign_in(token: Text) | desk(DeskRequest)
 
 // What only a desk that has signed in may ask for.
-pub type DeskRequest = quote(pair: Pair, prices: TwoWay, lifetime: Duration) | list
+pub type DeskRequest = quote(pair: Pair, prices: TwoWay, lifetime: Duration) | pull(Pair) | list
 
 // Why a request was refused. The client is sent the case's name.
 pub type Refusal =
@@ -19,6 +19,7 @@ pub type Refusal =
   | try_later
   | not_a_desk
   | too_many_quotes
+  | no_such_quote
 
 // After these, the client may be speaking some other protocol, or guessing at tokens.
 pub fn Refusal.ends_connection(self) -> Bool { self is :bad_command | :bad_token | :try_later }
@@ -30,6 +31,7 @@ pub fn parse(line: [u8]) -> Request fails Refusal {
     ["quote", pair, bid, ask, lifetime] => :desk(
       :quote(parse_pair(pair), parse_two_way(bid, ask), parse_duration(lifetime, 1ms, max_lifetime))
     )
+    ["pull", pair] => :desk(:pull(parse_pair(pair)))
     ["quotes"] => :desk(:list)
     else => fail Refusal.bad_command
   }

@@ -10,13 +10,22 @@ pub type State { market: Market }
 
 pub fn new() -> SharedState<State> { shared_state.new(State { market: Market.new() }) }
 
-pub fn submit(slot: Slot, prices: TwoWay, lifetime: Duration) -> Int {
-  shared_state.change(
-    Shared,
-    (state, _) => state.market.submit(slot, prices, Clock.monotonic() + lifetime),
-  )
+// Runs `use` on the state as it is now. Every request comes this way, so none sees a stale quote.
+fn with_fresh_state<R: Owned, E>(use: pure fn(edit State, MonotonicTime) -> R fails E) -> R
+    fails E {
+  shared_state.change(Shared, (state, _) => {
+    now = Clock.monotonic()
+    state.market.expire(now)
+    use(edit state, now)
+  })
 }
 
+pub fn submit(slot: Slot, prices: TwoWay, lifetime: Duration) -> Int {
+  with_fresh_state((state, now) => state.market.submit(slot, prices, now + lifetime))
+}
+
+pub fn pull(slot: Slot) -> Bool { with_fresh_state((state, _) => state.market.pull(slot)) }
+
 pub fn quotes_of(desk: Str) -> List<Quote> {
-  shared_state.read(Shared, state => state.market.live.filter(quote => quote.slot.desk == desk))
+  with_fresh_state((state, _) => state.market.live.filter(quote => quote.slot.desk == desk))
 }

@@ -67,6 +67,7 @@ fn run_for_desk(desk: Str, asked: DeskRequest) -> Text {
 
       "live {id}\n"
     }
+    :pull(pair) => if state.pull(Slot { desk, pair }) { "ok\n" } else { fail Refusal.no_such_quote }
     :list => reply.quote_list(state.quotes_of(desk))
   }
 }
