@@ -24,6 +24,8 @@ fn send(connection: Str, line: Str) -> Text {
   write_bytes(connection, "{line}\n", 1s).bytes().utf8_lossy()
 }
 
+fn lines(each_line: [Str]) -> Text { each_line.join("\n") + "\n" }
+
 // ## Desks
 
 test "a desk's quote replaces its last one for that pair, and leaves other desks' alone" {
@@ -74,6 +76,34 @@ test "a desk's commands need its token" {
 
     reply = write_bytes("stranger", "desk london\nquotes\n", 1s)
     expect reply.bytes() == "error bad_token\n" and reply.is_closed()
+  })
+}
+
+test "a desk is shown the loop that holds its quote back, and can see when that ends" {
+  with_server(() => {
+    expect send("york", "quote EUR/USD 1.1 1.2 5000") == "live 1\n"
+    expect send("tokyo", "quote USD/JPY 150 151 60000") == "live 2\n"
+    expect send("london", "quote EUR/JPY 190 191 60000") == lines([
+      "held 3",
+      "loop sell EUR/JPY 190 london 3",
+      "loop buy USD/JPY 151 tokyo 2",
+      "loop buy EUR/USD 1.2 york 1",
+      "end",
+    ])
+    expect send("london", "quotes") == "quotes\nquote 3 EUR/JPY 190 191 held\nend\n"
+    wait(5s)
+    expect send("london", "quotes") == "quotes\nquote 3 EUR/JPY 190 191 live\nend\n"
+  })
+}
+
+test "when desks quote a profitable triangle at once, exactly one of them is held back" {
+  with_server(() => {
+    pairs = ["EUR/USD", "USD/JPY", "JPY/EUR"]
+    replies = simulate(
+      only: [],
+      () => tasks.map_index(3, n => send(desks[n], "quote {pairs[n]} 2 3 60000")),
+    )
+    expect replies.map(reply => reply.lines()[0]).sorted() == ["held 3", "live 1", "live 2"]
   })
 }
 

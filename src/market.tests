@@ -1,26 +1,108 @@
-import ./helpers { at, nth_pair, two_way }
+import ./helpers { at, nth_pair, pair, two_way }
+
+// Submits a quote such as "london EUR/USD 1.1 1.2", and returns whether it went live.
+fn Market.offer(edit self, line: Str, until: Int = 60) -> Bool {
+  [desk, name, bid, ask] = line.words().list() else panic("that isn't a quote")
+  @submit(Slot { desk, pair: pair(name) }, two_way(bid, ask), at(until)) is :live(_)
+}
+
+fn Market.live_ids(self) -> List<Int> { @live.map(quote => quote.id).sorted() }
+
+// These two make EUR/JPY 165 to 181.2.
+fn two_sides_of_a_triangle() -> Market {
+  var market = Market.new()
+  expect market.offer("york EUR/USD 1.1 1.2", until: 10)
+  expect market.offer("tokyo USD/JPY 150 151")
+  market
+}
 
 test "a desk at its quota can replace a quote but not add one, and other desks aren't affected" {
   var market = Market.new()
-  prices = two_way("1", "2")
-  for n in 0..100 {
-    _ = market.submit(Slot { desk: "london", pair: nth_pair(n) }, prices, at(10))
-  }
+  expect market.offer("york {nth_pair(0)} 3 4")
+  for n in 0..100 { expect market.offer("london {nth_pair(n)} 1 2") == (n != 0) }
 
-  expect market.submit(
-    Slot { desk: "london", pair: nth_pair(100) },
-    prices,
-    at(10),
-  ) fails TooManyQuotes {}
-  expect market.submit(Slot { desk: "london", pair: nth_pair(0) }, prices, at(10)) == 101
-  expect market.submit(Slot { desk: "tokyo", pair: nth_pair(100) }, prices, at(10)) == 102
+  expect market.offer("london {nth_pair(100)} 1 2") fails TooManyQuotes {}
+  expect market.offer("london {nth_pair(0)} 3 4")
+  expect market.offer("tokyo {nth_pair(100)} 1 2")
 }
 
 test "a quote is stale from the very moment that it expires" {
-  var market = Market.new()
-  _ = market.submit(Slot { desk: "london", pair: nth_pair(0) }, two_way("1", "2"), at(10))
+  var market = two_sides_of_a_triangle()
   market.expire(at(10) - 1us)
-  expect market.live.size == 1
+  expect market.live_ids() == [1, 2]
   market.expire(at(10))
-  expect market.live.is_empty()
+  expect market.live_ids() == [2]
+}
+
+test "the least profit around a triangle holds a quote back, but breaking even doesn't" {
+  var market = two_sides_of_a_triangle()
+  expect market.offer("london EUR/JPY 181.2 190")
+  expect not market.offer("london EUR/JPY 181.2000000001 190")
+  expect market.offer("london EUR/JPY 160 165")
+  expect not market.offer("london EUR/JPY 160 164.9999999999")
+}
+
+test "a quote that crosses another desk's is held back, whichever way round it's written" {
+  var market = two_sides_of_a_triangle()
+  expect not market.offer("london EUR/USD 1.21 1.22")
+  expect not market.offer("london USD/EUR 0.91 0.92")
+}
+
+test "a loop of any length holds a quote back" {
+  var market = Market.new()
+  size = each(2..=12)
+  for n in 0..size {
+    expect market.offer("york {nth_pair(n).base.code()}/{nth_pair(n + 1).base.code()} 1 1")
+  }
+
+  expect not market.offer("london AAA/{nth_pair(size).base.code()} 1.0000000001 2")
+  expect market.held[0].profit.size == size + 1
+}
+
+test "a held quote goes live when what blocked it expires, is pulled or moves" {
+  var market = two_sides_of_a_triangle()
+  expect not market.offer("london EUR/JPY 190 191")
+  match each("expires", "is pulled", "moves") {
+    "expires" => market.expire(at(10))
+    "is pulled" => expect market.pull(Slot { desk: "york", pair: pair("EUR/USD") })
+    else => expect market.offer("york EUR/USD 1.2 1.3")
+  }
+
+  expect market.live_ids().has(3) and market.held.is_empty()
+}
+
+test "a held quote never goes live once it has expired, or been pulled or replaced" {
+  var market = two_sides_of_a_triangle()
+  expect not market.offer("london EUR/JPY 190 191", until: 10)
+  match each("expires", "is pulled", "is replaced") {
+    "expires" => {}
+    "is pulled" => expect market.pull(Slot { desk: "london", pair: pair("EUR/JPY") })
+    else => expect not market.offer("london EUR/JPY 192 193")
+  }
+
+  market.expire(at(10))
+  expect not market.live_ids().has(3) and market.held.is_empty()
+}
+
+test "a desk that repeats its price keeps its place" {
+  var market = two_sides_of_a_triangle()
+  expect not market.offer("london EUR/JPY 190 191")
+  expect market.offer("york EUR/USD 1.1 1.2")
+  expect market.live_ids() == [2, 4]
+}
+
+test "two desks that follow the same move both end up live" {
+  var market = Market.new()
+  expect market.offer("york EUR/USD 1.1 1.2") and market.offer("london EUR/USD 1.1 1.2")
+  expect not market.offer("york EUR/USD 1.3 1.4")
+  expect market.live_ids() == [2]
+  expect market.offer("london EUR/USD 1.3 1.4")
+  expect market.live_ids() == [3, 4]
+}
+
+test "of two held quotes that conflict with each other, the older goes live" {
+  var market = two_sides_of_a_triangle()
+  expect not market.offer("london EUR/JPY 190 191") and not market.offer("oslo EUR/JPY 200 201")
+  market.expire(at(10))
+  expect market.live_ids() == [2, 3]
 }

@@ -1,16 +1,41 @@
 // Writes the messages that the server sends. README.md describes the protocol.
+import ./chain { Leg }
+import ./market { Admission }
 import ./quote { Price, Quote, TwoWay }
 import ./request { Refusal }
 
 pub fn refusal(reason: Refusal) -> Text { "error {reason.name}\n" }
 
-pub fn quote_list(live: [Quote]) -> Text {
-  var text = "quotes\n"
-  for quote in live {
-    text.add("quote {quote.id} {quote.slot.pair} {two_way(quote.prices)} live\n")
+pub fn admission(outcome: Admission) -> Text {
+  match outcome {
+    :live(quote) => "live {quote.id}\n"
+    :held(held) => "held {held.quote.id}\n{leg_lines("loop", held.profit)}end\n"
+  }
+}
+
+pub fn quote_list(admissions: [Admission]) -> Text {
+  lines = admissions.map(outcome => match outcome {
+    :live(quote) => quote_line(quote, "live")
+    :held(held) => quote_line(held.quote, "held")
+  })
+
+  "quotes\n{lines.join("")}end\n"
+}
+
+fn quote_line(quote: Quote, status: Str) -> Text {
+  "quote {quote.id} {quote.slot.pair} {two_way(quote.prices)} {status}\n"
+}
+
+// Says what the customer does with the base currency of each quote, and at what price.
+fn leg_lines(label: Str, legs: [Leg]) -> Text {
+  var text = ""
+  for leg in legs {
+    action = if leg.side is :bid { "sell" } else { "buy" }
+    slot = leg.quote.slot
+    text.add("{label} {action} {slot.pair} {number(leg.price())} {slot.desk} {leg.quote.id}\n")
   }
 
-  text + "end\n"
+  text
 }
 
 fn two_way(prices: TwoWay) -> Text { "{number(prices.bid)} {number(prices.ask)}" }

@@ -20,7 +20,8 @@ pub fn Routes.within(max_legs: Int, home: Currency, quotes: [Quote]) -> Routes {
 
 // Every round has to be given the same quotes.
 pub fn Routes.next_round(self, quotes: [Quote]) -> Routes {
-  var best = @best
+  // Chains are extended as they were before this round, so that none gains two legs in it.
+  var best = copy @best
   for quote in quotes {
     @try_leg(Leg { quote, side: :bid }, edit best)
     @try_leg(Leg { quote, side: :ask }, edit best)
@@ -28,6 +29,9 @@ pub fn Routes.next_round(self, quotes: [Quote]) -> Routes {
 
   Routes { best, rounds: @rounds + 1 }
 }
+
+// Returns true if the last round improved nothing, in which case no later one would.
+pub fn Routes.is_settled(self) -> Bool { @best.all((_, chain) => chain.legs.size < @rounds) }
 
 fn Routes.try_leg(self, leg: Leg, edit best: Map<Currency, Chain>) {
   start = @best.get(leg.from()) else return

@@ -1,8 +1,8 @@
 // The state that all connections share. A change runs on a draft, so if it fails or panics, the
 // state stays as it was and the other connections carry on.
 import shared_state { SharedState }
-import ./market { Market }
-import ./quote { Quote, Slot, TwoWay }
+import ./market { Admission, Market }
+import ./quote { Slot, TwoWay }
 
 pub shared port Shared = SharedState<State>
 
@@ -20,12 +20,12 @@ fn with_fresh_state<R: Owned, E>(use: pure fn(edit State, MonotonicTime) -> R fa
   })
 }
 
-pub fn submit(slot: Slot, prices: TwoWay, lifetime: Duration) -> Int {
+pub fn submit(slot: Slot, prices: TwoWay, lifetime: Duration) -> Admission {
   with_fresh_state((state, now) => state.market.submit(slot, prices, now + lifetime))
 }
 
 pub fn pull(slot: Slot) -> Bool { with_fresh_state((state, _) => state.market.pull(slot)) }
 
-pub fn quotes_of(desk: Str) -> List<Quote> {
-  with_fresh_state((state, _) => state.market.live.filter(quote => quote.slot.desk == desk))
+pub fn quotes_of(desk: Str) -> List<Admission> {
+  with_fresh_state((state, _) => state.market.quotes_of(desk))
 }

@@ -61,11 +61,11 @@ fn desk_with_token(socket: net.Conn, token: Str, tokens: Tokens) -> Text {
 fn run_for_desk(desk: Str, asked: DeskRequest) -> Text {
   match asked {
     :quote(pair, prices, lifetime) => {
-      id = state.submit(Slot { desk, pair }, prices, lifetime) catch _ {
+      admission = state.submit(Slot { desk, pair }, prices, lifetime) catch _ {
         fail Refusal.too_many_quotes
       }
 
-      "live {id}\n"
+      reply.admission(admission)
     }
     :pull(pair) => if state.pull(Slot { desk, pair }) { "ok\n" } else { fail Refusal.no_such_quote }
     :list => reply.quote_list(state.quotes_of(desk))
