@@ -19,12 +19,24 @@ fn with_server(scenario: fn()) {
   })
 }
 
-// Sends a line on the named connection, which stays open, and returns the reply. That takes 100 ms.
+// Sends a line on the named connection, which stays open, and returns the reply. That takes about
+// 100 ms.
 fn send(connection: Str, line: Str) -> Text {
   write_bytes(connection, "{line}\n", 1s).bytes().utf8_lossy()
 }
 
 fn lines(each_line: [Str]) -> Text { each_line.join("\n") + "\n" }
+
+// Drops the time from the end of each line that has one, as it depends on the network's delays.
+fn untimed(text: Str) -> Text {
+  var kept = ""
+  for line in text.lines() {
+    has_time = line.starts_with("price ")
+    kept.add("{if has_time { line.cut_last(' ').0 } else { line }}\n")
+  }
+
+  kept
+}
 
 // ## Desks
 
@@ -112,6 +124,28 @@ test "desks that quote at once each get their own id" {
     replies =
       simulate(only: [], () => tasks.map(desks, desk => send(desk, "quote EUR/USD 1 2 60000")))
     expect replies.sorted() == ["live 1\n", "live 2\n", "live 3\n"]
+  })
+}
+
+// ## Prices
+
+test "anyone can ask for a price, which comes from the live quotes alone" {
+  with_server(() => {
+    expect send("sales", "price EUR/JPY") == "no_price EUR/JPY\n"
+    _ = send("york", "quote EUR/USD 1.1 1.2 5000")
+    _ = send("tokyo", "quote USD/JPY 150 151 60000")
+    expect send("london", "quote EUR/JPY 190 191 60000").starts_with("held")
+    expect untimed(send("sales", "price EUR/JPY")) == "price EUR/JPY 165 181.2\n"
+    wait(5s)
+    expect untimed(send("sales", "price EUR/JPY")) == "price EUR/JPY 190 191\n"
+  })
+}
+
+test "a price lasts until the first of its quotes expires" {
+  with_server(() => {
+    // No simulated time passes between lines that arrive together.
+    reply = send("york", "quote EUR/USD 1 2 9000\nquote USD/JPY 3 4 5000\nprice EUR/JPY")
+    expect reply == "live 1\nlive 2\nprice EUR/JPY 3 8 5000\n"
   })
 }
 

@@ -1,7 +1,8 @@
 // Writes the messages that the server sends. README.md describes the protocol.
+import ./board { Cross }
 import ./chain { Leg }
 import ./market { Admission }
-import ./quote { Price, Quote, TwoWay }
+import ./quote { Pair, Price, Quote, TwoWay }
 import ./request { Refusal }
 
 pub fn refusal(reason: Refusal) -> Text { "error {reason.name}\n" }
@@ -22,6 +23,12 @@ pub fn quote_list(admissions: [Admission]) -> Text {
   "quotes\n{lines.join("")}end\n"
 }
 
+// Ends with the time that the price has left, so that a client can drop it even if we fall silent.
+pub fn price(pair: Pair, cross: Cross?, now: MonotonicTime) -> Text {
+  found = cross else return "no_price {pair}\n"
+  "price {pair} {two_way(found.prices)} {(found.expires() - now).ms()}\n"
+}
+
 fn quote_line(quote: Quote, status: Str) -> Text {
   "quote {quote.id} {quote.slot.pair} {two_way(quote.prices)} {status}\n"
 }
@@ -40,4 +47,4 @@ fn leg_lines(label: Str, legs: [Leg]) -> Text {
 
 fn two_way(prices: TwoWay) -> Text { "{number(prices.bid)} {number(prices.ask)}" }
 
-fn number(price: Price) -> Text { price.text().without_trailing_zeros() }
+fn number(value: Price) -> Text { value.text().without_trailing_zeros() }

@@ -3,7 +3,7 @@ import ./quote { Amount, Pair, Price, TwoWay }
 
 const max_lifetime = 24h
 
-pub type Request = sign_in(token: Text) | desk(DeskRequest)
+pub type Request = sign_in(token: Text) | price(Pair) | desk(DeskRequest)
 
 // What only a desk that has signed in may ask for.
 pub type DeskRequest = quote(pair: Pair, prices: TwoWay, lifetime: Duration) | pull(Pair) | list
@@ -28,6 +28,7 @@ pub fn parse(line: [u8]) -> Request fails Refusal {
   text = line.utf8() else fail Refusal.bad_command
   match text.words().list() {
     ["desk", token] => :sign_in(token)
+    ["price", pair] => :price(parse_pair(pair))
     ["quote", pair, bid, ask, lifetime] => :desk(
       :quote(parse_pair(pair), parse_two_way(bid, ask), parse_duration(lifetime, 1ms, max_lifetime))
     )

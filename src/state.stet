@@ -1,8 +1,9 @@
 // The state that all connections share. A change runs on a draft, so if it fails or panics, the
 // state stays as it was and the other connections carry on.
 import shared_state { SharedState }
+import ./board { Board, Cross }
 import ./market { Admission, Market }
-import ./quote { Slot, TwoWay }
+import ./quote { Pair, Slot, TwoWay }
 
 pub shared port Shared = SharedState<State>
 
@@ -28,4 +29,16 @@ pub fn pull(slot: Slot) -> Bool { with_fresh_state((state, _) => state.market.pu
 
 pub fn quotes_of(desk: Str) -> List<Admission> {
   with_fresh_state((state, _) => state.market.quotes_of(desk))
+}
+
+// The prices of some pairs, all made from the quotes that were live at `time`.
+pub data Snapshot { time: MonotonicTime, crosses: Map<Pair, Cross?> }
+
+pub fn snapshot(pairs: [Pair]) -> Snapshot {
+  with_fresh_state((state, now) => {
+    var board = Board.new(copy state.market.live), crosses = Map<Pair, Cross?>()
+    for pair in pairs { crosses[pair] = board.cross(pair) }
+
+    Snapshot { time: now, crosses }
+  })
 }

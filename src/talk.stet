@@ -46,6 +46,10 @@ fn Session.run(
       connection.idle_timeout = forever  // A desk may be quiet for as long as its quotes last.
       "ok {desk}\n"
     }
+    :price(pair) => {
+      snapshot = state.snapshot([pair])
+      reply.price(pair, snapshot.crosses[pair], snapshot.time)
+    }
     :desk(desk_request) => run_for_desk(@desk else fail Refusal.not_a_desk, desk_request)
   }
 }
