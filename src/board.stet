@@ -19,7 +19,7 @@ pub fn Cross.expires(self) -> MonotonicTime {
 }
 
 // A currency's routes are found when they're first needed, and then kept.
-pub type Board { quotes: List<Quote>, routes: Map<Currency, Routes> }
+pub type Board { pub readonly quotes: List<Quote>, routes: Map<Currency, Routes> }
 
 // `quotes` mustn't allow a profit, or a bid could be above its ask.
 pub fn Board.new(take quotes: List<Quote>) -> Board { Board { quotes, routes: Map() } }

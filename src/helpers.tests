@@ -4,7 +4,11 @@ import ./quote { Amount, Currency, Pair, Price, Quote, Slot, TwoWay }
 pub fn pair(text: Str) -> Pair { Pair.parse(text) else panic("that isn't a pair") }
 
 // Returns a different pair for each `n`: AAA/USD, AAB/USD and so on.
-pub fn nth_pair(n: Int) -> Pair { pair("A{Char(u8(65 + n / 26))}{Char(u8(65 + n % 26))}/USD") }
+pub fn nth_pair(n: Int) -> Pair {
+  pair("{letter(n / 676)}{letter(n / 26 % 26)}{letter(n % 26)}/USD")
+}
+
+fn letter(position: Int) -> Char { Char(u8(65 + position)) }
 
 pub fn price(text: Str) -> Price { Amount.read(text) else panic("that isn't a price") }
 

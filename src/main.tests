@@ -1,7 +1,9 @@
 // These tests run the real main on a simulated network and clock, so a wait takes no time and a
 // race can be repeated.
 import tasks
-import server/scenarios { checkpoint, close, move_clock, send_sigterm, wait, write_bytes }
+import server/scenarios {
+  checkpoint, close, move_clock, send_sigterm, wait, write_bytes, write_bytes_until,
+}
 
 with scenarios
 
@@ -25,13 +27,18 @@ fn send(connection: Str, line: Str) -> Text {
   write_bytes(connection, "{line}\n", 1s).bytes().utf8_lossy()
 }
 
+// Returns all that arrives on a connection in that much time, without the times in it.
+fn listen(connection: Str, time: Duration) -> Text {
+  untimed(write_bytes_until(connection, "", time, _ => false).bytes().utf8_lossy())
+}
+
 fn lines(each_line: [Str]) -> Text { each_line.join("\n") + "\n" }
 
 // Drops the time from the end of each line that has one, as it depends on the network's delays.
 fn untimed(text: Str) -> Text {
   var kept = ""
   for line in text.lines() {
-    has_time = line.starts_with("price ")
+    has_time = line.starts_with("price ") or line.starts_with("batch ")
     kept.add("{if has_time { line.cut_last(' ').0 } else { line }}\n")
   }
 
@@ -149,6 +156,64 @@ test "a price lasts until the first of its quotes expires" {
   })
 }
 
+// ## Screens
+
+test "a screen is sent each pair that it adds at once, and then only what changes" {
+  with_server(() => {
+    _ = send("york", "quote EUR/USD 1 2 60000")
+    expect untimed(send("sales", "watch EUR/USD EUR/JPY"))
+      == lines(["ok", "batch 1", "price EUR/USD 1 2", "no_price EUR/JPY", "end"])
+    expect untimed(send("sales", "watch USD/EUR EUR/USD"))
+      == lines(["ok", "batch 2", "price USD/EUR 0.5 1", "end"])
+
+    _ = send("london", "quote GBP/CHF 1 2 60000")
+    expect listen("sales", 5s) == ""
+    _ = send("tokyo", "quote USD/JPY 150 151 60000")
+    expect listen("sales", 10ms) == lines(["batch 3", "price EUR/JPY 150 302", "end"])
+
+    expect send("sales", "unwatch EUR/USD EUR/JPY") == "ok\n"
+    _ = send("york", "quote EUR/USD 2 4 60000")
+    expect listen("sales", 5s) == lines(["batch 4", "price USD/EUR 0.25 0.5", "end"])
+  })
+}
+
+test "each screen keeps its own pace, and skips the prices in between" {
+  with_server(() => {
+    _ = send("york", "quote EUR/USD 1 9 60000")
+    _ = send("fast", "pace 10\nwatch EUR/USD")
+    _ = send("slow", "pace 10000\nwatch EUR/USD")
+    for bid in 2..=4 {
+      _ = send("york", "quote EUR/USD {bid} 9 60000")
+      expect listen("fast", 10ms) == lines(["batch {bid}", "price EUR/USD {bid} 9", "end"])
+    }
+
+    expect listen("slow", 9s) == ""
+    expect listen("slow", 1s) == lines(["batch 2", "price EUR/USD 4 9", "end"])
+  })
+}
+
+test "a new pace applies to the batch that's already waiting" {
+  with_server(() => {
+    _ = send("sales", "pace 60000\nwatch EUR/USD")
+    _ = send("york", "quote EUR/USD 1 2 60000")
+    expect untimed(send("sales", "pace 10")) == lines(["ok", "batch 2", "price EUR/USD 1 2", "end"])
+  })
+}
+
+test "a screen may stay silent, and gets batches while it's partway through a line" {
+  with_server(() => {
+    _ = send("sales", "watch EUR/USD")
+    wait(5m)
+    _ = write_bytes("sales", "pac", 10ms)
+    _ = send("york", "quote EUR/USD 1 2 600000")
+    expect listen("sales", 10ms) == lines(["batch 2", "price EUR/USD 1 2", "end"])
+    expect send("sales", "e 500") == "ok\n"
+
+    long = write_bytes("sales", "a".repeat(5000), 1s)
+    expect long.bytes() == "error line_too_long\n" and long.is_closed()
+  })
+}
+
 // ## Connections
 
 test "a line that isn't a command, or is too long, closes the connection" {
@@ -172,6 +237,7 @@ test "a desk may stay quiet, but a client that has no role is dropped" {
 
 test "a shutdown doesn't wait for idle clients" {
   with_server(() => {
+    _ = send("sales", "watch EUR/USD")
     since = checkpoint()
     send_sigterm()
     expect since.exit_codes() == [0]

@@ -1,9 +1,11 @@
 // Writes the messages that the server sends. README.md describes the protocol.
+import time
 import ./board { Cross }
 import ./chain { Leg }
 import ./market { Admission }
 import ./quote { Pair, Price, Quote, TwoWay }
 import ./request { Refusal }
+import ./screen { Screen }
 
 pub fn refusal(reason: Refusal) -> Text { "error {reason.name}\n" }
 
@@ -27,6 +29,16 @@ pub fn quote_list(admissions: [Admission]) -> Text {
 pub fn price(pair: Pair, cross: Cross?, now: MonotonicTime) -> Text {
   found = cross else return "no_price {pair}\n"
   "price {pair} {two_way(found.prices)} {(found.expires() - now).ms()}\n"
+}
+
+// `date` is the time of day at which the screen's snapshot was taken.
+pub fn batch(screen: Screen, changed: [Pair], date: Moment) -> Text {
+  var text = "batch {screen.batch_count} {time.format_ms(date)}\n"
+  for pair in changed {
+    text.add(price(pair, screen.shown.crosses[pair], screen.shown.time))
+  }
+
+  text + "end\n"
 }
 
 fn quote_line(quote: Quote, status: Str) -> Text {

@@ -2,8 +2,16 @@
 import ./quote { Amount, Pair, Price, TwoWay }
 
 const max_lifetime = 24h
+const fastest_pace = 10ms
+const slowest_pace = 24h
 
-pub type Request = sign_in(token: Text) | price(Pair) | desk(DeskRequest)
+pub type Request =
+  | sign_in(token: Text)
+  | price(Pair)
+  | watch(List<Pair>)
+  | unwatch(List<Pair>)
+  | pace(Duration)
+  | desk(DeskRequest)
 
 // What only a desk that has signed in may ask for.
 pub type DeskRequest = quote(pair: Pair, prices: TwoWay, lifetime: Duration) | pull(Pair) | list
@@ -20,15 +28,20 @@ pub type Refusal =
   | not_a_desk
   | too_many_quotes
   | no_such_quote
+  | too_many_pairs
 
 // After these, the client may be speaking some other protocol, or guessing at tokens.
 pub fn Refusal.ends_connection(self) -> Bool { self is :bad_command | :bad_token | :try_later }
 
 pub fn parse(line: [u8]) -> Request fails Refusal {
   text = line.utf8() else fail Refusal.bad_command
-  match text.words().list() {
+  words = text.words().list()
+  match words {
     ["desk", token] => :sign_in(token)
     ["price", pair] => :price(parse_pair(pair))
+    ["watch", _, ..] => :watch(words[1..].map(word => parse_pair(word)))
+    ["unwatch", _, ..] => :unwatch(words[1..].map(word => parse_pair(word)))
+    ["pace", gap] => :pace(parse_duration(gap, fastest_pace, slowest_pace))
     ["quote", pair, bid, ask, lifetime] => :desk(
       :quote(parse_pair(pair), parse_two_way(bid, ask), parse_duration(lifetime, 1ms, max_lifetime))
     )

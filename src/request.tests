@@ -21,6 +21,10 @@ test "a lifetime that's out of range is refused" {
 expect parse("quote EUR/USD 1.1000000001 1.1 1000") fails :bid_above_ask
 expect parse("quote EUR/EUR 1 1 1000") fails :bad_pair
 expect parse("quote EUR/USD 1 2") fails :bad_command
+expect parse("pace 10") == :pace(10ms)
+expect parse("pace 9") fails :bad_duration
+expect parse("watch EUR/USD EUR") fails :bad_pair
+expect parse("watch") fails :bad_command
 expect parse("") fails :bad_command
 expect parse([0xff]) fails :bad_command
 

@@ -7,22 +7,34 @@ import server/listener
 import ./quote { Slot }
 import ./reply
 import ./request { DeskRequest, Refusal, Request }
+import ./screen { Screen }
 import ./state
 
 const max_line_size = 4096
 
 pub const options: listener.Options = listener.Options {
   shutdown_timeout: 4s,
+  read_timeout: 60s,  // Even a client that may be silent has to finish a line that it has begun.
   files_per_connection: 0,
+  memory_per_connection: 1 << 20,  // A screen keeps the quotes behind each price that it shows.
 }
 
 // What the server knows about one client. `desk` is set once it has signed in.
-type Session { desk: Text? = none }
+type Session { desk: Text? = none, screen: Screen }
 
 pub fn handle_connection(edit connection: listener.Connection, tokens: Tokens) {
-  var session = Session {}
+  var session = Session { screen: Screen.new() }
   loop {
     connection.mark_idle()  // A shutdown doesn't wait for a connection that is between requests.
+
+    // Otherwise a client whose lines are always waiting would keep the screens from their batches.
+    if not tasks.yield_now() { fail listener.EndReason.draining }
+
+    if not session.screen.watched.is_empty() {
+      send_batch_if_due(edit connection, edit session.screen)
+      if not wait_for_line_or_batch(edit connection, session.screen) { continue }
+    }
+
     line = connection.read_line(max_line_size)
     answer = session.run(request.parse(line), edit connection, tokens) catch reason {
       if reason.ends_connection() { return connection.send(reply.refusal(reason)) }
@@ -31,6 +43,30 @@ pub fn handle_connection(edit connection: listener.Connection, tokens: Tokens) {
 
     connection.send(answer)
   }
+}
+
+fn send_batch_if_due(edit connection: listener.Connection, edit screen: Screen) {
+  if Clock.monotonic() < state.next_batch_due(screen) { return }
+  date = Clock.now()
+  changed = screen.show(state.snapshot(screen.watched))
+  if changed.is_empty() { return }
+  connection.send(reply.batch(screen, changed, date))
+  connection.flush()
+  connection.mark_idle()
+}
+
+// Returns true if a line can be read without waiting, and false if a batch may be due.
+fn wait_for_line_or_batch(edit connection: listener.Connection, screen: Screen) -> Bool {
+  due = state.next_batch_due(screen)
+  event = connection.wait_for_more_input_or(
+    state.quotes_changed,
+    due - Clock.monotonic(),
+    () => state.next_batch_due(screen) < due,
+  )
+
+  // Input that's too long for a line counts too, so that reading it fails. The 1 allows for a CR.
+  event is :input
+    and (connection.buffered().has('\n') or connection.buffered_size() > max_line_size + 1)
 }
 
 fn Session.run(
@@ -49,6 +85,15 @@ fn Session.run(
     :price(pair) => {
       snapshot = state.snapshot([pair])
       reply.price(pair, snapshot.crosses[pair], snapshot.time)
+    }
+    :watch(pairs) => if @screen.watch(pairs) { "ok\n" } else { fail Refusal.too_many_pairs }
+    :unwatch(pairs) => {
+      @screen.unwatch(pairs)
+      "ok\n"
+    }
+    :pace(pace) => {
+      @screen.pace = pace
+      "ok\n"
     }
     :desk(desk_request) => run_for_desk(@desk else fail Refusal.not_a_desk, desk_request)
   }

@@ -1,0 +1,59 @@
+// What one client watches, what it has been shown, and when its next batch is due. Nothing is
+// queued for a screen. Each batch is the difference between what it shows and the prices of that
+// moment, so a slow screen just skips the moments in between.
+import ./board { Cross }
+import ./quote { Pair }
+
+pub const max_watched = 1000
+const default_pace = 1s
+
+// The prices of some pairs, all made from the quotes that were live at `time`. `version` counts the
+// changes to the live quotes.
+pub data Snapshot { version: Int, time: MonotonicTime, crosses: Map<Pair, Cross?> }
+
+pub type Screen {
+  pub pace: Duration = default_pace,
+  pub readonly watched: List<Pair> = [],
+  pub readonly shown: Snapshot,
+  pub readonly batch_count: Int = 0,
+  has_new_pairs: Bool = false,
+}
+
+pub fn Screen.new() -> Screen {
+  Screen { shown: Snapshot { version: 0, time: MonotonicTime.distant_past(), crosses: Map() } }
+}
+
+// Returns false, and adds none of them, if that would be too many pairs.
+pub fn Screen.watch(edit self, pairs: [Pair]) -> Bool {
+  together = Set.of(@watched + pairs)
+  if together.size > max_watched { return false }
+  if together.size > @watched.size { @has_new_pairs = true }
+  @watched = together.keys()
+  true
+}
+
+pub fn Screen.unwatch(edit self, pairs: [Pair]) {
+  dropped = Set.of(pairs)
+  @watched.retain(pair => not dropped.has(pair))
+  @shown.crosses.retain((pair, _) => not dropped.has(pair))
+}
+
+// Says when to take the next snapshot, given the current version of the live quotes.
+pub fn Screen.due(self, version: Int) -> MonotonicTime {
+  if @has_new_pairs { return MonotonicTime.distant_past() }
+  if version == @shown.version { MonotonicTime.distant_future() } else { @shown.time + @pace }
+}
+
+// Takes a snapshot of the watched pairs as the screen's new contents, and returns the pairs that
+// have to be sent. A price that's made from new quotes is sent even if its numbers are the same.
+pub fn Screen.show(edit self, take snapshot: Snapshot) -> List<Pair> {
+  changed = @watched.filter(pair => not @shows(pair, snapshot.crosses[pair]))
+  @shown = snapshot
+  @has_new_pairs = false
+  if not changed.is_empty() { @batch_count += 1 }
+  changed
+}
+
+fn Screen.shows(self, pair: Pair, cross: Cross?) -> Bool {
+  @shown.crosses.has(pair) and @shown.crosses[pair] == cross
+}
