@@ -18,6 +18,10 @@ pub fn Cross.expires(self) -> MonotonicTime {
   first
 }
 
+pub fn Cross.rests_on(self, matches: pure fn(Quote) -> Bool) -> Bool {
+  @bid_legs.any(leg => matches(leg.quote)) or @ask_legs.any(leg => matches(leg.quote))
+}
+
 // A currency's routes are found when they're first needed, and then kept.
 pub type Board { pub readonly quotes: List<Quote>, routes: Map<Currency, Routes> }
 

@@ -1,6 +1,7 @@
 // These tests run the real main on a simulated network and clock, so a wait takes no time and a
 // race can be repeated.
 import tasks
+import time
 import server/scenarios {
   checkpoint, close, move_clock, send_sigterm, wait, write_bytes, write_bytes_until,
 }
@@ -28,8 +29,8 @@ fn send(connection: Str, line: Str) -> Text {
 }
 
 // Returns all that arrives on a connection in that much time, without the times in it.
-fn listen(connection: Str, time: Duration) -> Text {
-  untimed(write_bytes_until(connection, "", time, _ => false).bytes().utf8_lossy())
+fn listen(connection: Str, period: Duration) -> Text {
+  untimed(write_bytes_until(connection, "", period, _ => false).bytes().utf8_lossy())
 }
 
 fn lines(each_line: [Str]) -> Text { each_line.join("\n") + "\n" }
@@ -211,6 +212,84 @@ test "a screen may stay silent, and gets batches while it's partway through a li
 
     long = write_bytes("sales", "a".repeat(5000), 1s)
     expect long.bytes() == "error line_too_long\n" and long.is_closed()
+  })
+}
+
+// ## Stale prices
+
+// Has york quote EUR/USD for five seconds, and shows the EUR/JPY that it makes on a screen whose
+// pace is an hour. Nearly 4.8 s of the five are left afterward.
+fn watch_slowly() {
+  _ = send("tokyo", "quote USD/JPY 150 151 60000")
+  _ = send("york", "quote EUR/USD 1 2 5000")
+  expect untimed(send("sales", "pace 3600000\nwatch EUR/JPY USD/JPY"))
+    == lines(["ok", "ok", "batch 1", "price EUR/JPY 150 302", "price USD/JPY 150 151", "end"])
+}
+
+fn batch_time(reply: Str) -> Moment {
+  header = reply.lines().first_where(line => line.starts_with("batch ")) else panic("no batch")
+  time.parse(header.words().last() else panic("no time")) else panic("that isn't a time")
+}
+
+test "a price is withdrawn the moment that its quote expires, whatever the pace" {
+  with_server(() => {
+    first = send("york", "pace 3600000\nquote EUR/USD 1 2 5000\nwatch USD/EUR")
+    expect first.ends_with("price USD/EUR 0.5 1 5000\nend\n")
+    second = write_bytes("york", "", 5s).bytes().utf8_lossy()
+    expect untimed(second) == lines(["batch 2", "no_price USD/EUR", "end"])
+    expect batch_time(second) - batch_time(first) == 5s
+  })
+}
+
+test "an expiry brings the next best chain, in a batch that updates the whole screen" {
+  with_server(() => {
+    watch_slowly()
+    _ = send("london", "quote EUR/JPY 100 400 60000")
+    _ = send("tokyo", "quote USD/JPY 152 153 60000")
+    expect listen("sales", 4500ms) == ""
+    expect listen("sales", 200ms)
+      == lines(["batch 2", "price EUR/JPY 100 400", "price USD/JPY 152 153", "end"])
+  })
+}
+
+test "a price from a replaced quote stays no longer than that quote would have" {
+  with_server(() => {
+    watch_slowly()
+    _ = send("york", "quote EUR/USD 2 3 60000")
+    expect listen("sales", 4600ms) == ""
+    expect listen("sales", 200ms) == lines(["batch 2", "price EUR/JPY 300 453", "end"])
+  })
+}
+
+test "a price goes at once if its quote is pulled, or is replaced by one that's held or expires" {
+  with_server(() => {
+    watch_slowly()
+    _ = send(
+      "london",
+      "quote EUR/CHF 1 1 60000\nquote CHF/GBP 1 1 60000\nquote GBP/USD 0.5 3 60000",
+    )
+    _ = send("york", each("pull EUR/USD", "quote EUR/USD 4 5 60000", "quote EUR/USD 1 2 50"))
+    expect listen("sales", 10ms) == lines(["batch 2", "no_price EUR/JPY", "end"])
+  })
+}
+
+test "losing a quote that isn't behind its prices doesn't hurry a screen" {
+  with_server(() => {
+    watch_slowly()
+    _ = send("tokyo", "quote USD/JPY 152 153 60000")
+    _ = send("london", "quote EUR/USD 0.5 3 60000")
+    expect send("london", "pull EUR/USD") == "ok\n"
+    expect listen("sales", 4s) == ""
+  })
+}
+
+test "a quote that an expiry releases reaches the screens, though nobody sends anything" {
+  with_server(() => {
+    _ = send("tokyo", "quote GBP/CHF 1 1 5000")
+    _ = send("london", "quote AUD/GBP 1 1 60000\nquote CHF/NZD 1 1 60000\nquote NZD/CAD 1 1 60000")
+    expect send("york", "quote AUD/CAD 2 3 60000").starts_with("held")
+    expect send("sales", "watch AUD/CAD").contains("no_price AUD/CAD")
+    expect listen("sales", 5s) == lines(["batch 2", "price AUD/CAD 2 3", "end"])
   })
 }
 

@@ -48,6 +48,11 @@ pub fn Market.expire(edit self, now: MonotonicTime) {
   @readmit(@remove_where(quote => not quote.is_fresh(now)))
 }
 
+// When the next live quote expires.
+pub fn Market.next_expiry(self) -> MonotonicTime {
+  @live.map(quote => quote.expires).min() else MonotonicTime.distant_future()
+}
+
 // Returns a desk's quotes, the live ones first.
 pub fn Market.quotes_of(self, desk: Str) -> List<Admission> {
   live = @live.filter(quote => quote.slot.desk == desk).map(quote => Admission.live(quote))

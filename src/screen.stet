@@ -2,7 +2,7 @@
 // queued for a screen. Each batch is the difference between what it shows and the prices of that
 // moment, so a slow screen just skips the moments in between.
 import ./board { Cross }
-import ./quote { Pair }
+import ./quote { Pair, Slot }
 
 pub const max_watched = 1000
 const default_pace = 1s
@@ -38,10 +38,28 @@ pub fn Screen.unwatch(edit self, pairs: [Pair]) {
   @shown.crosses.retain((pair, _) => not dropped.has(pair))
 }
 
-// Says when to take the next snapshot, given the current version of the live quotes.
+// Says when to take the next snapshot, given the current version of the live quotes. The pace only
+// holds back news. It never keeps a price on the screen after a quote behind it has expired.
 pub fn Screen.due(self, version: Int) -> MonotonicTime {
   if @has_new_pairs { return MonotonicTime.distant_past() }
-  if version == @shown.version { MonotonicTime.distant_future() } else { @shown.time + @pace }
+  var due = if version == @shown.version {
+    MonotonicTime.distant_future()
+  } else {
+    @shown.time + @pace
+  }
+
+  for _, shown in @shown.crosses {
+    if shown is some(cross) { due = min(due, cross.expires()) }
+  }
+
+  due
+}
+
+// Returns true if a price on the screen comes from a desk that has no live quote for that pair now.
+pub fn Screen.has_lost_a_quote(self, live_slots: Set<Slot>) -> Bool {
+  @shown.crosses.any(
+    (_, shown) => shown is some(cross) and cross.rests_on(quote => not live_slots.has(quote.slot))
+  )
 }
 
 // Takes a snapshot of the watched pairs as the screen's new contents, and returns the pairs that

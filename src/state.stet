@@ -7,12 +7,21 @@ import ./market { Admission, Market }
 import ./quote { Pair, Slot, TwoWay }
 import ./screen { Screen, Snapshot }
 
-pub const quotes_changed = tasks.Notify.new()
+const quotes_changed = tasks.Notify.new()
+
+// A live quote has gone, and no live one has taken its place.
+const quote_lost = tasks.Notify.new()
 
 pub shared port Shared = SharedState<State>
 
-// `board` has the market's live quotes, and `version` counts the changes to them.
-pub type State { market: Market, board: Board, version: Int = 0 }
+// The other fields follow the market's live quotes.
+pub type State {
+  market: Market,
+  board: Board,
+  live_slots: Set<Slot> = Set(),
+  version: Int = 0,    // how many times they've changed
+  last_loss: Int = 0,  // the last version in which a quote was lost
+}
 
 pub fn new() -> SharedState<State> {
   shared_state.new(State { market: Market.new(), board: Board.new([]) })
@@ -35,13 +44,20 @@ fn State.change_market<R: Owned, E>(
   change: pure fn(edit Market) -> R fails E,
 ) -> R fails E {
   outcome = change(edit @market)
-  if @market.live != @board.quotes {
-    @board = Board.new(copy @market.live)
-    @version += 1
-    tx.wake_all(quotes_changed)
-  }
-
+  if @market.live != @board.quotes { @publish(edit tx) }
   outcome
+}
+
+fn State.publish(edit self, edit tx: shared_state.Tx) {
+  @board = Board.new(copy @market.live)
+  @version += 1
+  tx.wake_all(quotes_changed)
+
+  slots_before = replace(edit @live_slots, Set.of(@market.live.map(quote => quote.slot)))
+  if not @live_slots.has_all(slots_before) {
+    @last_loss = @version
+    tx.wake_all(quote_lost)
+  }
 }
 
 pub fn submit(slot: Slot, prices: TwoWay, lifetime: Duration) -> Admission {
@@ -70,6 +86,32 @@ pub fn snapshot(pairs: [Pair]) -> Snapshot {
   })
 }
 
-pub fn version() -> Int { shared_state.read(Shared, state => state.version) }
+pub fn next_batch_due(screen: Screen) -> MonotonicTime {
+  shared_state.read(Shared, state => {
+    is_urgent = state.last_loss > screen.shown.version and screen.has_lost_a_quote(state.live_slots)
+    if is_urgent { MonotonicTime.distant_past() } else { screen.due(state.version) }
+  })
+}
 
-pub fn next_batch_due(screen: Screen) -> MonotonicTime { screen.due(version()) }
+// Says what could bring a screen's next batch forward. One that has news waiting for its pace
+// already needn't be woken by each new quote.
+pub fn news_for(screen: Screen) -> tasks.Notify {
+  is_up_to_date = shared_state.read(Shared, state => state.version == screen.shown.version)
+  if is_up_to_date { quotes_changed } else { quote_lost }
+}
+
+// Expires each quote on time even if no request comes, since that can release a held quote.
+pub fn expire_on_time() {
+  while not tasks.is_canceled() {
+    due = next_expiry()
+    _ = quotes_changed.wait_until(due - Clock.monotonic(), () => next_expiry() < due)
+    tasks.isolated(() => with_fresh_state((_, _, _) => {})) catch why {
+      Log.line("couldn't expire quotes: {why}")
+      _ = tasks.sleep(1s)
+    }
+  }
+}
+
+fn next_expiry() -> MonotonicTime {
+  shared_state.read(Shared, state => state.market.next_expiry())
+}

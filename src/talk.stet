@@ -59,7 +59,7 @@ fn send_batch_if_due(edit connection: listener.Connection, edit screen: Screen) 
 fn wait_for_line_or_batch(edit connection: listener.Connection, screen: Screen) -> Bool {
   due = state.next_batch_due(screen)
   event = connection.wait_for_more_input_or(
-    state.quotes_changed,
+    state.news_for(screen),
     due - Clock.monotonic(),
     () => state.next_batch_due(screen) < due,
   )
