@@ -293,6 +293,48 @@ test "a quote that an expiry releases reaches the screens, though nobody sends a
   })
 }
 
+// ## Explanations
+
+test "a screen is told the best chain for each side" {
+  with_server(() => {
+    _ = send("york", "quote EUR/USD 1.1 1.2 60000")
+    _ = send("tokyo", "quote USD/JPY 150 151 60000")
+    _ = send("london", "quote EUR/JPY 160 170 60000")
+    _ = send("sales", "watch EUR/JPY EUR/CHF")
+    expect send("sales", "why EUR/JPY") == lines([
+      "why EUR/JPY 165 170",
+      "bid sell EUR/USD 1.1 york 1",
+      "bid sell USD/JPY 150 tokyo 2",
+      "ask buy EUR/JPY 170 london 3",
+      "end",
+    ])
+    expect send("sales", "why EUR/CHF") == lines(["why EUR/CHF", "end"])
+    expect send("sales", "why EUR/USD") == "error not_watched\n"
+    expect send("sales", "unwatch EUR/JPY\nwhy EUR/JPY") == "ok\nerror not_watched\n"
+  })
+}
+
+test "an explanation is of the price on the screen, and not of a newer one" {
+  with_server(() => {
+    _ = send("york", "quote EUR/USD 1 2 60000")
+    _ = send("sales", "pace 10000\nwatch USD/EUR")
+    _ = send("york", "quote EUR/USD 2 4 60000")
+    expect send("sales", "why USD/EUR") == lines([
+      "why USD/EUR 0.5 1",
+      "bid buy EUR/USD 2 york 1",
+      "ask sell EUR/USD 1 york 1",
+      "end",
+    ])
+    expect listen("sales", 10s) == lines(["batch 2", "price USD/EUR 0.25 0.5", "end"])
+    expect send("sales", "why USD/EUR") == lines([
+      "why USD/EUR 0.25 0.5",
+      "bid buy EUR/USD 4 york 2",
+      "ask sell EUR/USD 2 york 2",
+      "end",
+    ])
+  })
+}
+
 // ## Connections
 
 test "a line that isn't a command, or is too long, closes the connection" {

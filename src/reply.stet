@@ -41,6 +41,12 @@ pub fn batch(screen: Screen, changed: [Pair], date: Moment) -> Text {
   text + "end\n"
 }
 
+pub fn explanation(pair: Pair, cross: Cross?) -> Text {
+  found = cross else return "why {pair}\nend\n"
+  legs = leg_lines("bid", found.bid_legs) + leg_lines("ask", found.ask_legs)
+  "why {pair} {two_way(found.prices)}\n{legs}end\n"
+}
+
 fn quote_line(quote: Quote, status: Str) -> Text {
   "quote {quote.id} {quote.slot.pair} {two_way(quote.prices)} {status}\n"
 }

@@ -11,6 +11,7 @@ pub type Request =
   | watch(List<Pair>)
   | unwatch(List<Pair>)
   | pace(Duration)
+  | why(Pair)
   | desk(DeskRequest)
 
 // What only a desk that has signed in may ask for.
@@ -29,6 +30,7 @@ pub type Refusal =
   | too_many_quotes
   | no_such_quote
   | too_many_pairs
+  | not_watched
 
 // After these, the client may be speaking some other protocol, or guessing at tokens.
 pub fn Refusal.ends_connection(self) -> Bool { self is :bad_command | :bad_token | :try_later }
@@ -42,6 +44,7 @@ pub fn parse(line: [u8]) -> Request fails Refusal {
     ["watch", _, ..] => :watch(words[1..].map(word => parse_pair(word)))
     ["unwatch", _, ..] => :unwatch(words[1..].map(word => parse_pair(word)))
     ["pace", gap] => :pace(parse_duration(gap, fastest_pace, slowest_pace))
+    ["why", pair] => :why(parse_pair(pair))
     ["quote", pair, bid, ask, lifetime] => :desk(
       :quote(parse_pair(pair), parse_two_way(bid, ask), parse_duration(lifetime, 1ms, max_lifetime))
     )

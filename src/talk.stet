@@ -95,6 +95,12 @@ fn Session.run(
       @screen.pace = pace
       "ok\n"
     }
+    :why(pair) => {
+      // The answer is about the price that this screen was sent, though the quotes may have moved
+      // on.
+      cross = @screen.shown.crosses.get(pair) else fail Refusal.not_watched
+      reply.explanation(pair, cross)
+    }
     :desk(desk_request) => run_for_desk(@desk else fail Refusal.not_a_desk, desk_request)
   }
 }
