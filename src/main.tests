@@ -5,6 +5,7 @@ import time
 import server/scenarios {
   checkpoint, close, move_clock, send_sigterm, wait, write_bytes, write_bytes_until,
 }
+import ./helpers { nth_pair }
 
 with scenarios
 
@@ -212,6 +213,66 @@ test "a screen may stay silent, and gets batches while it's partway through a li
 
     long = write_bytes("sales", "a".repeat(5000), 1s)
     expect long.bytes() == "error line_too_long\n" and long.is_closed()
+  })
+}
+
+// Applies each batch to a copy of the screen, and returns the price that all of its `pair_count`
+// pairs have after each one. It fails if they ever differ.
+fn common_prices(received: Str, pair_count: Int) -> List<Text> {
+  var mirror = Map<Text, Text>(), seen = List<Text>()
+  for line in received.lines() {
+    match line.words().list() {
+      ["price", pair, bid, ask] => mirror[pair] = "{bid} {ask}"
+      ["end"] => {
+        expect mirror.size == pair_count and Set.of(mirror.values()).size == 1
+        seen.push(mirror.values()[0])
+      }
+      else => expect line == "ok" or line.starts_with("batch ")
+    }
+  }
+
+  seen
+}
+
+// Has tokyo peg some currencies to the dollar, so that each one's price in yen is that of USD/JPY.
+// Returns the command that watches them.
+fn peg_to_dollar(count: Int) -> Text {
+  pairs = List.filled_by(count, nth_pair)
+  _ = send("tokyo", pairs.map(pair => "quote {pair} 1 1 600000").join("\n"))
+  "watch {pairs.map(pair => "{pair.base.code()}/JPY").join(" ")}"
+}
+
+test "a screen that stops reading delays nobody, and then catches up in coherent batches" {
+  with_server(() => {
+    watch = peg_to_dollar(100)
+    _ = send("york", "quote USD/JPY 1 999 600000")
+    first = untimed(send("stalled", "pace 10\n{watch}"))
+    _ = send("reading", "pace 10\nwatch USD/JPY")
+    for bid in 2..=60 {
+      expect send("york", "quote USD/JPY {bid} 999 600000").starts_with("live")
+      expect listen("reading", 10ms) == lines(["batch {bid}", "price USD/JPY {bid} 999", "end"])
+    }
+
+    seen = common_prices(first + listen("stalled", 1s), 100)
+    expect seen.last() == "60 999"
+    expect not seen.has("59 999")  // It's not sent the prices that passed while it was blocked.
+  })
+}
+
+test "batches are coherent while desks quote and screens join at the same time" {
+  with_server(() => {
+    watch = peg_to_dollar(3)
+    _ = send("york", "quote USD/JPY 1 9 600000")
+    requests = [
+      ("york", "quote USD/JPY 2 9 600000\nquote USD/JPY 3 9 600000"),
+      ("london", "quote USD/JPY 1 8 600000\nquote USD/JPY 1 7 600000"),
+      ("first", "pace 10\n{watch}"),
+      ("second", "pace 500\n{watch}"),
+    ]
+    replies = simulate(only: [], () => tasks.map(requests, ((name, text)) => send(name, text)))
+    for n in 2..4 {
+      expect common_prices(untimed(replies[n]) + listen(requests[n].0, 1s), 3).last() == "3 7"
+    }
   })
 }
 
