@@ -23,10 +23,12 @@ pub fn Cross.rests_on(self, matches: pure fn(Quote) -> Bool) -> Bool {
 }
 
 // A currency's routes are found when they're first needed, and then kept.
-pub type Board { pub readonly quotes: List<Quote>, routes: Map<Currency, Routes> }
+pub type Board { pub readonly quotes: Frozen<List<Quote>>, routes: Map<Currency, Frozen<Routes>> }
 
 // `quotes` mustn't allow a profit, or a bid could be above its ask.
-pub fn Board.new(take quotes: List<Quote>) -> Board { Board { quotes, routes: Map() } }
+pub fn Board.new(take quotes: List<Quote>) -> Board {
+  Board { quotes: Frozen.of(quotes), routes: Map() }
+}
 
 // Returns none if no chain joins the two currencies, or if a side is outside the range of prices.
 pub fn Board.cross(edit self, pair: Pair) -> Cross? {
@@ -39,5 +41,7 @@ pub fn Board.cross(edit self, pair: Pair) -> Cross? {
 }
 
 fn Board.find_routes(edit self, home: Currency) {
-  if not @routes.has(home) { @routes[home] = Routes.within(max_legs, home, @quotes) }
+  if not @routes.has(home) {
+    @routes[home] = Frozen.of(Routes.within(max_legs, home, @quotes.value))
+  }
 }

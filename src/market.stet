@@ -48,6 +48,10 @@ pub fn Market.expire(edit self, now: MonotonicTime) {
   @readmit(@remove_where(quote => not quote.is_fresh(now)))
 }
 
+pub fn Market.has_stale(self, now: MonotonicTime) -> Bool {
+  @count(quote => not quote.is_fresh(now)) > 0
+}
+
 // When the next live quote expires.
 pub fn Market.next_expiry(self) -> MonotonicTime {
   @live.map(quote => quote.expires).min() else MonotonicTime.distant_future()

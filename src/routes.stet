@@ -5,10 +5,10 @@ import ./quote { Currency, Quote }
 
 // For each currency that can be reached in `rounds` legs or fewer, the chain that buys most of it.
 // Of two chains with the same rate, the shorter one is kept.
-pub type Routes { pub readonly best: Map<Currency, Chain>, rounds: Int }
+pub type Routes { pub readonly best: Map<Currency, Frozen<Chain>>, rounds: Int }
 
 pub fn Routes.at_home(home: Currency) -> Routes {
-  Routes { best: Map.of_pairs([(home, Chain.empty())]), rounds: 0 }
+  Routes { best: Map.of_pairs([(home, Frozen.of(Chain.empty()))]), rounds: 0 }
 }
 
 pub fn Routes.within(max_legs: Int, home: Currency, quotes: [Quote]) -> Routes {
@@ -33,10 +33,12 @@ pub fn Routes.next_round(self, quotes: [Quote]) -> Routes {
 // Returns true if the last round improved nothing, in which case no later one would.
 pub fn Routes.is_settled(self) -> Bool { @best.all((_, chain) => chain.legs.size < @rounds) }
 
-fn Routes.try_leg(self, leg: Leg, edit best: Map<Currency, Chain>) {
+fn Routes.try_leg(self, leg: Leg, edit best: Map<Currency, Frozen<Chain>>) {
   start = @best.get(leg.from()) else return
 
   // A shorter chain was found in an earlier round, so it has been tried with this leg already.
   if start.legs.size < @rounds { return }
-  if start.extended_to_beat(leg, best.get(leg.to())) is some(better) { best[leg.to()] = better }
+  if start.extended_to_beat(leg, best.get(leg.to())?.value) is some(better) {
+    best[leg.to()] = Frozen.of(better)
+  }
 }

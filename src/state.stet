@@ -16,15 +16,15 @@ pub shared port Shared = SharedState<State>
 
 // The other fields follow the market's live quotes.
 pub type State {
-  market: Market,
+  market: Frozen<Market>,
   board: Board,
-  live_slots: Set<Slot> = Set(),
+  live_slots: Frozen<Set<Slot>> = Frozen.of(Set()),
   version: Int = 0,    // how many times they've changed
   last_loss: Int = 0,  // the last version in which a quote was lost
 }
 
 pub fn new() -> SharedState<State> {
-  shared_state.new(State { market: Market.new(), board: Board.new([]) })
+  shared_state.new(State { market: Frozen.of(Market.new()), board: Board.new([]) })
 }
 
 // Runs `use` on the state as it is now. Every request comes this way, so none sees a stale quote.
@@ -33,7 +33,7 @@ fn with_fresh_state<R: Owned, E>(
 ) -> R fails E {
   shared_state.change(Shared, (state, tx) => {
     now = Clock.monotonic()
-    state.change_market(edit tx, market => market.expire(now))
+    if state.market.has_stale(now) { state.change_market(edit tx, market => market.expire(now)) }
     use(edit state, edit tx, now)
   })
 }
@@ -43,8 +43,8 @@ fn State.change_market<R: Owned, E>(
   edit tx: shared_state.Tx,
   change: pure fn(edit Market) -> R fails E,
 ) -> R fails E {
-  outcome = change(edit @market)
-  if @market.live != @board.quotes { @publish(edit tx) }
+  outcome = @market.edit_value(market => change(edit market))
+  if @market.live != @board.quotes.value { @publish(edit tx) }
   outcome
 }
 
@@ -53,8 +53,8 @@ fn State.publish(edit self, edit tx: shared_state.Tx) {
   @version += 1
   tx.wake_all(quotes_changed)
 
-  slots_before = replace(edit @live_slots, Set.of(@market.live.map(quote => quote.slot)))
-  if not @live_slots.has_all(slots_before) {
+  slots_before = replace(edit @live_slots, Frozen.of(Set.of(@market.live.map(quote => quote.slot))))
+  if not @live_slots.has_all(slots_before.value) {
     @last_loss = @version
     tx.wake_all(quote_lost)
   }
@@ -88,7 +88,8 @@ pub fn snapshot(pairs: [Pair]) -> Snapshot {
 
 pub fn next_batch_due(screen: Screen) -> MonotonicTime {
   shared_state.read(Shared, state => {
-    is_urgent = state.last_loss > screen.shown.version and screen.has_lost_a_quote(state.live_slots)
+    is_urgent =
+      state.last_loss > screen.shown.version and screen.has_lost_a_quote(state.live_slots.value)
     if is_urgent { MonotonicTime.distant_past() } else { screen.due(state.version) }
   })
 }
