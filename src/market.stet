@@ -1,9 +1,12 @@
 // The desks' quotes, and the rules for changing them.
 import ./arbitrage
 import ./chain { Leg }
-import ./quote { Quote, Slot, TwoWay }
+import ./quote { Currency, Quote, Slot, TwoWay }
 
-pub const max_quotes_per_desk = 100
+const max_quotes_per_desk = 100
+
+// More than the world has. The work of looking for a loop grows with the cube of this at worst.
+const max_currencies = 250
 
 // A quote that's held back, and the profitable loop that it would make with live quotes.
 pub data Held { quote: Quote, profit: List<Leg> }
@@ -18,15 +21,13 @@ pub type Market {
 pub fn Market.new() -> Market { Market {} }
 
 pub type Admission = live(Quote) | held(Held)
-pub data TooManyQuotes {}
+pub type OverQuota = too_many_quotes | too_many_currencies
 
 // Adds a quote in place of the desk's last one for that pair. The last one goes even if the new one
 // is held back, since the desk no longer stands by it. Otherwise two desks that follow the same
 // move could each be blocked by the other's old price.
 pub fn Market.submit(edit self, slot: Slot, prices: TwoWay, expires: MonotonicTime) -> Admission {
-  others = @count(quote => quote.slot.desk == slot.desk and quote.slot != slot)
-  if others >= max_quotes_per_desk { fail TooManyQuotes {} }
-
+  @check_quotas(slot)
   unblocked = @remove_where(quote => quote.slot == slot)
 
   // The new quote goes first, so that a desk that repeats its price doesn't lose its place to a
@@ -61,6 +62,21 @@ pub fn Market.next_expiry(self) -> MonotonicTime {
 pub fn Market.quotes_of(self, desk: Str) -> List<Admission> {
   live = @live.filter(quote => quote.slot.desk == desk).map(quote => Admission.live(quote))
   live + @held.filter(held => held.quote.slot.desk == desk).map(held => Admission.held(held))
+}
+
+fn Market.check_quotas(self, slot: Slot) fails OverQuota {
+  others = @count(quote => quote.slot.desk == slot.desk and quote.slot != slot)
+  if others >= max_quotes_per_desk { fail :too_many_quotes }
+
+  var currencies = Set<Currency>()
+  for pair in [slot.pair]
+      + @live.map(quote => quote.slot.pair)
+      + @held.map(held => held.quote.slot.pair) {
+    currencies.add(pair.base)
+    currencies.add(pair.counter)
+  }
+
+  if currencies.size > max_currencies { fail :too_many_currencies }
 }
 
 fn Market.count(self, matches: pure fn(Quote) -> Bool) -> Int {

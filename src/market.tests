@@ -21,9 +21,19 @@ test "a desk at its quota can replace a quote but not add one, and other desks a
   expect market.offer("york {nth_pair(0)} 3 4")
   for n in 0..100 { expect market.offer("london {nth_pair(n)} 1 2") == (n != 0) }
 
-  expect market.offer("london {nth_pair(100)} 1 2") fails TooManyQuotes {}
+  expect market.offer("london {nth_pair(100)} 1 2") fails :too_many_quotes
   expect market.offer("london {nth_pair(0)} 3 4")
   expect market.offer("tokyo {nth_pair(100)} 1 2")
+}
+
+test "a market with 250 currencies takes more quotes, but no more currencies until one goes" {
+  var market = Market.new()
+  for n in 0..249 { expect market.offer("desk{n} {nth_pair(n)} 1 2") }
+
+  expect market.offer("york {nth_pair(249)} 1 2") fails :too_many_currencies
+  expect market.offer("york AAA/AAB 0.5 2")
+  expect market.pull(Slot { desk: "desk9", pair: nth_pair(9) })
+  expect market.offer("york {nth_pair(249)} 1 2")
 }
 
 test "a quote is stale from the very moment that it expires" {

@@ -28,6 +28,7 @@ pub type Refusal =
   | try_later
   | not_a_desk
   | too_many_quotes
+  | too_many_currencies
   | no_such_quote
   | too_many_pairs
   | not_watched

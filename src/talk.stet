@@ -116,8 +116,11 @@ fn desk_with_token(socket: net.Conn, token: Str, tokens: Tokens) -> Text {
 fn run_for_desk(desk: Str, asked: DeskRequest) -> Text {
   match asked {
     :quote(pair, prices, lifetime) => {
-      admission = state.submit(Slot { desk, pair }, prices, lifetime) catch _ {
-        fail Refusal.too_many_quotes
+      admission = state.submit(Slot { desk, pair }, prices, lifetime) catch quota {
+        match quota {
+          :too_many_quotes => fail Refusal.too_many_quotes
+          :too_many_currencies => fail Refusal.too_many_currencies
+        }
       }
 
       reply.admission(admission)
