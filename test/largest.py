@@ -1,0 +1,153 @@
+#!/usr/bin/env python3
+"""Runs the built server at its largest sizes, on real sockets and the real clock.
+
+Prices are checked against Python's exact fractions.
+"""
+import contextlib
+import math
+import os
+import random
+import socket
+import subprocess
+import time
+from fractions import Fraction
+
+PORT = int(os.environ["PORT"])
+DESKS, QUOTES_PER_DESK, CURRENCIES, WATCHED = 20, 100, 250, 1000
+SCALE = 10**10
+HOUR = 3_600_000
+
+
+class Client:
+    def __init__(self):
+        self.socket = socket.create_connection(("127.0.0.1", PORT), timeout=120)
+        self.input = self.socket.makefile("r")
+
+    def send(self, line):
+        self.socket.sendall(f"{line}\n".encode())
+
+    def read(self):
+        """Returns the next message, as a list of lines that are split into words."""
+        lines = [self.input.readline().split()]
+        if lines[0][0] in ("batch", "held", "quotes", "why"):
+            while lines[-1][0] != "end":
+                lines.append(self.input.readline().split())
+        return lines
+
+    def ask(self, line):
+        self.send(line)
+        return self.read()
+
+    def watch(self, pairs):
+        """Adds pairs, and returns the lines of the batch that follows."""
+        assert self.ask("watch " + " ".join(pairs)) == [["ok"]]
+        return self.read()[1:-1]
+
+
+@contextlib.contextmanager
+def server(title):
+    """Starts the server, and yields its desks, signed in."""
+    started = time.monotonic()
+    tokens = {f"desk{n}": os.urandom(16).hex() for n in range(DESKS)}
+    setting = ",".join(f"{name}:{token}" for name, token in tokens.items())
+    process = subprocess.Popen(
+        [os.environ["PROGRAM"], "--listen", f"127.0.0.1:{PORT}"],
+        env={**os.environ, "DESK_TOKENS": setting},
+        stdout=subprocess.PIPE,
+    )
+    try:
+        assert process.stdout.readline().startswith(b"listening")
+        desks = [Client() for _ in tokens]
+        for desk, (name, token) in zip(desks, tokens.items()):
+            assert desk.ask(f"desk {token}") == [["ok", name]]
+        yield desks
+        process.terminate()
+        assert process.wait(10) == 0
+    finally:
+        process.kill()
+    print(f"{title}: {time.monotonic() - started:.1f} s")
+
+
+def pair(base, counter):
+    def code(n):
+        return "A" + chr(65 + n // 26) + chr(65 + n % 26)
+
+    return f"{code(base)}/{code(counter)}"
+
+
+def decimal(units):
+    return f"{units // SCALE}.{units % SCALE:010}"
+
+
+def best_rate(rates, start, end, legs=3):
+    """Tries every chain. `rates` lists the (currency, rate) trades from each currency."""
+    found = [0]
+    for currency, rate in rates[start]:
+        if currency == end:
+            found.append(rate)
+        elif legs > 1 and (rest := best_rate(rates, currency, end, legs - 1)):
+            found.append(rate * rest)
+    return max(found)
+
+
+def full_market():
+    rng = random.Random(1)
+    worth = [rng.randrange(1, 100_000) for _ in range(CURRENCIES)]
+    every_pair = [(a, b) for a in range(CURRENCIES) for b in range(CURRENCIES) if a != b]
+    rates = [[] for _ in worth]
+    with server("a full market and a full screen") as desks:
+        for desk in desks:
+            for base, counter in rng.sample(every_pair, QUOTES_PER_DESK):
+                middle = worth[base] * SCALE // worth[counter]
+                bid = middle - middle // rng.randrange(1000, 9000)
+                ask = middle + middle // rng.randrange(1000, 9000) + 1
+                line = f"quote {pair(base, counter)} {decimal(bid)} {decimal(ask)} {HOUR}"
+                assert desk.ask(line)[0][0] == "live"
+                rates[base].append((counter, Fraction(bid, SCALE)))
+                rates[counter].append((base, Fraction(SCALE, ask)))
+            assert len(desk.ask("quotes")) == QUOTES_PER_DESK + 2
+
+        screen = Client()
+        watched = rng.sample(every_pair, WATCHED)
+        names = [pair(*each) for each in watched]
+        shown = screen.watch(names[:500]) + screen.watch(names[500:])
+        assert [line[1] for line in shown] == names
+        assert screen.ask("watch EUR/USD") == [["error", "too_many_pairs"]]
+        for (base, counter), line in zip(watched, shown):
+            assert Fraction(line[2]) * SCALE == math.floor(best_rate(rates, base, counter) * SCALE)
+            assert Fraction(line[3]) * SCALE == math.ceil(SCALE / best_rate(rates, counter, base))
+            assert screen.ask(f"why {line[1]}")[0] == ["why", *line[1:4]]
+
+
+def longest_loop():
+    with server("a loop through every currency") as desks:
+        for n in range(CURRENCIES - 1):
+            price = "99999999.9999999999"  # The loop's rate is exactly 1, but has 4,000 digits.
+            name = pair(n, n + 1) if n % 2 else pair(n + 1, n)
+            assert desks[n % DESKS].ask(f"quote {name} {price} {price} {HOUR}")[0][0] == "live"
+
+        closing = pair(CURRENCIES - 1, 0)
+        assert len(desks[0].ask(f"quote {closing} 100000000 100000000 {HOUR}")) == CURRENCIES + 2
+        assert desks[0].ask(f"quote {closing} {price} {price} {HOUR}")[0][0] == "live"
+        assert desks[0].ask(f"quote EUR/USD 1 2 {HOUR}") == [["error", "too_many_currencies"]]
+
+
+def many_screens():
+    with server("500 screens see an expiry") as desks:
+        screens = [Client() for _ in range(500)]
+        for screen in screens:
+            assert screen.ask(f"pace {HOUR}") == [["ok"]]
+        assert desks[0].ask(f"quote USD/JPY 150 151 {HOUR}")[0][0] == "live"
+
+        quoted = time.monotonic()
+        assert desks[1].ask("quote EUR/USD 1 2 5000")[0][0] == "live"
+        for screen in screens:
+            assert screen.watch(["EUR/JPY"])[0][:4] == ["price", "EUR/JPY", "150", "302"]
+        for screen in screens:
+            assert screen.read()[1:-1] == [["no_price", "EUR/JPY"]]
+            assert 5 <= time.monotonic() - quoted < 8
+
+
+full_market()
+longest_loop()
+many_screens()
