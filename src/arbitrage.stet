@@ -10,7 +10,9 @@ import ./routes { Routes }
 pub fn find_profit(home: Currency, quotes: [Quote]) -> List<Leg>? {
   var routes = Routes.at_home(home)
   loop {
-    routes = routes.next_round(quotes)
+    invariant routes.are_best(home, quotes)
+
+    routes = routes.next_round(home, quotes)
 
     // Only a profit can beat the empty chain, which stays at home.
     round_trip = routes.best.get(home) else panic("home is always reached")
