@@ -1,5 +1,5 @@
 // The desks' quotes, and the rules for changing them.
-import ./arbitrage
+import ./arbitrage { allow_no_profit, gains }
 import ./chain { Leg }
 import ./quote { Currency, Quote, Slot, TwoWay }
 
@@ -17,6 +17,21 @@ pub type Market {
   pub readonly held: List<Held> = [],
   last_id: Int = 0,
 }
+  // Nobody can profit by trading around the live quotes.
+  claim allow_no_profit(@live)
+
+  // A quote is only held back while someone could profit if it were live.
+  claim every held in @held { is_blocked(held, @live) }
+
+spec fn is_blocked(held: Held, live: [Quote]) -> Bool {
+  gains(held.profit, held.quote.slot.pair.base)
+    and every leg in held.profit { leg.quote == held.quote or live.has(leg.quote) }
+}
+
+// Whether the market has this quote, live or held.
+pub spec fn Market.has(self, quote: Quote) -> Bool {
+  @live.has(quote) or @held.any(held => held.quote == quote)
+}
 
 pub fn Market.new() -> Market { Market {} }
 
@@ -27,6 +42,15 @@ pub type OverQuota = too_many_quotes | too_many_currencies
 // is held back, since the desk no longer stands by it. Otherwise two desks that follow the same
 // move could each be blocked by the other's old price.
 pub fn Market.submit(edit self, slot: Slot, prices: TwoWay, expires: MonotonicTime) -> Admission {
+  // This adds the new quote, drops the desk's last one for the pair, and touches no others.
+  claim if succeeds {
+    every quote: Quote {
+      @has(quote)
+        == (quote == Quote { id: @last_id, slot, prices, expires }
+          or ((old self).has(quote) and quote.slot != slot))
+    }
+  }
+
   @check_quotas(slot)
   unblocked = @remove_where(quote => quote.slot == slot)
 
@@ -40,12 +64,20 @@ pub fn Market.submit(edit self, slot: Slot, prices: TwoWay, expires: MonotonicTi
 
 // Removes a desk's quote before it expires. Returns false if it had none for that pair.
 pub fn Market.pull(edit self, slot: Slot) -> Bool {
+  claim every quote: Quote {
+    @has(quote) == ((old self).has(quote) and quote.slot != slot)
+  }
+
   had_quote = @count(quote => quote.slot == slot) > 0
   @readmit(@remove_where(quote => quote.slot == slot))
   had_quote
 }
 
 pub fn Market.expire(edit self, now: MonotonicTime) {
+  claim every quote: Quote {
+    @has(quote) == ((old self).has(quote) and now < quote.expires)
+  }
+
   @readmit(@remove_where(quote => not quote.is_fresh(now)))
 }
 
@@ -85,7 +117,14 @@ fn Market.count(self, matches: pure fn(Quote) -> Bool) -> Int {
 
 // Makes a quote live, or holds it back if that would let someone profit.
 fn Market.admit(edit self, quote: Quote) -> Admission {
+  claim every other: Quote { @has(other) == ((old self).has(other) or other == quote) }
+  claim @last_id == old @last_id
+
   @live.push(quote)
+  proof arbitrage.fewer_quotes_allow_no_profit(
+    old @live,
+    @live.filter(each => each.slot.pair.base != quote.slot.pair.base),
+  )
   profit = arbitrage.find_profit(quote.slot.pair.base, @live) else return :live(quote)
   _ = @live.pop()
   @held.push(Held { quote, profit })
@@ -94,14 +133,48 @@ fn Market.admit(edit self, quote: Quote) -> Admission {
 
 // Also takes out each held quote whose loop is broken by this, and returns those for `readmit`.
 fn Market.remove_where(edit self, is_gone: pure fn(Quote) -> Bool) -> List<Quote> {
+  claim every quote: Quote {
+    (@has(quote) or result.has(quote)) == ((old self).has(quote) and not is_gone(quote))
+  }
+
   @live.retain(quote => not is_gone(quote))
-  @held.retain(held => not is_gone(held.quote))
-  unblocked = @held.filter(held => held.profit.any(leg => is_gone(leg.quote)))
-  @held.retain(held => not held.profit.any(leg => is_gone(leg.quote)))
-  unblocked.map(held => held.quote)
+  proof arbitrage.fewer_quotes_allow_no_profit(old @live, @live)
+  var unblocked = List<Quote>()
+  spec earlier = @held
+  for done, held in replace(edit @held, []) {
+    invariant every kept in @held { is_blocked(kept, @live) }
+    invariant every quote: Quote {
+      (@held.any(kept => kept.quote == quote) or unblocked.has(quote))
+        == (earlier[..done].any(each => each.quote == quote) and not is_gone(quote))
+    }
+
+    if is_gone(held.quote) { continue }
+    if held.profit.any(leg => is_gone(leg.quote)) {
+      unblocked.push(held.quote)
+    } else {
+      prove is_blocked(held, old @live)
+      prove is_blocked(held, @live)
+      @held.push(held)
+    }
+  }
+
+  unblocked
 }
 
 // The oldest goes first, in case they conflict with each other.
 fn Market.readmit(edit self, unblocked: [Quote]) {
-  for quote in unblocked.sorted_by(each => each.id) { _ = @admit(quote) }
+  claim every quote: Quote {
+    @has(quote) == ((old self).has(quote) or unblocked.has(quote))
+  }
+
+  claim @last_id == old @last_id
+
+  in_order = unblocked.sorted_by(quote => quote.id)
+  for done, quote in in_order {
+    invariant every other: Quote {
+      @has(other) == ((old self).has(other) or in_order[..done].has(other))
+    }
+
+    _ = @admit(quote)
+  }
 }
