@@ -41,6 +41,12 @@ pub fn Screen.unwatch(edit self, pairs: [Pair]) {
 // Says when to take the next snapshot, given the current version of the live quotes. The pace only
 // holds back news. It never keeps a price on the screen after a quote behind it has expired.
 pub fn Screen.due(self, version: Int) -> MonotonicTime {
+  claim every _, shown in @shown.crosses {
+    if shown is some(cross) {
+      every leg in cross.bid_legs + cross.ask_legs { result <= leg.quote.expires }
+    }
+  }
+
   if @has_new_pairs { return MonotonicTime.distant_past() }
   var due = if version == @shown.version {
     MonotonicTime.distant_future()
@@ -65,6 +71,12 @@ pub fn Screen.has_lost_a_quote(self, live_slots: Set<Slot>) -> Bool {
 // Takes a snapshot of the watched pairs as the screen's new contents, and returns the pairs that
 // have to be sent. A price that's made from new quotes is sent even if its numbers are the same.
 pub fn Screen.show(edit self, take snapshot: Snapshot) -> List<Pair> {
+  // A client that applies the batch is left with just what's in the snapshot.
+  claim identical(@shown, old snapshot)
+  claim every pair in @watched {
+    result.has(pair) or (old @shown).crosses.get(pair) == @shown.crosses.get(pair)
+  }
+
   changed = @watched.filter(pair => not @shows(pair, snapshot.crosses[pair]))
   @shown = snapshot
   @has_new_pairs = false

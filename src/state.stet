@@ -1,6 +1,6 @@
 // The state that all connections share. A change runs on a draft, so if it fails or panics, the
 // state stays as it was and the other connections carry on.
-import shared_state { SharedState }
+import shared_state { SharedState, Tx }
 import tasks
 import ./board { Board, Cross }
 import ./market { Admission, Market }
@@ -22,33 +22,87 @@ pub type State {
   version: Int = 0,    // how many times they've changed
   last_loss: Int = 0,  // the last version in which a quote was lost
 }
+  claim @board.quotes.value == @market.live
 
 pub fn new() -> SharedState<State> {
   shared_state.new(State { market: Frozen.of(Market.new()), board: Board.new([]) })
 }
 
-// Runs `use` on the state as it is now. Every request comes this way, so none sees a stale quote.
-fn with_fresh_state<R: Owned, E>(
-  use: pure fn(edit State, edit shared_state.Tx, MonotonicTime) -> R fails E,
-) -> R fails E {
+// ## Changes, each of which expires quotes first, so that no request sees a stale one
+
+pub fn submit(slot: Slot, prices: TwoWay, lifetime: Duration) -> Admission {
   shared_state.change(Shared, (state, tx) => {
     now = Clock.monotonic()
-    if state.market.has_stale(now) { state.change_market(edit tx, market => market.expire(now)) }
-    use(edit state, edit tx, now)
+    state.expire(edit tx, now)
+    var market = copy state.market.value
+    admission = market.submit(slot, prices, now + lifetime)
+    state.publish(edit tx, market)
+    admission
   })
 }
 
-fn State.change_market<R: Owned, E>(
-  edit self,
-  edit tx: shared_state.Tx,
-  change: pure fn(edit Market) -> R fails E,
-) -> R fails E {
-  outcome = @market.edit_value(market => change(edit market))
-  if @market.live != @board.quotes.value { @publish(edit tx) }
-  outcome
+pub fn pull(slot: Slot) -> Bool {
+  shared_state.change(Shared, (state, tx) => {
+    state.expire(edit tx, Clock.monotonic())
+    var market = copy state.market.value
+    had_quote = market.pull(slot)
+    state.publish(edit tx, market)
+    had_quote
+  })
 }
 
-fn State.publish(edit self, edit tx: shared_state.Tx) {
+pub fn quotes_of(desk: Str) -> List<Admission> {
+  shared_state.change(Shared, (state, tx) => {
+    state.expire(edit tx, Clock.monotonic())
+    state.market.quotes_of(desk)
+  })
+}
+
+pub fn snapshot(pairs: [Pair]) -> Snapshot {
+  shared_state.change(Shared, (state, tx) => state.snapshot(edit tx, pairs, Clock.monotonic()))
+}
+
+fn State.snapshot(edit self, edit tx: Tx, pairs: [Pair], now: MonotonicTime) -> Snapshot {
+  // Every price is made from the same quotes, and all of those are fresh.
+  claim every pair in pairs { result.crosses.has(pair) }
+  claim every pair, found in result.crosses {
+    if found is some(cross) { cross.is_right(pair, @market.live) }
+  }
+
+  claim every quote in @market.live { result.time < quote.expires }
+
+  @expire(edit tx, now)
+  var crosses = Map<Pair, Cross?>()
+  spec live = @market.live
+  for done, pair in pairs {
+    invariant @board.quotes.value == live
+    invariant every earlier in pairs[..done] { crosses.has(earlier) }
+    invariant every earlier, found in crosses {
+      if found is some(cross) { cross.is_right(earlier, live) }
+    }
+
+    crosses[pair] = @board.cross(pair)
+  }
+
+  Snapshot { version: @version, time: now, crosses }
+}
+
+fn State.expire(edit self, edit tx: Tx, now: MonotonicTime) {
+  claim every quote in @market.live { now < quote.expires }
+
+  if not @market.has_stale(now) { return }
+  var market = copy @market.value
+  market.expire(now)
+  prove every quote in market.live { market.has(quote) }
+  @publish(edit tx, market)
+}
+
+// Replaces the market, and wakes the screens if its live quotes are different.
+fn State.publish(edit self, edit tx: Tx, take market: Market) {
+  claim @market.live == (old market).live
+
+  @market = Frozen.of(market)
+  if @market.live == @board.quotes.value { return }
   @board = Board.new(copy @market.live)
   @version += 1
   tx.wake_all(quotes_changed)
@@ -60,31 +114,7 @@ fn State.publish(edit self, edit tx: shared_state.Tx) {
   }
 }
 
-pub fn submit(slot: Slot, prices: TwoWay, lifetime: Duration) -> Admission {
-  with_fresh_state(
-    (state, tx, now) => state.change_market(
-      edit tx,
-      market => market.submit(slot, prices, now + lifetime),
-    )
-  )
-}
-
-pub fn pull(slot: Slot) -> Bool {
-  with_fresh_state((state, tx, _) => state.change_market(edit tx, market => market.pull(slot)))
-}
-
-pub fn quotes_of(desk: Str) -> List<Admission> {
-  with_fresh_state((state, _, _) => state.market.quotes_of(desk))
-}
-
-pub fn snapshot(pairs: [Pair]) -> Snapshot {
-  with_fresh_state((state, _, now) => {
-    var crosses = Map<Pair, Cross?>()
-    for pair in pairs { crosses[pair] = state.board.cross(pair) }
-
-    Snapshot { version: state.version, time: now, crosses }
-  })
-}
+// ## Waiting
 
 pub fn next_batch_due(screen: Screen) -> MonotonicTime {
   shared_state.read(Shared, state => {
@@ -106,7 +136,9 @@ pub fn expire_on_time() {
   while not tasks.is_canceled() {
     due = next_expiry()
     _ = quotes_changed.wait_until(due - Clock.monotonic(), () => next_expiry() < due)
-    tasks.isolated(() => with_fresh_state((_, _, _) => {})) catch why {
+    tasks.isolated(
+      () => shared_state.change(Shared, (state, tx) => state.expire(edit tx, Clock.monotonic()))
+    ) catch why {
       Log.line("couldn't expire quotes: {why}")
       _ = tasks.sleep(1s)
     }
