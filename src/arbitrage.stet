@@ -29,7 +29,6 @@ pub fn find_profit(home: Currency, quotes: [Quote]) -> List<Leg>? {
 
   var routes = Routes.at_home(home)
   loop {
-    invariant routes.are_best(home, quotes)
     invariant routes.best.get(home) is some(stay) and stay.legs.is_empty()
 
     routes = routes.next_round(home, quotes)

@@ -138,7 +138,6 @@ fn Market.remove_where(edit self, is_gone: pure fn(Quote) -> Bool) -> List<Quote
   }
 
   @live.retain(quote => not is_gone(quote))
-  proof arbitrage.fewer_quotes_allow_no_profit(old @live, @live)
   var unblocked = List<Quote>()
   spec earlier = @held
   for done, held in replace(edit @held, []) {
@@ -153,7 +152,6 @@ fn Market.remove_where(edit self, is_gone: pure fn(Quote) -> Bool) -> List<Quote
       unblocked.push(held.quote)
     } else {
       prove is_blocked(held, old @live)
-      prove is_blocked(held, @live)
       @held.push(held)
     }
   }

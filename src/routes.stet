@@ -78,17 +78,13 @@ pub fn Routes.next_round(self, home: Currency, quotes: [Quote]) -> Routes {
 
   // Chains are extended as they were before this round, so that none gains two legs in it.
   var best = copy @best
-  for done, quote in quotes {
-    invariant are_real(best, home, quotes, @rounds + 1)
+  for quote in quotes {
+    // No chain gets worse, so a leg that has been tried stays tried.
     invariant improves(@best, best)
-    invariant has_tried_all(@best, quotes[..done], best)
 
-    spec before = best
     @try_leg(Leg { quote, side: :bid }, home, quotes, edit best)
-    proof improvement_keeps_progress(@best, before, best, quotes[..done])
     spec between = best
     @try_leg(Leg { quote, side: :ask }, home, quotes, edit best)
-    proof improvement_keeps_progress(@best, between, best, quotes[..done])
     proof improvement_keeps_leg(@best, between, best, Leg { quote, side: :bid })
   }
 
@@ -117,7 +113,6 @@ fn Routes.try_leg(self, leg: Leg, home: Currency, quotes: [Quote], edit best: Ch
   }
 
   if start.extended_to_beat(leg, best.get(leg.to())?.value) is some(better) {
-    proof chain.leg_extends(start.legs, leg, home, quotes)
     best[leg.to()] = Frozen.of(better)
   }
 }

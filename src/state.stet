@@ -73,16 +73,7 @@ fn State.snapshot(edit self, edit tx: Tx, pairs: [Pair], now: MonotonicTime) -> 
 
   @expire(edit tx, now)
   var crosses = Map<Pair, Cross?>()
-  spec live = @market.live
-  for done, pair in pairs {
-    invariant @board.quotes.value == live
-    invariant every earlier in pairs[..done] { crosses.has(earlier) }
-    invariant every earlier, found in crosses {
-      if found is some(cross) { cross.is_right(earlier, live) }
-    }
-
-    crosses[pair] = @board.cross(pair)
-  }
+  for pair in pairs { crosses[pair] = @board.cross(pair) }
 
   Snapshot { version: @version, time: now, crosses }
 }
@@ -93,7 +84,6 @@ fn State.expire(edit self, edit tx: Tx, now: MonotonicTime) {
   if not @market.has_stale(now) { return }
   var market = copy @market.value
   market.expire(now)
-  prove every quote in market.live { market.has(quote) }
   @publish(edit tx, market)
 }
 

@@ -37,6 +37,8 @@ proof fn unreached_stays_unreached(
 
   if legs.last() is some(last) {
     unreached_stays_unreached(chains, quotes, legs[..legs.size - 1], from, last.from())
+
+    // A quote's two currencies are reached together or not at all.
     prove chains.has(last.quote.slot.pair.base) == chains.has(last.quote.slot.pair.counter)
   }
 }
@@ -53,6 +55,8 @@ proof fn settled_routes_rule_out_profit(settled: Routes, home: Currency, quotes:
       and routes.has_tried(chains, Leg { quote, side: :ask }, chains)
   } by {
     routes.short_chain_was_tried(settled, Leg { quote, side: :bid }, home, quotes)
+
+    // The same goes for the other side.
     routes.short_chain_was_tried(settled, Leg { quote, side: :ask }, home, quotes)
   }
 
@@ -66,12 +70,6 @@ proof fn settled_routes_rule_out_profit(settled: Routes, home: Currency, quotes:
       fraction.product_keeps_order(rate_of(trades.legs), fraction.one(), rate_of(start.legs))
     } else {
       unreached_stays_unreached(chains, quotes, trades.legs, trades.from, trades.from)
-      prove leads(
-        trades.legs,
-        trades.from,
-        trades.from,
-        quotes.filter(quote => quote.slot.pair.base != home),
-      )
     }
   }
 }

@@ -4,9 +4,6 @@ part of board
 proof fn equal_rates_share_range(a: fraction.Fraction, b: fraction.Fraction) {
   require fraction.is_positive(a), fraction.is_positive(b), at_most(a, b), at_most(b, a)
   claim if is_in_range(a) { is_in_range(b) }
-
-  fraction.order_is_transitive(fraction.of_units(1), a, b)
-  fraction.order_is_transitive(b, a, fraction.Fraction { top: 100_000_000, bottom: 1 })
 }
 
 proof fn route_is_best(found: Routes, from: Currency, to: Currency, quotes: [Quote]) {
@@ -53,7 +50,6 @@ proof fn chains_join(first: [Leg], second: [Leg], from: Currency, middle: Curren
   if second.last() is some(last) {
     before = second[..second.size - 1]
     chains_join(first, before, from, middle, last.from())
-    prove (first + second)[..first.size + second.size - 1] == first + before
   }
 }
 

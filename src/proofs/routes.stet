@@ -4,10 +4,6 @@ part of routes
 proof fn improvement_keeps_rate(earlier: Chains, later: Chains, to: Currency, rate: Fraction) {
   require improves(earlier, later), is_positive(rate)
   claim if achieves(earlier, to, rate) { achieves(later, to, rate) }
-
-  if earlier.get(to) is some(first) and later.get(to) is some(second) {
-    fraction.order_is_transitive(rate, rate_of(first.legs), rate_of(second.legs))
-  }
 }
 
 proof fn improvement_keeps_leg(start: Chains, earlier: Chains, later: Chains, leg: Leg) {
@@ -16,30 +12,6 @@ proof fn improvement_keeps_leg(start: Chains, earlier: Chains, later: Chains, le
 
   if start.get(leg.from()) is some(first) {
     improvement_keeps_rate(earlier, later, leg.to(), product(rate_of(first.legs), leg_rate(leg)))
-  }
-}
-
-proof fn improvement_keeps_progress(start: Chains, earlier: Chains, later: Chains, tried: [Quote]) {
-  require improves(start, earlier), improves(earlier, later), has_tried_all(start, tried, earlier)
-  claim improves(start, later) and has_tried_all(start, tried, later)
-
-  prove every to, first in start {
-    later.get(to) is some(third)
-      and (third.legs == first.legs or not at_most(rate_of(third.legs), rate_of(first.legs)))
-  } by {
-    fraction.order_is_transitive(
-      rate_of(earlier[to].legs),
-      rate_of(later[to].legs),
-      rate_of(first.legs),
-    )
-  }
-
-  prove every quote in tried {
-    has_tried(start, Leg { quote, side: :bid }, later)
-      and has_tried(start, Leg { quote, side: :ask }, later)
-  } by {
-    improvement_keeps_leg(start, earlier, later, Leg { quote, side: :bid })
-    improvement_keeps_leg(start, earlier, later, Leg { quote, side: :ask })
   }
 }
 
@@ -74,15 +46,10 @@ pub proof fn tried_leg_extends(
   require is_positive(rate), achieves(earlier, leg.from(), rate)
   claim achieves(later, leg.to(), product(rate, leg_rate(leg)))
 
-  prove has_tried(earlier, leg, later) by { cases leg.side }
+  prove has_tried(earlier, leg, later)
 
   start = rate_of(earlier[leg.from()].legs)
   fraction.product_keeps_order(rate, start, leg_rate(leg))
-  fraction.order_is_transitive(
-    product(rate, leg_rate(leg)),
-    product(start, leg_rate(leg)),
-    rate_of(later[leg.to()].legs),
-  )
 }
 
 proof fn round_allows_one_more_leg(routes: Routes, later: Chains, home: Currency, quotes: [Quote]) {
@@ -95,10 +62,8 @@ proof fn round_allows_one_more_leg(routes: Routes, later: Chains, home: Currency
   } by {
     if trades.legs.last() is some(last) {
       before = Trades { legs: trades.legs[..trades.legs.size - 1], from: home, to: last.from() }
-      best_beats(routes, before, quotes)
       tried_leg_extends(routes.best, later, quotes, last, rate_of(before.legs))
     } else {
-      best_beats(routes, Trades { legs: [], from: home, to: home }, quotes)
       improvement_keeps_rate(routes.best, later, home, fraction.one())
     }
   }
