@@ -209,7 +209,8 @@ test "a screen may stay silent, and gets batches while it's partway through a li
     _ = write_bytes("sales", "pac", 10ms)
     _ = send("york", "quote EUR/USD 1 2 600000")
     expect listen("sales", 10ms) == lines(["batch 2", "price EUR/USD 1 2", "end"])
-    expect send("sales", "e 500") == "ok\n"
+    expect write_bytes("sales", "e 500\npac", 1s).bytes() == "ok\n"
+    expect send("sales", "e 600") == "ok\n"
 
     long = write_bytes("sales", "a".repeat(5000), 1s)
     expect long.bytes() == "error line_too_long\n" and long.is_closed()

@@ -95,6 +95,7 @@ def full_market():
     worth = [rng.randrange(1, 100_000) for _ in range(CURRENCIES)]
     every_pair = [(a, b) for a in range(CURRENCIES) for b in range(CURRENCIES) if a != b]
     rates = [[] for _ in worth]
+    last_quotes = {}
     with server("a full market and a full screen") as desks:
         for desk in desks:
             for base, counter in rng.sample(every_pair, QUOTES_PER_DESK):
@@ -103,6 +104,7 @@ def full_market():
                 ask = middle + middle // rng.randrange(1000, 9000) + 1
                 line = f"quote {pair(base, counter)} {decimal(bid)} {decimal(ask)} {HOUR}"
                 assert desk.ask(line)[0][0] == "live"
+                last_quotes[desk] = line
                 rates[base].append((counter, Fraction(bid, SCALE)))
                 rates[counter].append((base, Fraction(SCALE, ask)))
             assert len(desk.ask("quotes")) == QUOTES_PER_DESK + 2
@@ -117,6 +119,16 @@ def full_market():
             assert Fraction(line[2]) * SCALE == math.floor(best_rate(rates, base, counter) * SCALE)
             assert Fraction(line[3]) * SCALE == math.ceil(SCALE / best_rate(rates, counter, base))
             assert screen.ask(f"why {line[1]}")[0] == ["why", *line[1:4]]
+
+        # Each batch now takes longer than the screen's pace, but its requests are still answered.
+        assert screen.ask("pace 10") == [["ok"]]
+        desks[-1].send("\n".join([last_quotes[desks[-1]]] * 1000))
+        time.sleep(1)
+        screen.send("price EUR/USD")
+        while screen.read()[0][0] == "batch":
+            pass
+        next_id = int(desks[0].ask(last_quotes[desks[0]])[0][1])
+        assert next_id < DESKS * QUOTES_PER_DESK + 1000, "the answer waited for the quotes to stop"
 
 
 def longest_loop():
