@@ -18,3 +18,15 @@ SPEC.md is a brief, so these were decided here. Each is the owner's to change.
 5. When a quote behind a price on my screen expires, I'm sent a new price or a withdrawal at once, whatever my pace.
 6. When I ask why, I'm told the quotes that made the price on my screen.
 7. Only a desk can change its own quotes.
+
+## Other rules
+- A loop that only breaks even is allowed, and so is a quote whose bid equals its ask.
+- A desk's new quote retires its last one even if the new one is held back. EUR/USD and USD/EUR count as different pairs.
+- When a change frees several held quotes, a new quote is tried first, and then the held ones, oldest first. A desk isn't told when its quote goes live, but can see that with `quotes`.
+- A quote outlives its desk's connection. Its lifetime counts from when the server takes it, by a clock that changing the date doesn't move.
+- Of two chains with the same rate, the shorter is used.
+- A pair has no price if either side, once rounded, is outside the range of prices.
+- A screen also gets a batch at once if a quote behind its prices is pulled, or is replaced by one that's held back or has expired. If it's replaced by a live one, the screen hears at its own pace, or when the old quote would have expired if that's sooner.
+- A price is sent again when its quotes change, even if its numbers don't. An empty batch is never sent.
+- A client that's neither a desk nor watching anything is dropped after a minute's silence. Any client is dropped if it stalls for a minute partway through a line, or reads nothing for a minute while the server waits to write.
+- Quote ids start from 1 again after a restart.

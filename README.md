@@ -1,3 +1,79 @@
 # One set of currency prices
 
-A TCP server that derives cross rates from several desks' currency quotes. SPEC.md has the brief, and NOTES.md has the rules.
+A TCP server that takes several desks' currency quotes, and derives a price for any pair from the best chain of up to three fresh quotes on each side. It holds back a quote that would let someone profit by trading around a loop. Screens get their prices in coherent batches, each at its own pace, and a price is replaced or withdrawn as soon as a quote behind it expires.
+
+    stet build
+    DESK_TOKENS=london:london-0123456789abcdef tmp/main --listen 127.0.0.1:9000
+
+`DESK_TOKENS` lists a `name:token` for each desk, separated by commas. Use random tokens of 16 bytes or more. Screens don't sign in, and nothing is encrypted, so listen only on a trusted network. Nothing is saved, so desks quote again after a restart.
+
+## An example
+A desk connects, and sends the lines that are marked `>`.
+
+    > desk london-0123456789abcdef
+    ok london
+    > quote EUR/USD 1.0850 1.0852 30000
+    live 1
+    > quote USD/JPY 150.10 150.13 60000
+    live 2
+    > quote EUR/JPY 163.50 163.55 10000
+    held 3
+    loop sell EUR/JPY 163.5 london 3
+    loop buy USD/JPY 150.13 london 2
+    loop buy EUR/USD 1.0852 london 1
+    end
+
+Then a screen connects. Its second batch comes when the EUR/USD quote expires.
+
+    > pace 500
+    ok
+    > watch EUR/JPY JPY/EUR
+    ok
+    batch 1 2027-01-07T15:56:31.593Z
+    price EUR/JPY 162.8585 162.921076 29197
+    price JPY/EUR 0.0061379412 0.0061402998 29197
+    end
+    > why EUR/JPY
+    why EUR/JPY 162.8585 162.921076
+    bid sell EUR/USD 1.085 london 1
+    bid sell USD/JPY 150.1 london 2
+    ask buy USD/JPY 150.13 london 2
+    ask buy EUR/USD 1.0852 london 1
+    end
+    batch 2 2027-01-07T15:57:00.817Z
+    no_price EUR/JPY
+    no_price JPY/EUR
+    end
+
+## The protocol
+A request is one line of up to 4,096 bytes. Replies come in order, and a batch may come between any two. A message that begins with `batch`, `held`, `quotes` or `why` goes on until `end`.
+
+| Request | Reply |
+|-|-|
+| `desk TOKEN` | `ok NAME`. The next three need this first |
+| `quote PAIR BID ASK MS` | `live ID`, or `held ID` and the profitable loop. It replaces the desk's last quote for that pair, and lasts for MS milliseconds (1 to a day) |
+| `pull PAIR` | `ok`, once the desk's quote is removed |
+| `quotes` | The desk's own quotes, each as `quote ID PAIR BID ASK` and `live` or `held` |
+| `price PAIR` | `price PAIR BID ASK MS` or `no_price PAIR` |
+| `watch PAIR…` | `ok`, and then a batch with any pairs that are new |
+| `unwatch PAIR…` | `ok` |
+| `pace MS` | `ok`. It's the least time between ordinary batches, from 10 ms to a day, and starts as a second |
+| `why PAIR` | The price that this screen was last sent, and the trades behind its bid and its ask |
+
+- **A pair** is two codes of three capital letters. **A price** has up to ten decimal places, and is above 0 and at most 100,000,000.
+- **A batch** has a `price` or `no_price` line for each watched pair that has changed. Apply it as a whole, at `end`. Each price is good for MS milliseconds from the batch's time, so a screen that's behind or cut off can tell when to drop it.
+- **A trade** says whether the customer sells or buys the pair's first currency, and then gives the pair, the price, the desk and the quote's id.
+- **A refusal** is `error WORD`, and changes nothing. The words are `bad_pair`, `bad_price`, `bid_above_ask`, `bad_duration`, `not_a_desk`, `no_such_quote`, `not_watched`, `too_many_quotes` (100 for a desk), `too_many_currencies` (250 in all) and `too_many_pairs` (1,000 for a screen). After `bad_command`, `bad_token`, `try_later`, `line_too_long` or `full`, the connection is closed.
+
+## What's proved
+- No loop of trades through the live quotes makes a profit, however long it is. A quote is only held back while it would make such a loop.
+- Each side of a price comes from a real chain of up to three live quotes, and no other such chain is better. A pair has a price whenever its best chains' rates are in range.
+- A bid is its chain's exact rate rounded down to ten places, and an ask is rounded up. A bid is never above its ask.
+- The prices that are taken for a batch all come from one set of live quotes, none of which had expired at that moment. A watched pair is only left out of the batch if the screen has that same price, from the same quotes.
+- The time that a screen works out for its next batch is never after the expiry of a quote behind its prices. Sending the batch on time is only tested.
+- Making, pulling or expiring a quote neither adds nor removes any other quote.
+
+The rest is only tested: reading and writing the protocol, signing in, quotas, pace, the early batch after a quote is pulled, `why`, slow screens, and that the search for a loop ends. Holding and pricing are also compared with a brute-force model, and the built server's prices with Python's fractions.
+
+## Speed
+It runs on one core. With 200 quotes in 40 currencies, and 200 screens that each watch 30 pairs four times a second, it took about 3,000 quotes a second. With 2,000 quotes in 250 currencies, a batch of 1,000 pairs takes about 0.3 s, and replacing a quote that blocks 1,000 others took 0.6 s. Other clients wait meanwhile, even for a withdrawal.
