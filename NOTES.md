@@ -8,6 +8,7 @@ SPEC.md is a brief, so these were decided here. Each is the owner's to change.
 - **How short is a short chain?** Three quotes at most, which is enough for NOK/MXN by way of EUR and USD.
 - **Does a quoted pair always show its own quote?** No. A quote is a chain of one, and a longer chain wins a side if its price is better.
 - **Which wins, a screen's pace or an expiry?** The expiry. The screen gets a whole batch early.
+- **How far behind may a slow screen be?** By its own receive buffer, plus 8 KB and one batch. That can be many seconds (README.md has figures), and a withdrawal waits behind it. Only having screens acknowledge each batch would close that gap, and it would change the protocol, so it isn't done.
 - **Who may connect?** A desk needs a token. A screen needs none, and can see every desk's quotes, so listen only on a network that's trusted with them.
 
 ## Rules that must always hold
@@ -15,7 +16,7 @@ SPEC.md is a brief, so these were decided here. Each is the owner's to change.
 2. Each side of a price comes from the best chain of fresh quotes.
 3. Rounding never works against the bank: a bid is rounded down and an ask up, once, from the exact rate.
 4. After each batch, all that's on my screen comes from one moment's quotes, however slowly I read.
-5. When a quote behind a price on my screen expires, I'm sent a new price or a withdrawal at once, whatever my pace.
+5. When a quote behind a price on my screen expires, I'm sent a new price or a withdrawal at once, whatever my pace. If I'm behind with my reading, it's in the next batch that there's room for, and old batches don't pile up ahead of it.
 6. When I ask why, I'm told the quotes that made the price on my screen.
 7. Only a desk can change its own quotes.
 
@@ -27,6 +28,7 @@ SPEC.md is a brief, so these were decided here. Each is the owner's to change.
 - Of two chains with the same rate, the shorter is used.
 - A pair has no price if either side, once rounded, is outside the range of prices.
 - A screen also gets a batch at once if a quote behind its prices is pulled, or is replaced by one that's held back or has expired. If it's replaced by a live one, the screen hears at its own pace, or when the old quote would have expired if that's sooner.
+- While a screen is too far behind to be sent a batch, its requests are still carried out, and a `watch` still brings its batch at once.
 - A price is sent again when its quotes change, even if its numbers don't. An empty batch is never sent.
-- A client that's neither a desk nor watching anything is dropped after a minute's silence. Any client is dropped if it stalls for a minute partway through a line, or reads nothing for a minute while the server waits to write.
+- A client that's neither a desk nor watching anything is dropped after a minute's silence. Any client is dropped if it stalls for a minute partway through a line, or reads nothing for a minute while the server has a reply or a batch waiting for room.
 - Quote ids start from 1 again after a restart.

@@ -65,6 +65,11 @@ A request is one line of up to 4,096 bytes. Replies come in order, and a batch m
 - **A trade** says whether the customer sells or buys the pair's first currency, and then gives the pair, the price, the desk and the quote's id.
 - **A refusal** is `error WORD`, and changes nothing. The words are `bad_pair`, `bad_price`, `bid_above_ask`, `bad_duration`, `not_a_desk`, `no_such_quote`, `not_watched`, `too_many_quotes` (100 for a desk), `too_many_currencies` (250 in all) and `too_many_pairs` (1,000 for a screen). After `bad_command`, `bad_token`, `try_later`, `line_too_long` or `full`, the connection is closed.
 
+## Slow screens
+A screen that reads more slowly than its batches come is behind by whatever is on its way to it, and a withdrawal can't overtake that. The server keeps its own share small: it doesn't take a batch while more than 8 KB has yet to reach the screen's machine, so the screen skips the prices in between. But it can't see what's waiting unread in that machine's receive buffer, so **a slow screen can still be reading prices that have expired.**
+
+A screen that watched 56 busy pairs at `pace 10`, and read 20 kB a second, stayed about 7 s behind with Linux's usual 128 KB buffer, and 0.7 s behind with `SO_RCVBUF` set to 4,096. Linux may grow a buffer to megabytes if it isn't set. So choose a pace that you can read, set a small buffer, and drop each price when its MS is up. The 8 KB limit needs a system that reports unacknowledged bytes, as Linux and macOS do.
+
 ## What's proved
 - No loop of trades through the live quotes makes a profit, however long it is. A quote is only held back while it would make such a loop.
 - Each side of a price comes from a real chain of up to three live quotes, and no other such chain is better. A pair has a price whenever its best chains' rates are in range.

@@ -260,6 +260,38 @@ test "a screen that stops reading delays nobody, and then catches up in coherent
   })
 }
 
+// Sends a screen more than the network holds, so that it's still owed USD/JPY at 30 and 999.
+fn fall_behind(screen: Str) {
+  watch = peg_to_dollar(100)
+  _ = send("york", "quote USD/JPY 1 999 600000")
+  _ = send(screen, "pace 10\n{watch}")
+  for bid in 2..=30 { _ = send("york", "quote USD/JPY {bid} 999 600000") }
+}
+
+test "a screen that's behind is told of a withdrawal as soon as it reads again" {
+  with_server(() => {
+    fall_behind("sales")
+    expect send("york", "pull USD/JPY") == "ok\n"
+    wait(50s)
+    last_batch = listen("sales", 100ms).split_text("batch ").last() else ""
+    expect last_batch.count("no_price") == 100
+  })
+}
+
+test "a screen that reads nothing for a minute is dropped, but not one that reads now and then" {
+  with_server(() => {
+    fall_behind("sales")
+    for _ in 0..3 {
+      wait(50s)
+      expect not write_bytes("sales", "", 1s).is_closed()
+      fall_behind("sales")
+    }
+
+    wait(61s)
+    expect write_bytes("sales", "", 1s).is_closed()
+  })
+}
+
 test "batches are coherent while desks quote and screens join at the same time" {
   with_server(() => {
     watch = peg_to_dollar(3)

@@ -16,7 +16,7 @@ pub type Screen {
   pub readonly watched: List<Pair> = [],
   pub readonly shown: Snapshot,
   pub readonly batch_count: Int = 0,
-  has_new_pairs: Bool = false,
+  pub readonly has_new_pairs: Bool = false,
 }
 
 pub fn Screen.new() -> Screen {

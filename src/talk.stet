@@ -4,6 +4,7 @@ import tasks
 import server/auth_throttle
 import server/config { Tokens }
 import server/listener
+import ./backlog { Backlog, max_stall }
 import ./quote { Slot }
 import ./reply
 import ./request { DeskRequest, Refusal, Request }
@@ -11,19 +12,21 @@ import ./screen { Screen }
 import ./state
 
 const max_line_size = 4096
+const never_woken = tasks.Notify.new()
 
 pub const options: listener.Options = listener.Options {
   shutdown_timeout: 4s,
   read_timeout: 60s,  // Even a client that may be silent has to finish a line that it has begun.
+  write_timeout: max_stall,
   files_per_connection: 0,
   memory_per_connection: 1 << 20,  // A screen keeps the quotes behind each price that it shows.
 }
 
 // What the server knows about one client. `desk` is set once it has signed in.
-type Session { desk: Text? = none, screen: Screen }
+type Session { desk: Text? = none, screen: Screen, backlog: Backlog }
 
 pub fn handle_connection(edit connection: listener.Connection, tokens: Tokens) {
-  var session = Session { screen: Screen.new() }
+  var session = Session { screen: Screen.new(), backlog: Backlog.new() }
   loop {
     connection.mark_idle()  // A shutdown doesn't wait for a connection that is between requests.
 
@@ -31,8 +34,8 @@ pub fn handle_connection(edit connection: listener.Connection, tokens: Tokens) {
     if not tasks.yield_now() { fail listener.EndReason.draining }
 
     if not session.screen.watched.is_empty() {
-      send_batch_if_due(edit connection, edit session.screen)
-      if not wait_for_line_or_batch(edit connection, session.screen) { continue }
+      can_read = update_screen(edit connection, edit session.screen, edit session.backlog)
+      if not can_read { continue }
     }
 
     line = connection.read_line(max_line_size)
@@ -45,8 +48,27 @@ pub fn handle_connection(edit connection: listener.Connection, tokens: Tokens) {
   }
 }
 
-fn send_batch_if_due(edit connection: listener.Connection, edit screen: Screen) {
-  if Clock.monotonic() < state.next_batch_due(screen) { return }
+// Sends a batch if one is due, and then waits. Returns true if a line can be read without waiting,
+// and false if a batch may be due.
+fn update_screen(
+  edit connection: listener.Connection,
+  edit screen: Screen,
+  edit backlog: Backlog,
+) -> Bool {
+  if Clock.monotonic() >= state.next_batch_due(screen) {
+    // The batch for a `watch` is part of its reply, and the next request may be a `why` about it.
+    if not screen.has_new_pairs and backlog.delay(connection.socket) is some(delay) {
+      event = connection.wait_for_more_input_or(never_woken, delay, () => false)
+      return event is :input and has_line(connection)
+    }
+
+    send_batch(edit connection, edit screen)
+  }
+
+  wait_for_line_or_batch(edit connection, screen)
+}
+
+fn send_batch(edit connection: listener.Connection, edit screen: Screen) {
   date = Clock.now()
   changed = screen.show(state.snapshot(screen.watched))
   if changed.is_empty() { return }
@@ -55,7 +77,6 @@ fn send_batch_if_due(edit connection: listener.Connection, edit screen: Screen) 
   connection.mark_idle()
 }
 
-// Returns true if a line can be read without waiting, and false if a batch may be due.
 fn wait_for_line_or_batch(edit connection: listener.Connection, screen: Screen) -> Bool {
   due = state.next_batch_due(screen)
   event = connection.wait_for_more_input_or(
@@ -64,9 +85,12 @@ fn wait_for_line_or_batch(edit connection: listener.Connection, screen: Screen) 
     () => state.next_batch_due(screen) < due,
   )
 
-  // Input that's too long for a line counts too, so that reading it fails. The 1 allows for a CR.
-  event is :input
-    and (connection.buffered().has('\n') or connection.buffered_size() > max_line_size + 1)
+  event is :input and has_line(connection)
+}
+
+// Input that's too long for a line counts too, so that reading it fails. The 1 allows for a CR.
+fn has_line(connection: listener.Connection) -> Bool {
+  connection.buffered().has('\n') or connection.buffered_size() > max_line_size + 1
 }
 
 fn Session.run(
