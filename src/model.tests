@@ -1,20 +1,36 @@
 // Compares the market and its prices with a slow model that tries every chain and every loop. The
 // model is written from SPEC.md and NOTES.md, and calls none of the real code.
+import big { Nat }
 import random
 import ./board { Board }
-import ./helpers { at, pair, two_way }
+import ./chain { Leg }
+import ./helpers { at, pair }
 import ./market { Market }
-import ./quote { Slot }
+import ./quote { Amount, Slot, TwoWay }
 
 const codes = ["AAA", "BBB", "CCC", "DDD", "EEE", "FFF"]
+const one = 10_000_000_000
+const highest_price = 100_000_000 * one
 
-// Currencies are positions in `codes`, prices are in tenths, and times are in seconds.
-data Offer { id: Int, desk: Int, base: Int, counter: Int, bid: Int, ask: Int, until: Int }
+// Currencies are positions in `codes`, prices are in units of the tenth decimal place, and times
+// are in seconds.
+pub data Place { desk: Int, base: Int, counter: Int }
+pub data Offer { id: Int, place: Place, bid: Int, ask: Int, until: Int }
+
+// A customer sells an offer's base currency, or buys it.
+pub data Trade { offer: Offer, is_sale: Bool }
 
 // A way to turn `paid` of one currency into `got` of another.
-data Trip { paid: Int, got: Int }
+pub data Trip { trades: List<Trade>, paid: Nat, got: Nat }
 
-type Model { live: List<Offer> = [], held: List<Offer> = [] }
+// A pair's bid and ask, and all the trips that could be behind each.
+pub data Pricing { bid: Int, ask: Int, selling: List<Trip>, buying: List<Trip> }
+
+pub data Model { live: List<Offer> = [], held: List<Offer> = [] }
+
+pub fn pair_name(base: Int, counter: Int) -> Text { "{codes[base]}/{codes[counter]}" }
+
+fn nat(n: Int) -> Nat { Nat.from_u64(u64(n)) }
 
 // Lists every way to get from one currency to another in 1 to `legs` trades, without passing
 // through a currency twice.
@@ -22,18 +38,23 @@ fn trips(offers: [Offer], from: Int, to: Int, legs: Int, passed: [Int] = []) -> 
   var found = List<Trip>()
   if legs == 0 { return found }
   for offer in offers {
-    if offer.base != from and offer.counter != from { continue }
-    (next, paid, got) = if offer.base == from {
-      (offer.counter, 10, offer.bid)
+    if offer.place.base != from and offer.place.counter != from { continue }
+    trades: List<Trade> = [Trade { offer, is_sale: offer.place.base == from }]
+    (next, paid, got) = if offer.place.base == from {
+      (offer.place.counter, one, offer.bid)
     } else {
-      (offer.base, offer.ask, 10)
+      (offer.place.base, offer.ask, one)
     }
 
     if next == to {
-      found.push(Trip { paid, got })
+      found.push(Trip { trades, paid: nat(paid), got: nat(got) })
     } else if not passed.has(next) {
       for rest in trips(offers, next, to, legs - 1, passed + [from]) {
-        found.push(Trip { paid: paid * rest.paid, got: got * rest.got })
+        found.push(Trip {
+          trades: trades + rest.trades,
+          paid: rest.paid.mul(nat(paid)),
+          got: rest.got.mul(nat(got)),
+        })
       }
     }
   }
@@ -41,16 +62,21 @@ fn trips(offers: [Offer], from: Int, to: Int, legs: Int, passed: [Int] = []) -> 
   found
 }
 
+// Lists the trips from `home` and back that end with more than they began with.
+pub fn profits(offers: [Offer], home: Int) -> List<Trip> {
+  trips(offers, home, home, codes.size).filter(trip => trip.got.compare(trip.paid) > 0)
+}
+
 fn allows_profit(offers: [Offer]) -> Bool {
   for home in 0..codes.size {
-    if trips(offers, home, home, codes.size).any(trip => trip.got > trip.paid) { return true }
+    if not profits(offers, home).is_empty() { return true }
   }
 
   false
 }
 
 // Removes some offers, and then tries the new ones and all that are held, oldest first.
-fn Model.change(edit self, added: [Offer], is_gone: fn(Offer) -> Bool) {
+pub fn Model.change(edit self, added: [Offer], is_gone: fn(Offer) -> Bool) {
   @live.retain(offer => not is_gone(offer))
   waiting = added + @held.filter(offer => not is_gone(offer)).sorted_by(offer => offer.id)
   @held.clear()
@@ -59,14 +85,78 @@ fn Model.change(edit self, added: [Offer], is_gone: fn(Offer) -> Bool) {
   }
 }
 
-// The bid and the ask, in units of the tenth decimal place.
-fn Model.price(self, base: Int, counter: Int) -> (Int, Int)? {
-  bids = trips(@live, base, counter, 3).map(trip => trip.got * 10_000_000_000 / trip.paid)
-  asks = trips(@live, counter, base, 3).map(trip => (trip.paid * 10_000_000_000).ceil_div(trip.got))
-  (try bids.max(), try asks.min())
+// Of two trips with the same rate, the shorter one wins.
+fn Trip.beats(self, other: Trip) -> Bool {
+  order = @got.mul(other.paid).compare(other.got.mul(@paid))
+  order > 0 or (order == 0 and @trades.size < other.trades.size)
 }
 
-fn tenths(count: Int) -> Text { "{count / 10}.{count % 10}" }
+fn Model.best_trips(self, from: Int, to: Int) -> List<Trip> {
+  all = trips(@live, from, to, 3)
+  all.filter(trip => not all.any(other => other.beats(trip)))
+}
+
+// Returns `top / bottom` as a price, or none if it's out of range.
+fn rounded(top: Nat, bottom: Nat, is_up: Bool) -> Int? {
+  division = try top.mul(nat(one)).div_rem(bottom)
+  if division.quotient.compare(nat(highest_price)) > 0 { return none }
+  carry = if is_up and not division.remainder.is_zero() { 1 } else { 0 }
+  units = Int(try division.quotient.to_u64()) + carry
+  if 1 <= units <= highest_price { units } else { none }
+}
+
+pub fn Model.price(self, base: Int, counter: Int) -> Pricing? {
+  selling = @best_trips(base, counter)
+  buying = @best_trips(counter, base)
+  sale = try selling.first()
+  purchase = try buying.first()
+  bid = try rounded(sale.got, sale.paid, is_up: false)
+  ask = try rounded(purchase.paid, purchase.got, is_up: true)
+  Pricing { bid, ask, selling, buying }
+}
+
+// ## Drawing offers
+
+// Prices in tenths near 1 often conflict, and often tie. Wide ones use all ten places, reach both
+// ends of the range, and may conflict by just one unit.
+pub type Spread = tenths | wide
+
+// `worth` says what each currency is worth, which its wide prices stay near.
+pub type Dealer { pub rng: random.Rng, spread: Spread, worth: List<Int>, last_id: Int = 0 }
+
+pub fn Dealer.new(seed: u32, spread: Spread, currencies: Int) -> Dealer {
+  var rng = random.new(seed)
+  worth = List.filled_by(currencies, _ => (1 + rng.below(999)) * Int(10).pow(rng.below(10)))
+  Dealer { rng, spread, worth }
+}
+
+pub fn Dealer.place(edit self) -> Place {
+  base = @rng.below(@worth.size)
+  counter = (base + 1 + @rng.below(@worth.size - 1)) % @worth.size
+  Place { desk: @rng.below(2), base, counter }
+}
+
+pub fn Dealer.offer(edit self, place: Place, until: Int) -> Offer {
+  (middle, step) = match @spread {
+    :tenths => (one, one / 10)
+    :wide => {
+      fair = Int(min(i128(@worth[place.base]) * one / @worth[place.counter], highest_price))
+      (fair, if @rng.below(2) == 0 { 1 } else { 1 + fair / 1000 })
+    }
+  }
+
+  bid = (middle + (@rng.below(4) - 2) * step).clamp(1, highest_price)
+  ask = min(bid + @rng.below(4) * step, highest_price)
+  @last_id += 1
+  Offer { id: @last_id, place, bid, ask, until }
+}
+
+// ## The test
+
+fn is_one_of(legs: [Leg], allowed: [Trip]) -> Bool {
+  made = legs.map(leg => (leg.quote.id, leg.side is :bid))
+  allowed.any(trip => trip.trades.map(trade => (trade.offer.id, trade.is_sale)) == made)
+}
 
 fn expect_agreement(market: Market, model: Model) {
   expect market.live.map(quote => quote.id).sorted() == model.live.map(offer => offer.id).sorted()
@@ -77,49 +167,41 @@ fn expect_agreement(market: Market, model: Model) {
   for base in 0..codes.size {
     for counter in 0..codes.size {
       if base == counter { continue }
-      cross = board.cross(pair("{codes[base]}/{codes[counter]}"))
+      cross = board.cross(pair(pair_name(base, counter)))
+      expected = model.price(base, counter)
       expect cross.map(found => (found.prices.bid.units, found.prices.ask.units))
-        == model.price(base, counter)
+        == expected.map(pricing => (pricing.bid, pricing.ask))
+      if cross is some(found) and expected is some(pricing) {
+        expect is_one_of(found.bid_legs, pricing.selling)
+        expect is_one_of(found.ask_legs, pricing.buying)
+      }
     }
   }
 }
 
 test "the market and its prices agree with the model" (seed: u32) {
-  var rng = random.new(seed), market = Market.new(), model = Model {}, now = 0, last_id = 0
+  var dealer = Dealer.new(seed, each(Spread.all), codes.size)
+  var market = Market.new(), model = Model {}, now = 0
   for _ in 0..30 {
-    desk = rng.below(2)
-    base = rng.below(codes.size)
-    counter = (base + 1 + rng.below(codes.size - 1)) % codes.size
-    slot = Slot { desk: "desk{desk}", pair: pair("{codes[base]}/{codes[counter]}") }
-    in_slot = (model.live + model.held).filter(
-      offer => (offer.desk, offer.base, offer.counter) == (desk, base, counter)
-    )
-    match rng.below(6) {
+    place = dealer.place()
+    slot = Slot { desk: "desk{place.desk}", pair: pair(pair_name(place.base, place.counter)) }
+    match dealer.rng.below(6) {
       0 => {
         now += 1
         market.expire(at(now))
         model.change([], offer => offer.until <= now)
       }
       1 => {
-        expect market.pull(slot) == not in_slot.is_empty()
-        model.change([], offer => in_slot.has(offer))
+        expect market.pull(slot) == (model.live + model.held).any(offer => offer.place == place)
+        model.change([], offer => offer.place == place)
       }
       else => {
-        // Prices near 1 often conflict, and often tie.
-        last_id += 1
-        bid = 8 + rng.below(4)
-        added = Offer {
-          id: last_id,
-          desk,
-          base,
-          counter,
-          bid,
-          ask: bid + rng.below(4),
-          until: now + 1 + rng.below(4),
-        }
-
-        _ = market.submit(slot, two_way(tenths(bid), tenths(added.ask)), at(added.until))
-        model.change([added], offer => in_slot.has(offer))
+        until = now + 1 + dealer.rng.below(4)
+        added = dealer.offer(place, until)
+        prices = TwoWay { bid: Amount.units(added.bid), ask: Amount.units(added.ask) }
+        admission = market.submit(slot, prices, at(until))
+        model.change([added], offer => offer.place == place)
+        expect (admission is :live(_)) == model.live.has(added)
       }
     }
 
