@@ -9,12 +9,12 @@ import ./helpers { nth_pair }
 
 with scenarios
 
-const desks = ["london", "tokyo", "york"]
+pub const desks = ["london", "tokyo", "york"]
 
 fn token_of(desk: Str) -> Text { "{desk}-0123456789abcdef" }
 
 // Starts the server, signs each desk in on a connection of that name, and runs `scenario`.
-fn with_server(scenario: fn()) {
+pub fn with_server(scenario: fn()) {
   tokens = desks.map(desk => "{desk}:{token_of(desk)}").join(",")
   scenarios.run(main, settings: ["--listen", "127.0.0.1:8090", "DESK_TOKENS={tokens}"], () => {
     for desk in desks { expect send(desk, "desk {token_of(desk)}") == "ok {desk}\n" }
@@ -25,7 +25,7 @@ fn with_server(scenario: fn()) {
 
 // Sends a line on the named connection, which stays open, and returns the reply. That takes about
 // 100 ms.
-fn send(connection: Str, line: Str) -> Text {
+pub fn send(connection: Str, line: Str) -> Text {
   write_bytes(connection, "{line}\n", 1s).bytes().utf8_lossy()
 }
 

@@ -1,0 +1,282 @@
+// Has desks and screens take drawn steps on the real main, and checks all that each is sent against
+// the model in model.tests.
+//
+// Just one thing happens in each second: a request in the even ones, and at most one expiry in the
+// odd ones. So a screen gets one batch a second at most, and it's known which quotes made it.
+import tasks
+import time
+import server/scenarios
+import ./main { desks, send, with_server }
+import ./model { Dealer, Model, Offer, Place, Spread, Trade, pair_name, profits }
+
+with scenarios
+
+const currencies = 4
+const paces = [0, 2, 5, 3600]  // in seconds
+
+// A request takes 1 ms to about 2 ms to cross the simulated network, so that's how far the server's
+// times are from the whole seconds. A sleep may add another.
+const max_delay = 4ms
+
+// When each second's batches are read. One that waited for its pace has drifted by less than this.
+const read_after = 200ms
+
+// ## What the model says should be sent
+
+fn decimal(units: Int) -> Text {
+  "{units / 10_000_000_000}.{(units % 10_000_000_000).zero_pad(10)}".without_trailing_zeros()
+}
+
+fn Place.pair(self) -> Text { pair_name(@base, @counter) }
+
+fn Offer.terms(self) -> Text { "{@place.pair()} {decimal(@bid)} {decimal(@ask)}" }
+
+fn trade_lines(label: Str, trades: [Trade]) -> Text {
+  var text = ""
+  for Trade { offer, is_sale } in trades {
+    (action, price) = if is_sale { ("sell", offer.bid) } else { ("buy", offer.ask) }
+    source = "{desks[offer.place.desk]} {offer.id}"
+    text.add("{label} {action} {offer.place.pair()} {decimal(price)} {source}\n")
+  }
+
+  text
+}
+
+// A pair as a screen shows it: its line in a batch, without the time left, the reply to `why`, and
+// the offers behind it.
+data View { line: Text, why: Text, offers: List<Offer> }
+
+// Lists the right ways to show a pair. There are several if chains tie.
+fn views(market: Model, base: Int, counter: Int) -> List<View> {
+  pair = pair_name(base, counter)
+  pricing = market.price(base, counter)
+    else return [View { line: "no_price {pair}", why: "why {pair}\nend\n", offers: [] }]
+  terms = "{pair} {decimal(pricing.bid)} {decimal(pricing.ask)}"
+  pricing.selling.flat_map(sale => pricing.buying.map(purchase => View {
+    line: "price {terms}",
+    why: "why {terms}\n{trade_lines("bid", sale.trades)}{trade_lines("ask", purchase.trades)}end\n",
+    offers: (sale.trades + purchase.trades).map(trade => trade.offer),
+  }))
+}
+
+// `now` is in seconds since `start`, and `views` has the right ways to show each pair at that time.
+// `expiries` includes those of offers that have been replaced, which a screen may still show.
+data World {
+  start: Moment,
+  now: Int = 0,
+  market: Model,
+  views: Map<Text, List<View>> = Map(),
+  expiries: Set<Int> = Set(),
+}
+
+fn World.change(edit self, added: [Offer], is_gone: fn(Offer) -> Bool) {
+  @market.change(added, offer => is_gone(offer))
+  for base in 0..currencies {
+    for counter in 0..currencies {
+      if base != counter {
+        @views[pair_name(base, counter)] = views(@market, base, counter)
+      }
+    }
+  }
+}
+
+fn World.offers(self) -> List<Offer> { @market.live + @market.held }
+
+// Whether an offer has expired, or its desk has no live one in its place.
+fn World.has_lost(self, offer: Offer) -> Bool {
+  offer.until <= @now or not @market.live.any(live => live.place == offer.place)
+}
+
+// Whether this line shows that view, and says that it lasts until its first offer expires.
+fn World.says(self, line: Str, view: View, sent: Moment) -> Bool {
+  until = view.offers.map(offer => offer.until).min() else return line == view.line
+  left = line.strip_prefix("{view.line} ")?.to_int() else return false
+  -max_delay <= sent + left * 1ms - (@start + until * 1s) <= max_delay
+}
+
+// Splits what a connection received into whole messages.
+fn messages(received: Str) -> List<Text> {
+  var found = List<Text>(), is_open = false
+  for line in received.lines() {
+    if is_open { found[found.size - 1].add("{line}\n") } else { found.push("{line}\n") }
+    is_open = line != "end" and (is_open or line.cut(' ').0 is "batch" | "held" | "quotes" | "why")
+  }
+
+  found
+}
+
+// ## Desks
+
+fn World.quote(edit self, offer: Offer) {
+  @change([offer], other => other.place == offer.place)
+  allowed: List<Text> = if @market.live.has(offer) {
+    ["live {offer.id}\n"]
+  } else {
+    profits(@market.live + [offer], offer.place.base)
+      .map(trip => "held {offer.id}\n{trade_lines("loop", trip.trades)}end\n")
+  }
+
+  expect allowed.has(@ask(offer.place, "quote {offer.terms()} {(offer.until - @now) * 1000}"))
+}
+
+fn World.pull(edit self, place: Place) {
+  had_offer = @offers().any(offer => offer.place == place)
+  @change([], offer => offer.place == place)
+  expect @ask(place, "pull {place.pair()}")
+    == if had_offer { "ok\n" } else { "error no_such_quote\n" }
+}
+
+// Returns the reply to a desk's request, and checks the desk's quotes and the pair's price after
+// it.
+fn World.ask(self, place: Place, request: Str) -> Text {
+  received = send(desks[place.desk], "{request}\nquotes\nprice {place.pair()}")
+  [reply, listed, price] = messages(received) else panic("expected three replies: {received}")
+  expected = @offers()
+    .filter(offer => offer.place.desk == place.desk)
+    .map(
+      offer => "quote {offer.id} {offer.terms()} {if @market.live.has(offer) { "live" } else { "held" }}"
+    )
+  expect listed.lines().map(line => "{line}").sorted() == (expected + ["quotes", "end"]).sorted()
+  expect @views[place.pair()].any(view => @says(price.trim(), view, @start + @now * 1s))
+  reply
+}
+
+// ## Screens
+
+// What a screen has asked for and been sent. A pair that's watched has no view until its first
+// batch.
+type Mirror {
+  name: Text,
+  pace: Int = 0,
+  watched: Set<Text> = Set(),
+  shown: Map<Text, View> = Map(),
+  unread: Text = "",
+  batch_count: Int = 0,
+  last_batch: Int = 0,
+  last_current: Int = 0,  // when all that it showed was last up to date
+}
+
+fn Mirror.request(edit self, line: Str) {
+  @unread = send(@name, line).strip_prefix("ok\n") else panic("{line} was refused")
+}
+
+// The extra milliseconds put a batch that waited for its pace after that second's event.
+fn Mirror.set_pace(edit self, seconds: Int) {
+  @pace = seconds
+  @request("pace {max(seconds * 1000 + 3, 10)}")
+}
+
+fn Mirror.watch(edit self, pairs: [Text]) {
+  @watched.extend(pairs)
+  @request("watch {pairs.join(" ")}")
+}
+
+fn Mirror.unwatch(edit self, pairs: [Text]) {
+  @watched.retain(pair => not pairs.has(pair))
+  @shown.retain((pair, _) => not pairs.has(pair))
+  @request("unwatch {pairs.join(" ")}")
+}
+
+// Whether the screen has to get a batch at once, whatever its pace.
+fn Mirror.is_owed_a_batch(self, world: World) -> Bool {
+  @shown.size < @watched.size
+    or @shown.any((_, view) => view.offers.any(offer => world.has_lost(offer)))
+}
+
+// Reads this second's batch, if there is one, and asks why of every pair.
+fn Mirror.check(edit self, world: World) {
+  pairs = world.views.keys()
+  questions = pairs.map(pair => "why {pair}").join("\n")
+  var replies = messages(replace(edit @unread, "") + send(@name, questions))
+  if replies[0].starts_with("batch ") {
+    expect @is_owed_a_batch(world) or world.now - @last_batch >= @pace
+    batch = replies.remove(0)
+    @apply(batch, Map.of_pairs(List.filled_by(pairs.size, n => (pairs[n], replies[n]))), world)
+  } else {
+    expect not @is_owed_a_batch(world)
+  }
+
+  expect replies.join("")
+    == pairs.map(pair => @shown.get(pair)?.why else "error not_watched\n").join("")
+  if @shown.all((pair, view) => world.views[pair].has(view)) {
+    @last_current = world.now
+  } else {
+    expect world.now - @last_current < @pace
+  }
+}
+
+// A batch has to bring the whole screen up to date, and to have a line for just the pairs that need
+// one. `whys` has the screen's answers to `why` afterward, which tell tied chains apart.
+fn Mirror.apply(edit self, batch: Str, whys: Map<Text, Text>, world: World) {
+  lines = batch.lines()
+  ["batch", number, date] = lines[0].words().list() else panic("that isn't a batch")
+  sent = time.parse(date) else panic("that isn't a time")
+  @batch_count += 1
+  @last_batch = world.now
+  expect number.to_int() == @batch_count
+  expect 0ms
+    <= sent - (world.start + world.now * 1s)
+    <= if @is_owed_a_batch(world) { max_delay } else { read_after }
+
+  var changed = 0
+  for pair in copy @watched {
+    view = world.views[pair].first_where(each => each.why == whys[pair])
+      else panic("this isn't the price of the moment: {whys[pair]}")
+    if @shown.get(pair) != view {
+      expect lines.any(line => world.says(line, view, sent))
+      changed += 1
+    }
+
+    @shown[pair] = view
+  }
+
+  expect changed > 0 and lines.size == changed + 2
+}
+
+// ## The test
+
+fn take_step(edit dealer: Dealer, edit world: World, edit screen: Mirror) {
+  // Half of the desks' steps are on a quote that's there already.
+  offers = world.offers()
+  place = if dealer.rng.below(2) == 0 and dealer.rng.choice(offers) is some(offer) {
+    offer.place
+  } else {
+    dealer.place()
+  }
+
+  count = 1 + dealer.rng.below(4)
+  pairs = List.filled_by(count, _ => dealer.place().pair())
+  match dealer.rng.below(12) {
+    0 | 1 => screen.watch(pairs)
+    2 => screen.unwatch(pairs)
+    3 => screen.set_pace(paces[dealer.rng.below(paces.size)])
+    4 => world.pull(place)
+    else => {
+      var until = world.now + 1 + 2 * dealer.rng.below(15)
+      while not world.expiries.add(until) { until += 2 }
+      world.quote(dealer.offer(place, until))
+    }
+  }
+}
+
+test "what desks and screens are sent agrees with the model" (seed: u32, spread: Spread) {
+  with_server(() => {
+    var dealer = Dealer.new(seed, spread, currencies)
+    var screens = [Mirror { name: "first" }, Mirror { name: "second" }]
+    for edit screen in screens { screen.set_pace(paces[dealer.rng.below(paces.size)]) }
+
+    var world = World { start: Clock.now(), market: Model {} }
+    for now in 0..80 {
+      _ = tasks.sleep(world.start + now * 1s - Clock.now())
+      world.now = now
+      world.change([], offer => offer.until <= now)
+      if now % 2 == 0 {
+        chosen = dealer.rng.below(2)
+        take_step(edit dealer, edit world, edit screens[chosen])
+      }
+
+      _ = tasks.sleep(world.start + now * 1s + read_after - Clock.now())
+      for edit screen in screens { screen.check(world) }
+    }
+  })
+}
