@@ -67,6 +67,22 @@ test "a refused quote leaves the last one in place" {
   })
 }
 
+test "a quote that's over a quota is refused by that name, and changes nothing" {
+  with_server(() => {
+    // The desks use up 249 currencies besides the dollar.
+    for n, desk in desks {
+      pairs = List.filled_by(min(100, 249 - n * 100), at => nth_pair(n * 100 + at))
+      replies = send(desk, pairs.map(pair => "quote {pair} 1 2 60000").join("\n"))
+      expect replies.count("live") == pairs.size
+    }
+
+    expect send("london", "quote AAA/AAB 0.5 2 60000") == "error too_many_quotes\n"
+    expect send("york", "quote EUR/USD 1 2 60000") == "error too_many_currencies\n"
+    expect untimed(send("york", "price AAA/USD\nprice EUR/USD\nquote AAA/AAB 0.5 2 60000"))
+      == lines(["price AAA/USD 1 2", "no_price EUR/USD", "live 250"])
+  })
+}
+
 test "a desk can pull its own quote, but not another's" {
   with_server(() => {
     expect send("london", "quote EUR/USD 1.08 1.09 60000") == "live 1\n"
@@ -288,6 +304,34 @@ test "a screen that reads nothing for a minute is dropped, but not one that read
     }
 
     wait(61s)
+    expect write_bytes("sales", "", 1s).is_closed()
+  })
+}
+
+// The simulated network has no unacknowledged bytes, so this reports some at the next few polls.
+// test/slow_screen.py has real ones.
+fn report_backlog(polls: Int) {
+  for _ in 0..polls { Net.unacked_bytes.answer_next(10_000) }
+}
+
+test "a batch waits for a backlog to clear, and then has the prices of that moment" {
+  with_server(() => {
+    _ = send("york", "quote EUR/USD 1 9 60000")
+    _ = send("sales", "pace 10\nwatch EUR/USD")
+    report_backlog(polls: 40)  // That's a little over a second.
+    _ = send("york", "quote EUR/USD 2 9 60000")
+    expect send("sales", "why EUR/USD").starts_with("why EUR/USD 1 9\n")
+    _ = send("york", "quote EUR/USD 3 9 60000")
+    expect listen("sales", 2s) == lines(["batch 2", "price EUR/USD 3 9", "end"])
+  })
+}
+
+test "a screen is dropped once its backlog hasn't moved for a minute" {
+  with_server(() => {
+    _ = send("sales", "pace 10\nwatch EUR/USD")
+    report_backlog(polls: 1300)
+    _ = send("york", "quote EUR/USD 1 2 600000")
+    expect not write_bytes("sales", "", 59s).is_closed()
     expect write_bytes("sales", "", 1s).is_closed()
   })
 }
