@@ -47,3 +47,8 @@ pub proof fn fewer_quotes_allow_no_profit(quotes: [Quote], fewer: [Quote]) {
   require allow_no_profit(quotes), every quote in fewer { quotes.has(quote) }
   claim allow_no_profit(fewer)
 }
+
+pub proof fn loop_gains_nothing(trades: Trades, quotes: [Quote]) {
+  require allow_no_profit(quotes), leads(trades.legs, trades.from, trades.from, quotes)
+  claim at_most(rate_of(trades.legs), fraction.one())
+}

@@ -33,9 +33,42 @@ pub spec fn Market.has(self, quote: Quote) -> Bool {
   @live.has(quote) or @held.any(held => held.quote == quote)
 }
 
+pub spec fn Market.quotes(self) -> [Quote] { @live + @held.map(held => held.quote) }
+
+// Whether the desk has fewer than 100 other quotes, and `known` lists 250 currencies at most, among
+// them all that the market would have.
+pub spec fn Market.has_room_for(self, slot: Slot, known: [Currency]) -> Bool {
+  @quotes().count(quote => quote.slot.desk == slot.desk and quote.slot != slot) < 100
+    and known.size <= 250
+    and known.has(slot.pair.base)
+    and known.has(slot.pair.counter)
+    and every quote in @quotes() {
+      known.has(quote.slot.pair.base) and known.has(quote.slot.pair.counter)
+    }
+}
+
+// Any list of currencies, for a claim about all of them.
+pub spec data Currencies { known: List<Currency> }
+
 pub fn Market.new() -> Market { Market {} }
 
 pub type Admission = live(Quote) | held(Held)
+
+// Whether the market really has that quote live, or really is holding it back for that loop.
+pub spec fn Market.bears_out(self, admission: Admission) -> Bool {
+  match admission {
+    :live(quote) => @live.has(quote) and not @held.any(held => held.quote == quote)
+    :held(held) => @held.has(held) and not @live.has(held.quote)
+  }
+}
+
+pub spec fn Admission.quote(self) -> Quote {
+  match self {
+    :live(quote) => quote
+    :held(held) => held.quote
+  }
+}
+
 pub type OverQuota = too_many_quotes | too_many_currencies
 
 // Adds a quote in place of the desk's last one for that pair. The last one goes even if the new one
@@ -51,6 +84,23 @@ pub fn Market.submit(edit self, slot: Slot, prices: TwoWay, expires: MonotonicTi
     }
   }
 
+  // Every other live quote stays live.
+  claim every quote in old @live {
+    if quote.slot != slot { @live.has(quote) }
+  }
+
+  // The answer is about the new quote, and is true.
+  claim if succeeds {
+    result.quote() == Quote { id: @last_id, slot, prices, expires } and @bears_out(result)
+  }
+
+  // A quote is refused only if it's over a quota, and that changes nothing.
+  claim every currencies: Currencies {
+    if (old self).has_room_for(slot, currencies.known) { succeeds }
+  }
+
+  claim if fails { identical(self, old self) }
+
   @check_quotas(slot)
   unblocked = @remove_where(quote => quote.slot == slot)
 
@@ -59,6 +109,7 @@ pub fn Market.submit(edit self, slot: Slot, prices: TwoWay, expires: MonotonicTi
   @last_id += 1
   admission = @admit(Quote { id: @last_id, slot, prices, expires })
   @readmit(unblocked)
+  proof held_is_not_live(self)
   admission
 }
 
@@ -67,6 +118,12 @@ pub fn Market.pull(edit self, slot: Slot) -> Bool {
   claim every quote: Quote {
     @has(quote) == ((old self).has(quote) and quote.slot != slot)
   }
+
+  claim every quote in old @live {
+    if quote.slot != slot { @live.has(quote) }
+  }
+
+  claim result == (old self).quotes().any(quote => quote.slot == slot)
 
   had_quote = @count(quote => quote.slot == slot) > 0
   @readmit(@remove_where(quote => quote.slot == slot))
@@ -78,6 +135,10 @@ pub fn Market.expire(edit self, now: MonotonicTime) {
     @has(quote) == ((old self).has(quote) and now < quote.expires)
   }
 
+  claim every quote in old @live {
+    if now < quote.expires { @live.has(quote) }
+  }
+
   @readmit(@remove_where(quote => not quote.is_fresh(now)))
 }
 
@@ -87,16 +148,28 @@ pub fn Market.has_stale(self, now: MonotonicTime) -> Bool {
 
 // When the next live quote expires.
 pub fn Market.next_expiry(self) -> MonotonicTime {
+  claim every quote in @live { result <= quote.expires }
+
   @live.map(quote => quote.expires).min() else MonotonicTime.distant_future()
 }
 
 // Returns a desk's quotes, the live ones first.
 pub fn Market.quotes_of(self, desk: Str) -> List<Admission> {
+  claim every entry in result { entry.quote().slot.desk == desk and @bears_out(entry) }
+  claim every quote: Quote {
+    if @has(quote) and quote.slot.desk == desk { result.any(entry => entry.quote() == quote) }
+  }
+
+  proof held_is_not_live(self)
   live = @live.filter(quote => quote.slot.desk == desk).map(quote => Admission.live(quote))
   live + @held.filter(held => held.quote.slot.desk == desk).map(held => Admission.held(held))
 }
 
 fn Market.check_quotas(self, slot: Slot) fails OverQuota {
+  claim every listed: Currencies {
+    if @has_room_for(slot, listed.known) { succeeds }
+  }
+
   others = @count(quote => quote.slot.desk == slot.desk and quote.slot != slot)
   if others >= max_quotes_per_desk { fail :too_many_quotes }
 
@@ -104,8 +177,21 @@ fn Market.check_quotas(self, slot: Slot) fails OverQuota {
   for pair in [slot.pair]
       + @live.map(quote => quote.slot.pair)
       + @held.map(held => held.quote.slot.pair) {
+    invariant every listed: Currencies {
+      if @has_room_for(slot, listed.known) {
+        every currency in currencies { listed.known.has(currency) }
+      }
+    }
+
     currencies.add(pair.base)
     currencies.add(pair.counter)
+  }
+
+  prove every listed: Currencies {
+    if @has_room_for(slot, listed.known) { currencies.size <= listed.known.size }
+  } by {
+    prove every currency in currencies { listed.known.has(currency) }
+    pigeonhole(currencies.keys(), currency => currency, listed.known)
   }
 
   if currencies.size > max_currencies { fail :too_many_currencies }
@@ -119,6 +205,10 @@ fn Market.count(self, matches: pure fn(Quote) -> Bool) -> Int {
 fn Market.admit(edit self, quote: Quote) -> Admission {
   claim every other: Quote { @has(other) == ((old self).has(other) or other == quote) }
   claim @last_id == old @last_id
+  claim match result {
+    :live(taken) => taken == quote and @live == old @live + [quote] and @held == old @held
+    :held(held) => held.quote == quote and @live == old @live and @held == old @held + [held]
+  }
 
   @live.push(quote)
   proof arbitrage.fewer_quotes_allow_no_profit(
@@ -136,6 +226,8 @@ fn Market.remove_where(edit self, is_gone: pure fn(Quote) -> Bool) -> List<Quote
   claim every quote: Quote {
     (@has(quote) or result.has(quote)) == ((old self).has(quote) and not is_gone(quote))
   }
+
+  claim every quote in old @live { is_gone(quote) or @live.has(quote) }
 
   @live.retain(quote => not is_gone(quote))
   var unblocked = List<Quote>()
@@ -166,6 +258,8 @@ fn Market.readmit(edit self, unblocked: [Quote]) {
   }
 
   claim @last_id == old @last_id
+  claim every quote in old @live { @live.has(quote) }
+  claim every held in old @held { @held.has(held) }
 
   in_order = unblocked.sorted_by(quote => quote.id)
   for done, quote in in_order {
@@ -173,6 +267,22 @@ fn Market.readmit(edit self, unblocked: [Quote]) {
       @has(other) == ((old self).has(other) or in_order[..done].has(other))
     }
 
+    invariant every other in old @live { @live.has(other) }
+    invariant every held in old @held { @held.has(held) }
+
     _ = @admit(quote)
+  }
+}
+
+// If a held quote were live too, its loop would be a profit among the live quotes.
+proof fn held_is_not_live(market: Market) {
+  claim every held in market.held { not market.live.has(held.quote) } by {
+    base = held.quote.slot.pair.base
+    if market.live.has(held.quote) {
+      arbitrage.loop_gains_nothing(
+        chain.Trades { legs: held.profit, from: base, to: base },
+        market.live,
+      )
+    }
   }
 }

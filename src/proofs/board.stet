@@ -53,11 +53,6 @@ proof fn chains_join(first: [Leg], second: [Leg], from: Currency, middle: Curren
   }
 }
 
-proof fn loop_gains_nothing(trades: Trades, quotes: [Quote]) {
-  require allow_no_profit(quotes), leads(trades.legs, trades.from, trades.from, quotes)
-  claim at_most(rate_of(trades.legs), fraction.one())
-}
-
 // Selling and then buying back is a loop, so it can't gain.
 proof fn sides_never_cross(
   selling: [Leg],
@@ -75,7 +70,10 @@ proof fn sides_never_cross(
   claim bid <= ask
 
   chains_join(selling, buying, pair.base, pair.counter, pair.base)
-  loop_gains_nothing(Trades { legs: selling + buying, from: pair.base, to: pair.base }, quotes)
+  arbitrage.loop_gains_nothing(
+    Trades { legs: selling + buying, from: pair.base, to: pair.base },
+    quotes,
+  )
   fraction.order_is_transitive(fraction.of_units(bid), rate_of(selling), inverse(rate_of(buying)))
   fraction.order_is_transitive(
     fraction.of_units(bid),
