@@ -38,6 +38,14 @@ pub spec fn make_a_price(selling: [Leg], buying: [Leg], pair: Pair, quotes: [Quo
     and is_in_range(inverse(rate_of(buying)))
 }
 
+// Whether this is the pair's right price, or is none because the quotes don't make one.
+pub spec fn is_price_of(found: Cross?, pair: Pair, quotes: [Quote]) -> Bool {
+  if found is some(cross) { return cross.is_right(pair, quotes) }
+  every selling: Trades {
+    every buying: Trades { not make_a_price(selling.legs, buying.legs, pair, quotes) }
+  }
+}
+
 // When the first of the quotes behind this price expires.
 pub fn Cross.expires(self) -> MonotonicTime {
   claim every leg in @bid_legs + @ask_legs { result <= leg.quote.expires }
@@ -70,12 +78,7 @@ pub fn Board.new(take quotes: List<Quote>) -> Board {
 // Returns none if no chain joins the two currencies, or if a side is outside the range of prices.
 pub fn Board.cross(edit self, pair: Pair) -> Cross? {
   claim @quotes == old @quotes
-  claim if result is some(cross) { cross.is_right(pair, @quotes.value) }
-  claim every selling: Trades {
-    every buying: Trades {
-      if make_a_price(selling.legs, buying.legs, pair, @quotes.value) { result is not none }
-    }
-  }
+  claim is_price_of(result, pair, @quotes.value)
 
   @find_routes(pair.base)
   @find_routes(pair.counter)

@@ -130,14 +130,17 @@ pub fn Market.pull(edit self, slot: Slot) -> Bool {
   had_quote
 }
 
-pub fn Market.expire(edit self, now: MonotonicTime) {
-  claim every quote: Quote {
-    @has(quote) == ((old self).has(quote) and now < quote.expires)
-  }
+// Whether this market has just those of the earlier one's quotes that are fresh, and the ones that
+// were live still are.
+pub spec fn Market.is_fresh_part_of(self, earlier: Market, now: MonotonicTime) -> Bool {
+  (every quote: Quote { @has(quote) == (earlier.has(quote) and now < quote.expires) })
+    and every quote in earlier.live {
+      if now < quote.expires { @live.has(quote) }
+    }
+}
 
-  claim every quote in old @live {
-    if now < quote.expires { @live.has(quote) }
-  }
+pub fn Market.expire(edit self, now: MonotonicTime) {
+  claim @is_fresh_part_of(old self, now)
 
   @readmit(@remove_where(quote => not quote.is_fresh(now)))
 }

@@ -3,13 +3,10 @@
 // moment, so a slow screen just skips the moments in between.
 import ./board { Cross }
 import ./quote { Pair, Slot }
+import ./snapshot { Snapshot }
 
 pub const max_watched = 1000
 const default_pace = 1s
-
-// The prices of some pairs, all made from the quotes that were live at `time`. `version` counts the
-// changes to the live quotes.
-pub data Snapshot { version: Int, time: MonotonicTime, crosses: Map<Pair, Cross?> }
 
 pub type Screen {
   pub pace: Duration = default_pace,
@@ -19,9 +16,7 @@ pub type Screen {
   pub readonly has_new_pairs: Bool = false,
 }
 
-pub fn Screen.new() -> Screen {
-  Screen { shown: Snapshot { version: 0, time: MonotonicTime.distant_past(), crosses: Map() } }
-}
+pub fn Screen.new() -> Screen { Screen { shown: Snapshot.empty() } }
 
 // Returns false, and adds none of them, if that would be too many pairs.
 pub fn Screen.watch(edit self, pairs: [Pair]) -> Bool {
@@ -35,7 +30,7 @@ pub fn Screen.watch(edit self, pairs: [Pair]) -> Bool {
 pub fn Screen.unwatch(edit self, pairs: [Pair]) {
   dropped = Set.of(pairs)
   @watched.retain(pair => not dropped.has(pair))
-  @shown.crosses.retain((pair, _) => not dropped.has(pair))
+  @shown.forget(dropped)
 }
 
 // Says when to take the next snapshot, given the current version of the live quotes. The pace only

@@ -2,10 +2,11 @@
 // state stays as it was and the other connections carry on.
 import shared_state { SharedState, Tx }
 import tasks
-import ./board { Board, Cross }
+import ./board { Board }
 import ./market { Admission, Market }
-import ./quote { Pair, Slot, TwoWay }
-import ./screen { Screen, Snapshot }
+import ./quote { Pair, Quote, Slot, TwoWay }
+import ./screen { Screen }
+import ./snapshot { Snapshot }
 
 const quotes_changed = tasks.Notify.new()
 
@@ -59,27 +60,24 @@ pub fn quotes_of(desk: Str) -> List<Admission> {
 }
 
 pub fn snapshot(pairs: [Pair]) -> Snapshot {
+  claim every pair: Pair { result.crosses.has(pair) == pairs.has(pair) }
+
   shared_state.change(Shared, (state, tx) => state.snapshot(edit tx, pairs, Clock.monotonic()))
 }
 
 fn State.snapshot(edit self, edit tx: Tx, pairs: [Pair], now: MonotonicTime) -> Snapshot {
-  // Every price is made from the same quotes, and all of those are fresh.
-  claim every pair in pairs { result.crosses.has(pair) }
-  claim every pair, found in result.crosses {
-    if found is some(cross) { cross.is_right(pair, @market.live) }
-  }
-
-  claim every quote in @market.live { result.time < quote.expires }
+  // It prices the pairs that were asked for, from all of the quotes that are live now.
+  claim every pair: Pair { result.crosses.has(pair) == pairs.has(pair) }
+  claim result.time == now and result.quotes == @market.live
+  claim @market.is_fresh_part_of((old @market).value, now)
 
   @expire(edit tx, now)
-  var crosses = Map<Pair, Cross?>()
-  for pair in pairs { crosses[pair] = @board.cross(pair) }
-
-  Snapshot { version: @version, time: now, crosses }
+  Snapshot.of(edit @board, pairs, @version, now)
 }
 
 fn State.expire(edit self, edit tx: Tx, now: MonotonicTime) {
   claim every quote in @market.live { now < quote.expires }
+  claim @market.is_fresh_part_of((old @market).value, now)
 
   if not @market.has_stale(now) { return }
   var market = copy @market.value
@@ -89,7 +87,7 @@ fn State.expire(edit self, edit tx: Tx, now: MonotonicTime) {
 
 // Replaces the market, and wakes the screens if its live quotes are different.
 fn State.publish(edit self, edit tx: Tx, take market: Market) {
-  claim @market.live == (old market).live
+  claim identical(@market.value, old market)
 
   @market = Frozen.of(market)
   if @market.live == @board.quotes.value { return }
