@@ -49,6 +49,8 @@ pub spec fn is_price_of(found: Cross?, pair: Pair, quotes: [Quote]) -> Bool {
 // When the first of the quotes behind this price expires.
 pub fn Cross.expires(self) -> MonotonicTime {
   claim every leg in @bid_legs + @ask_legs { result <= leg.quote.expires }
+  claim result == MonotonicTime.distant_future()
+    or any leg in @bid_legs + @ask_legs { result == leg.quote.expires }
 
   var first = MonotonicTime.distant_future()
   for leg in @bid_legs { first = min(first, leg.quote.expires) }

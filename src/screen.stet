@@ -2,7 +2,7 @@
 // queued for a screen. Each batch is the difference between what it shows and the prices of that
 // moment, so a slow screen just skips the moments in between.
 import ./board { Cross }
-import ./quote { Pair, Slot }
+import ./quote { Pair, Quote, Slot }
 import ./snapshot { Snapshot }
 
 pub const max_watched = 1000
@@ -15,6 +15,31 @@ pub type Screen {
   pub readonly batch_count: Int = 0,
   pub readonly has_new_pairs: Bool = false,
 }
+  // It shows only pairs that it watches, and all of those unless a batch is owed for new ones.
+  claim every pair, _ in @shown.crosses { @watched.has(pair) }
+  claim every pair in @watched { @has_new_pairs or @shown.crosses.has(pair) }
+
+// Whether this quote is behind a price on the screen.
+pub spec fn Screen.rests_on(self, quote: Quote) -> Bool {
+  any _, shown in @shown.crosses {
+    shown is some(cross) and any leg in cross.bid_legs + cross.ask_legs { leg.quote == quote }
+  }
+}
+
+// Whether no quote behind a price on the screen expires before this time.
+pub spec fn Screen.lasts_until(self, time: MonotonicTime) -> Bool {
+  every quote: Quote {
+    if @rests_on(quote) { time <= quote.expires }
+  }
+}
+
+// Whether a batch at this time would keep to the screen's pace, or else be for a new pair or an
+// expiry.
+pub spec fn Screen.allows_batch_at(self, time: MonotonicTime) -> Bool {
+  @shown.time + @pace <= time
+    or @has_new_pairs
+    or any quote: Quote { @rests_on(quote) and quote.expires <= time }
+}
 
 pub fn Screen.new() -> Screen { Screen { shown: Snapshot.empty() } }
 
@@ -22,7 +47,7 @@ pub fn Screen.new() -> Screen { Screen { shown: Snapshot.empty() } }
 pub fn Screen.watch(edit self, pairs: [Pair]) -> Bool {
   together = Set.of(@watched + pairs)
   if together.size > max_watched { return false }
-  if together.size > @watched.size { @has_new_pairs = true }
+  if pairs.any(pair => not @shown.crosses.has(pair)) { @has_new_pairs = true }
   @watched = together.keys()
   true
 }
@@ -36,11 +61,9 @@ pub fn Screen.unwatch(edit self, pairs: [Pair]) {
 // Says when to take the next snapshot, given the current version of the live quotes. The pace only
 // holds back news. It never keeps a price on the screen after a quote behind it has expired.
 pub fn Screen.due(self, version: Int) -> MonotonicTime {
-  claim every _, shown in @shown.crosses {
-    if shown is some(cross) {
-      every leg in cross.bid_legs + cross.ask_legs { result <= leg.quote.expires }
-    }
-  }
+  claim @lasts_until(result) and @allows_batch_at(result)
+  claim if @has_new_pairs { result == MonotonicTime.distant_past() }
+  claim if version != @shown.version { result <= @shown.time + @pace }
 
   if @has_new_pairs { return MonotonicTime.distant_past() }
   var due = if version == @shown.version {
@@ -58,6 +81,8 @@ pub fn Screen.due(self, version: Int) -> MonotonicTime {
 
 // Returns true if a price on the screen comes from a desk that has no live quote for that pair now.
 pub fn Screen.has_lost_a_quote(self, live_slots: Set<Slot>) -> Bool {
+  claim result == any quote: Quote { @rests_on(quote) and not live_slots.has(quote.slot) }
+
   @shown.crosses.any(
     (_, shown) => shown is some(cross) and cross.rests_on(quote => not live_slots.has(quote.slot))
   )
@@ -66,6 +91,8 @@ pub fn Screen.has_lost_a_quote(self, live_slots: Set<Slot>) -> Bool {
 // Takes a snapshot of the watched pairs as the screen's new contents, and returns the pairs that
 // have to be sent. A price that's made from new quotes is sent even if its numbers are the same.
 pub fn Screen.show(edit self, take snapshot: Snapshot) -> List<Pair> {
+  proved require every pair: Pair { snapshot.crosses.has(pair) == @watched.has(pair) }
+
   // A client that applies the batch is left with just what's in the snapshot.
   claim identical(@shown, old snapshot)
   claim every pair in @watched {

@@ -24,6 +24,33 @@ pub type State {
   last_loss: Int = 0,  // the last version in which a quote was lost
 }
   claim @board.quotes.value == @market.live
+  claim every slot: Slot { @live_slots.has(slot) == @has_live(slot) }
+  claim 0 <= @last_loss <= @version
+
+  // However long a screen keeps a snapshot, the counts say what has happened since.
+  claim every method {
+    every taken: Snapshot {
+      if (old self).has_counted_since(taken) { @has_counted_since(taken) }
+    }
+  }
+
+spec fn State.has_live(self, slot: Slot) -> Bool {
+  any quote in @market.live { quote.slot == slot }
+}
+
+// Whether `version` shows any change since the snapshot was taken, and `last_loss` any loss.
+spec fn State.has_counted_since(self, taken: Snapshot) -> Bool {
+  taken.version <= @version
+    and (if taken.version == @version { taken.quotes == @market.live })
+    and (if @last_loss <= taken.version {
+      every quote in taken.quotes { @has_live(quote.slot) }
+    })
+}
+
+// Whether a desk whose quote is behind a price on the screen now has no live one for that pair.
+spec fn State.has_let_down(self, screen: Screen) -> Bool {
+  any quote: Quote { screen.rests_on(quote) and not @has_live(quote.slot) }
+}
 
 pub fn new() -> SharedState<State> {
   shared_state.new(State { market: Frozen.of(Market.new()), board: Board.new([]) })
@@ -68,7 +95,7 @@ pub fn snapshot(pairs: [Pair]) -> Snapshot {
 fn State.snapshot(edit self, edit tx: Tx, pairs: [Pair], now: MonotonicTime) -> Snapshot {
   // It prices the pairs that were asked for, from all of the quotes that are live now.
   claim every pair: Pair { result.crosses.has(pair) == pairs.has(pair) }
-  claim result.time == now and result.quotes == @market.live
+  claim result.time == now and result.quotes == @market.live and @has_counted_since(result)
   claim @market.is_fresh_part_of((old @market).value, now)
 
   @expire(edit tx, now)
@@ -105,11 +132,26 @@ fn State.publish(edit self, edit tx: Tx, take market: Market) {
 // ## Waiting
 
 pub fn next_batch_due(screen: Screen) -> MonotonicTime {
-  shared_state.read(Shared, state => {
-    is_urgent =
-      state.last_loss > screen.shown.version and screen.has_lost_a_quote(state.live_slots.value)
-    if is_urgent { MonotonicTime.distant_past() } else { screen.due(state.version) }
-  })
+  claim screen.lasts_until(result)
+
+  shared_state.read(Shared, state => state.next_batch_due(screen))
+}
+
+fn State.next_batch_due(self, screen: Screen) -> MonotonicTime {
+  // It's due by the first expiry, and at once if a pair is new or a quote has been lost.
+  claim screen.lasts_until(result)
+  claim if screen.has_new_pairs or (@has_counted_since(screen.shown) and @has_let_down(screen)) {
+    result == MonotonicTime.distant_past()
+  }
+
+  // Any other change waits for the screen's pace, and no longer.
+  claim screen.allows_batch_at(result) or @has_let_down(screen)
+  claim if @has_counted_since(screen.shown) and screen.shown.quotes != @market.live {
+    result <= screen.shown.time + screen.pace
+  }
+
+  is_urgent = @last_loss > screen.shown.version and screen.has_lost_a_quote(@live_slots.value)
+  if is_urgent { MonotonicTime.distant_past() } else { screen.due(@version) }
 }
 
 // Says what could bring a screen's next batch forward. One that has news waiting for its pace

@@ -78,6 +78,11 @@ fn send_batch(edit connection: listener.Connection, edit screen: Screen) {
 }
 
 fn wait_for_line_or_batch(edit connection: listener.Connection, screen: Screen) -> Bool {
+  // It never asks to wait past the expiry of a quote that's behind a price on the screen.
+  claim before listener.Connection.wait_for_more_input_or(_, _, timeout, _) {
+    last Clock.monotonic returned now and screen.lasts_until(now + timeout)
+  }
+
   due = state.next_batch_due(screen)
   event = connection.wait_for_more_input_or(
     state.news_for(screen),
