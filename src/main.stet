@@ -8,8 +8,24 @@ import net
 import tasks
 import server/config
 import server/listener
+import ./market
+import ./snapshot
 import ./state { Shared }
 import ./talk
+
+// A quote is only made or pulled for a desk whose token was accepted on that same connection.
+claim before state.submit(slot, _, _) inside talk.handle_connection {
+  last talk.desk_with_token returned desk and slot.desk == desk
+}
+
+claim before state.pull(slot) inside talk.handle_connection {
+  last talk.desk_with_token returned desk and slot.desk == desk
+}
+
+// Nothing else makes or pulls a quote, or takes a snapshot.
+claim never uses market.Market.submit except [state.submit]
+claim never uses market.Market.pull except [state.pull]
+claim never uses snapshot.Snapshot.of except [state.State.snapshot]
 
 data Options is cli.Cli {
   listen: net.Address,  // where desks and screens connect

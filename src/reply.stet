@@ -10,6 +10,8 @@ import ./screen { Screen }
 pub fn refusal(reason: Refusal) -> Text { "error {reason.name}\n" }
 
 pub fn admission(outcome: Admission) -> Text {
+  claim result.starts_with(if outcome is :live(_) { "live " } else { "held " })
+
   match outcome {
     :live(quote) => "live {quote.id}\n"
     :held(held) => "held {held.quote.id}\n{leg_lines("loop", held.profit)}end\n"

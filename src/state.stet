@@ -56,27 +56,66 @@ pub fn new() -> SharedState<State> {
   shared_state.new(State { market: Frozen.of(Market.new()), board: Board.new([]) })
 }
 
+// Whether the quotes outside `slot` are just the earlier ones that are fresh, and those that were
+// live still are.
+spec fn spares_others(earlier: Market, later: Market, slot: Slot, now: MonotonicTime) -> Bool {
+  every quote: Quote {
+    if quote.slot != slot {
+      later.has(quote) == (earlier.has(quote) and now < quote.expires)
+        and (if earlier.live.has(quote) and now < quote.expires { later.live.has(quote) })
+    }
+  }
+}
+
 // ## Changes, each of which expires quotes first, so that no request sees a stale one
 
 pub fn submit(slot: Slot, prices: TwoWay, lifetime: Duration) -> Admission {
-  shared_state.change(Shared, (state, tx) => {
-    now = Clock.monotonic()
-    state.expire(edit tx, now)
-    var market = copy state.market.value
-    admission = market.submit(slot, prices, now + lifetime)
-    state.publish(edit tx, market)
-    admission
-  })
+  claim if succeeds {
+    result.quote().slot == slot and result.quote().prices == prices
+  }
+
+  shared_state.change(
+    Shared,
+    (state, tx) => state.submit(edit tx, slot, prices, lifetime, Clock.monotonic()),
+  )
+}
+
+fn State.submit(
+  edit self,
+  edit tx: Tx,
+  slot: Slot,
+  prices: TwoWay,
+  lifetime: Duration,
+  now: MonotonicTime,
+) -> Admission {
+  // The answer is about the quote that was asked for, and is true of the market that makes prices.
+  claim if succeeds {
+    result.quote() == Quote { id: result.quote().id, slot, prices, expires: now + lifetime }
+      and @market.bears_out(result)
+  }
+
+  claim spares_others((old @market).value, @market.value, slot, now)
+
+  @expire(edit tx, now)
+  var market = copy @market.value
+  admission = market.submit(slot, prices, now + lifetime)
+  @publish(edit tx, market)
+  admission
 }
 
 pub fn pull(slot: Slot) -> Bool {
-  shared_state.change(Shared, (state, tx) => {
-    state.expire(edit tx, Clock.monotonic())
-    var market = copy state.market.value
-    had_quote = market.pull(slot)
-    state.publish(edit tx, market)
-    had_quote
-  })
+  shared_state.change(Shared, (state, tx) => state.pull(edit tx, slot, Clock.monotonic()))
+}
+
+fn State.pull(edit self, edit tx: Tx, slot: Slot, now: MonotonicTime) -> Bool {
+  claim not @market.quotes().any(quote => quote.slot == slot)
+  claim spares_others((old @market).value, @market.value, slot, now)
+
+  @expire(edit tx, now)
+  var market = copy @market.value
+  had_quote = market.pull(slot)
+  @publish(edit tx, market)
+  had_quote
 }
 
 pub fn quotes_of(desk: Str) -> List<Admission> {
