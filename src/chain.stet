@@ -96,3 +96,20 @@ pub proof fn leg_extends(legs: [Leg], leg: Leg, from: Currency, quotes: [Quote])
   claim leads(legs + [leg], from, leg.to(), quotes)
   claim rate_of(legs + [leg]) == product(rate_of(legs), leg_rate(leg))
 }
+
+pub proof fn chains_join(
+  first: [Leg],
+  second: [Leg],
+  from: Currency,
+  middle: Currency,
+  to: Currency,
+) {
+  require joins(first, from, middle), joins(second, middle, to)
+  claim joins(first + second, from, to)
+  claim rate_of(first + second) == product(rate_of(first), rate_of(second))
+
+  if second.last() is some(last) {
+    before = second[..second.size - 1]
+    chains_join(first, before, from, middle, last.from())
+  }
+}

@@ -41,3 +41,13 @@ pub proof fn product_keeps_order(a: Fraction, b: Fraction, factor: Fraction) {
   require is_positive(a), is_positive(b), is_positive(factor)
   claim at_most(a, b) == at_most(product(a, factor), product(b, factor))
 }
+
+pub proof fn products_keep_order(a: Fraction, b: Fraction, c: Fraction, d: Fraction) {
+  require is_positive(a), is_positive(b), is_positive(c), is_positive(d)
+  require at_most(a, b), at_most(c, d)
+  claim at_most(product(a, c), product(b, d))
+
+  product_keeps_order(a, b, c)
+  product_keeps_order(c, d, b)
+  order_is_transitive(product(a, c), product(b, c), product(b, d))
+}

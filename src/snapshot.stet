@@ -1,7 +1,11 @@
 // The prices of one moment, as a batch or a `price` reply gives them.
+part proofs/snapshot
+
 import ./arbitrage { allow_no_profit }
 import ./board { Board, Cross, is_price_of }
-import ./quote { Pair, Quote }
+import ./chain { Leg, Trades, leads, leg_rate, rate_of }
+import ./fraction { at_most, product }
+import ./quote { Currency, Pair, Quote }
 
 // The prices of some pairs, and the quotes that were live at `time`. `version` counts the changes
 // to the live quotes.
@@ -46,4 +50,31 @@ pub fn Snapshot.of(
 
 pub fn Snapshot.forget(edit self, pairs: Set<Pair>) {
   @crosses.retain((pair, _) => not pairs.has(pair))
+}
+
+// Whether each of these offers is at the snapshot's price for its pair.
+pub spec fn Snapshot.shows(self, offers: [Quote]) -> Bool {
+  every offer in offers {
+    @crosses.get(offer.slot.pair) is some(some(cross)) and cross.prices == offer.prices
+  }
+}
+
+// Customers trade at the derived, rounded prices, and no loop of those makes a profit either.
+pub proof fn shown_prices_allow_no_profit(shown: Snapshot, offers: [Quote]) {
+  require shown.shows(offers)
+  claim allow_no_profit(offers)
+
+  prove every trades: Trades {
+    if leads(trades.legs, trades.from, trades.from, offers) {
+      at_most(rate_of(trades.legs), fraction.one())
+    }
+  } by {
+    quotes_do_as_well(shown, offers, trades.legs, trades.from, trades.from)
+    behind = all_legs_behind(shown, trades.legs)
+    arbitrage.loop_gains_nothing(
+      Trades { legs: behind, from: trades.from, to: trades.from },
+      shown.quotes,
+    )
+    fraction.order_is_transitive(rate_of(trades.legs), rate_of(behind), fraction.one())
+  }
 }

@@ -42,17 +42,6 @@ proof fn best_chain_beats(legs: [Leg], other: Trades, quotes: [Quote]) {
   claim at_most(rate_of(other.legs), rate_of(legs))
 }
 
-proof fn chains_join(first: [Leg], second: [Leg], from: Currency, middle: Currency, to: Currency) {
-  require chain.joins(first, from, middle), chain.joins(second, middle, to)
-  claim chain.joins(first + second, from, to)
-  claim rate_of(first + second) == fraction.product(rate_of(first), rate_of(second))
-
-  if second.last() is some(last) {
-    before = second[..second.size - 1]
-    chains_join(first, before, from, middle, last.from())
-  }
-}
-
 // Selling and then buying back is a loop, so it can't gain.
 proof fn sides_never_cross(
   selling: [Leg],
@@ -69,7 +58,7 @@ proof fn sides_never_cross(
     fraction.is_ceiling(ask, inverse(rate_of(buying)))
   claim bid <= ask
 
-  chains_join(selling, buying, pair.base, pair.counter, pair.base)
+  chain.chains_join(selling, buying, pair.base, pair.counter, pair.base)
   arbitrage.loop_gains_nothing(
     Trades { legs: selling + buying, from: pair.base, to: pair.base },
     quotes,
