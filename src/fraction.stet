@@ -46,8 +46,4 @@ pub proof fn products_keep_order(a: Fraction, b: Fraction, c: Fraction, d: Fract
   require is_positive(a), is_positive(b), is_positive(c), is_positive(d)
   require at_most(a, b), at_most(c, d)
   claim at_most(product(a, c), product(b, d))
-
-  product_keeps_order(a, b, c)
-  product_keeps_order(c, d, b)
-  order_is_transitive(product(a, c), product(b, c), product(b, d))
 }

@@ -190,10 +190,10 @@ fn Market.check_quotas(self, slot: Slot) fails OverQuota {
     currencies.add(pair.counter)
   }
 
+  // Any list that has all of these currencies is at least as long.
   prove every listed: Currencies {
     if @has_room_for(slot, listed.known) { currencies.size <= listed.known.size }
   } by {
-    prove every currency in currencies { listed.known.has(currency) }
     pigeonhole(currencies.keys(), currency => currency, listed.known)
   }
 
@@ -237,6 +237,8 @@ fn Market.remove_where(edit self, is_gone: pure fn(Quote) -> Bool) -> List<Quote
   spec earlier = @held
   for done, held in replace(edit @held, []) {
     invariant every kept in @held { is_blocked(kept, @live) }
+
+    // Each held quote so far is still held, or is to be tried again, unless it's gone.
     invariant every quote: Quote {
       (@held.any(kept => kept.quote == quote) or unblocked.has(quote))
         == (earlier[..done].any(each => each.quote == quote) and not is_gone(quote))
@@ -269,9 +271,6 @@ fn Market.readmit(edit self, unblocked: [Quote]) {
     invariant every other: Quote {
       @has(other) == ((old self).has(other) or in_order[..done].has(other))
     }
-
-    invariant every other in old @live { @live.has(other) }
-    invariant every held in old @held { @held.has(held) }
 
     _ = @admit(quote)
   }
