@@ -71,14 +71,33 @@ A screen that reads more slowly than its batches come is behind by whatever is o
 A screen that watched 56 busy pairs at `pace 10`, and read 20 kB a second, stayed about 7 s behind with Linux's usual 128 KB buffer, and 0.7 s behind with `SO_RCVBUF` set to 4,096. Linux may grow a buffer to megabytes if it isn't set. So choose a pace that you can read, set a small buffer, and drop each price when its MS is up. The 8 KB limit needs a system that reports unacknowledged bytes, as Linux and macOS do.
 
 ## What's proved
-- No loop of trades through the live quotes makes a profit, however long it is. A quote is only held back while it would make such a loop.
-- Each side of a price comes from a real chain of up to three live quotes, and no other such chain is better. A pair has a price whenever its best chains' rates are in range.
-- A bid is its chain's exact rate rounded down to ten places, and an ask is rounded up. A bid is never above its ask.
-- The prices that are taken for a batch all come from one set of live quotes, none of which had expired at that moment. A watched pair is only left out of the batch if the screen has that same price, from the same quotes.
-- The time that a screen works out for its next batch is never after the expiry of a quote behind its prices. Sending the batch on time is only tested.
-- Making, pulling or expiring a quote neither adds nor removes any other quote.
+**Quotes**
+- No loop of trades through the live quotes makes a profit, however long it is. Nor does any loop through the derived, rounded prices that a screen has after a batch. A quote is only held back while it would make a profitable loop.
+- Making or pulling a quote adds no other quote, and removes only that desk's last one for the pair and those that have expired. Every other live quote stays live.
+- The market refuses a quote only if it's over a quota, and that changes nothing.
+- A desk's `live` or `held` is true of the quote that it made, and so is the loop that goes with `held`. The list behind `quotes` has just that desk's quotes, each truly marked.
+- A quote is only made or pulled for the desk that last signed in on that connection. Checking the token is only tested.
 
-The rest is only tested: reading and writing the protocol, signing in, quotas, pace, the early batch after a quote is pulled, `why`, slow screens, and that the search for a loop ends. Holding and pricing are also compared with a brute-force model, and the built server's prices with Python's fractions.
+**Prices**
+- The prices that are taken for a batch or a `price` reply, and kept for `why`, all come from the quotes that were live at one moment, none of which had expired then.
+- Each side comes from a real chain of up to three of those quotes, and no other such chain is better. Each pair that was asked for has a price whenever its best chains' rates are in range.
+- A bid is its chain's exact rate rounded down to ten places, and an ask is rounded up. A bid is never above its ask.
+- A watched pair is only left out of a batch if the screen has that same price, from the same quotes.
+
+**When a batch is due**
+- It's due by the first expiry of a quote behind the screen's prices, and the connection never asks to wait longer than that, unless the screen is [behind with its reading](#slow-screens).
+- It's due at once if a pair is new, or if a desk whose quote is behind a price has no live one for that pair any more. Any other change makes it due within the screen's pace, and nothing else makes it due sooner than that. The parts about lost and changed quotes take it that the screen's prices came from this server's own market.
+
+The proofs are about calls that return, and don't rule out a panic. A number that overflows or a value that's outside its type is caught at run time, and ends that connection.
+
+## What's only tested
+- **The protocol's text.** The proofs begin with a parsed request, and stop before a reply is written out, apart from the word `live` or `held`.
+- **Sending on time:** reading the clock, waking a connection when a quote changes, and sending the batch once it's due.
+- **`why`** answers with the price that the screen has. Its chains are proved, but not that the right one is looked up.
+- **Slow screens,** both on the simulated network and on real sockets (test/slow_screen.py).
+- Refusing what's over a quota, which of several held quotes goes live first, that the shorter of two equal chains wins, and that the search for a loop ends.
+
+src/model.tests compares holding and pricing with a brute-force model, across the whole range of prices. src/mirror.tests runs the whole server on drawn mixes of quotes, pulls, expiries, `watch`, `unwatch` and `pace`, one event at a time, and checks each reply, batch and `why` against that model. Events that coincide are tested in fixed scenes, in src/main.tests. test/largest.py runs the built server at its largest sizes, and compares its prices with Python's fractions.
 
 ## Speed
 It runs on one core. With 200 quotes in 40 currencies, and 200 screens that each watch 30 pairs four times a second, it took about 3,000 quotes a second. With 2,000 quotes in 250 currencies, a batch of 1,000 pairs takes about 0.3 s, and replacing a quote that blocks 1,000 others took 0.6 s. Other clients wait meanwhile, even for a withdrawal.

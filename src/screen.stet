@@ -1,6 +1,7 @@
 // What one client watches, what it has been shown, and when its next batch is due. Nothing is
 // queued for a screen. Each batch is the difference between what it shows and the prices of that
-// moment, so a slow screen just skips the moments in between.
+// moment, so a slow screen just skips the moments in between. backlog.stet keeps the socket from
+// queuing them instead.
 import ./board { Cross }
 import ./quote { Pair, Quote, Slot }
 import ./snapshot { Snapshot }
