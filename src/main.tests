@@ -411,6 +411,17 @@ test "a price goes at once if its quote is pulled, or is replaced by one that's 
   })
 }
 
+test "a price whose quote was pulled or held back goes, even if its desk has since quoted again" {
+  with_server(() => {
+    watch_slowly()
+    _ = send("london", "quote EUR/USD 0.5 3 60000")
+    report_backlog(polls: 25)  // This keeps the screen waiting until both requests are done.
+    _ = send("york", each("pull EUR/USD", "quote EUR/USD 4 5 60000"))
+    expect send("york", "quote EUR/USD 2 3 60000").starts_with("live")
+    expect listen("sales", 1s) == lines(["batch 2", "price EUR/JPY 300 453", "end"])
+  })
+}
+
 test "losing a quote that isn't behind its prices doesn't hurry a screen" {
   with_server(() => {
     watch_slowly()
