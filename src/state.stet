@@ -34,6 +34,15 @@ pub type State {
     }
   }
 
+  // A screen that's owed a batch for a lost quote is still owed it, whatever the desks do next.
+  claim every method {
+    every screen: Screen {
+      if screen.shown.version <= (old self).version and (old self).has_let_down(screen) {
+        @has_let_down(screen)
+      }
+    }
+  }
+
 spec fn State.has_live(self, slot: Slot) -> Bool {
   any quote in @market.live { quote.slot == slot }
 }
