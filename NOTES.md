@@ -27,7 +27,7 @@ SPEC.md is a brief, so these were decided here. Each is the owner's to change.
 - A quote outlives its desk's connection. Its lifetime counts from when the server takes it, by a clock that changing the date doesn't move.
 - Of two chains with the same rate, the shorter is used.
 - A pair has no price if either side, once rounded, is outside the range of prices.
-- A screen also gets a batch at once if a quote behind its prices is pulled, or is replaced by one that's held back or has expired. If it's replaced by a live one, the screen hears at its own pace, or when the old quote would have expired if that's sooner.
+- A screen also gets a batch at once if a quote behind its prices is pulled, or is replaced by one that's held back or has expired, even if its desk quotes again straight away. If it's replaced by a live one, the screen hears at its own pace, or when the old quote would have expired if that's sooner.
 - While a screen is too far behind to be sent a batch, its requests are still carried out, and a `watch` still brings its batch at once. Any other batch follows within 50 ms of there being room.
 - A price is sent again when its quotes change, even if its numbers don't. An empty batch is never sent.
 - A client that's neither a desk nor watching anything is dropped after a minute's silence. Any client is dropped if it stalls for a minute partway through a line, or reads nothing for a minute while the server has a reply or a batch waiting for room.

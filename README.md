@@ -86,7 +86,7 @@ A screen that watched 56 busy pairs at `pace 10`, and read 20 kB a second, staye
 
 **When a batch is due**
 - It's due by the first expiry of a quote behind the screen's prices, and the connection never asks to wait longer than that, unless the screen is [behind with its reading](#slow-screens).
-- It's due at once if a pair is new, or if a desk whose quote is behind a price has no live one for that pair any more. Any other change makes it due within the screen's pace, and nothing else makes it due sooner than that. The parts about lost and changed quotes take it that the screen's prices came from this server's own market.
+- It's due at once if a pair is new, or if a desk whose quote is behind a price has since been left with no live one for that pair, even if it has quoted again. Any other change makes it due within the screen's pace, and nothing else makes it due sooner than that. The parts about lost and changed quotes take it that the screen's prices came from this server's own market.
 
 The proofs are about calls that return, and don't rule out a panic. A number that overflows or a value that's outside its type is caught at run time, and ends that connection.
 

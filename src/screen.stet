@@ -3,7 +3,7 @@
 // moment, so a slow screen just skips the moments in between. backlog.stet keeps the socket from
 // queuing them instead.
 import ./board { Cross }
-import ./quote { Pair, Quote, Slot }
+import ./quote { Pair, Quote }
 import ./snapshot { Snapshot }
 
 pub const max_watched = 1000
@@ -80,13 +80,10 @@ pub fn Screen.due(self, version: Int) -> MonotonicTime {
   due
 }
 
-// Returns true if a price on the screen comes from a desk that has no live quote for that pair now.
-pub fn Screen.has_lost_a_quote(self, live_slots: Set<Slot>) -> Bool {
-  claim result == any quote: Quote { @rests_on(quote) and not live_slots.has(quote.slot) }
+pub fn Screen.rests_on_any(self, matches: pure fn(Quote) -> Bool) -> Bool {
+  claim result == any quote: Quote { @rests_on(quote) and matches(quote) }
 
-  @shown.crosses.any(
-    (_, shown) => shown is some(cross) and cross.rests_on(quote => not live_slots.has(quote.slot))
-  )
+  @shown.crosses.any((_, shown) => shown is some(cross) and cross.rests_on(quote => matches(quote)))
 }
 
 // Takes a snapshot of the watched pairs as the screen's new contents, and returns the pairs that

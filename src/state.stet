@@ -19,12 +19,15 @@ pub shared port Shared = SharedState<State>
 pub type State {
   market: Frozen<Market>,
   board: Board,
-  live_slots: Frozen<Set<Slot>> = Frozen.of(Set()),
   version: Int = 0,    // how many times they've changed
   last_loss: Int = 0,  // the last version in which a quote was lost
+
+  // The version since which each slot has had a live quote without a break.
+  live_since: Frozen<Map<Slot, Int>> = Frozen.of(Map()),
 }
   claim @board.quotes.value == @market.live
-  claim every slot: Slot { @live_slots.has(slot) == @has_live(slot) }
+  claim every slot: Slot { @has_kept(slot, @version) == @has_live(slot) }
+  claim every _, since in @live_since.value { since <= @version }
   claim 0 <= @last_loss <= @version
 
   // However long a screen keeps a snapshot, the counts say what has happened since.
@@ -47,18 +50,26 @@ spec fn State.has_live(self, slot: Slot) -> Bool {
   any quote in @market.live { quote.slot == slot }
 }
 
+// Whether the slot has had a live quote in that version, and in each one since.
+fn State.has_kept(self, slot: Slot, version: Int) -> Bool {
+  @live_since.get(slot) is some(since) and since <= version
+}
+
 // Whether `version` shows any change since the snapshot was taken, and `last_loss` any loss.
 spec fn State.has_counted_since(self, taken: Snapshot) -> Bool {
   taken.version <= @version
     and (if taken.version == @version { taken.quotes == @market.live })
     and (if @last_loss <= taken.version {
-      every quote in taken.quotes { @has_live(quote.slot) }
+      every quote in taken.quotes { @has_kept(quote.slot, taken.version) }
     })
 }
 
-// Whether a desk whose quote is behind a price on the screen now has no live one for that pair.
+// Whether a desk whose quote is behind a price on the screen has since been left with no live one
+// for that pair.
 spec fn State.has_let_down(self, screen: Screen) -> Bool {
-  any quote: Quote { screen.rests_on(quote) and not @has_live(quote.slot) }
+  any quote: Quote {
+    screen.rests_on(quote) and not @has_kept(quote.slot, screen.shown.version)
+  }
 }
 
 pub fn new() -> SharedState<State> {
@@ -164,14 +175,24 @@ fn State.expire(edit self, edit tx: Tx, now: MonotonicTime) {
 fn State.publish(edit self, edit tx: Tx, take market: Market) {
   claim identical(@market.value, old market)
 
+  // One live quote in place of another isn't a loss.
+  claim every slot, since in (old @live_since).value {
+    if @has_live(slot) { @live_since.get(slot) == since }
+  }
+
   @market = Frozen.of(market)
   if @market.live == @board.quotes.value { return }
   @board = Board.new(copy @market.live)
   @version += 1
   tx.wake_all(quotes_changed)
 
-  slots_before = replace(edit @live_slots, Frozen.of(Set.of(@market.live.map(quote => quote.slot))))
-  if not @live_slots.has_all(slots_before.value) {
+  var live_since = Map<Slot, Int>()
+  for quote in @market.live {
+    live_since[quote.slot] = @live_since.get(quote.slot) else @version
+  }
+
+  earlier = replace(edit @live_since, Frozen.of(live_since))
+  if earlier.any((slot, _) => not @live_since.has(slot)) {
     @last_loss = @version
     tx.wake_all(quote_lost)
   }
@@ -198,7 +219,8 @@ fn State.next_batch_due(self, screen: Screen) -> MonotonicTime {
     result <= screen.shown.time + screen.pace
   }
 
-  is_urgent = @last_loss > screen.shown.version and screen.has_lost_a_quote(@live_slots.value)
+  is_urgent = @last_loss > screen.shown.version
+    and screen.rests_on_any(quote => not @has_kept(quote.slot, screen.shown.version))
   if is_urgent { MonotonicTime.distant_past() } else { screen.due(@version) }
 }
 
