@@ -27,6 +27,13 @@ claim never uses market.Market.submit except [state.submit]
 claim never uses market.Market.pull except [state.pull]
 claim never uses snapshot.Snapshot.of except [state.State.snapshot]
 
+// The listener may extend a wait that's as long as its idle timeout, and a batch would be late.
+claim before listener.Connection.wait_for_more_input_or(
+  _, _, timeout, _,
+) inside talk.handle_connection {
+  timeout < talk.options.idle_timeout
+}
+
 data Options is cli.Cli {
   listen: net.Address,  // where desks and screens connect
 }
