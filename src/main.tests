@@ -233,6 +233,14 @@ test "a screen may stay silent, and gets batches while it's partway through a li
   })
 }
 
+test "a screen is dropped if it stalls for a minute partway through a line" {
+  with_server(() => {
+    _ = send("sales", "watch EUR/USD")
+    expect not write_bytes("sales", "pac", 59s).is_closed()
+    expect write_bytes("sales", "", 2s).is_closed()
+  })
+}
+
 // Applies each batch to a copy of the screen, and returns the price that all of its `pair_count`
 // pairs have after each one. It fails if they ever differ.
 fn common_prices(received: Str, pair_count: Int) -> List<Text> {

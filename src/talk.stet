@@ -12,6 +12,7 @@ import ./screen { Screen }
 import ./state
 
 const max_line_size = 4096
+const longest_wait = 30s  // A longer one is made in steps, to stay under the idle timeout.
 const never_woken = tasks.Notify.new()
 
 pub const options: listener.Options = listener.Options {
@@ -83,10 +84,14 @@ fn wait_for_line_or_batch(edit connection: listener.Connection, screen: Screen) 
     last Clock.monotonic returned now and screen.lasts_until(now + timeout)
   }
 
+  claim before listener.Connection.wait_for_more_input_or(_, _, timeout, _) {
+    timeout <= longest_wait
+  }
+
   due = state.next_batch_due(screen)
   event = connection.wait_for_more_input_or(
     state.news_for(screen),
-    due - Clock.monotonic(),
+    min(due - Clock.monotonic(), longest_wait),
     () => state.next_batch_due(screen) < due,
   )
 
