@@ -16,9 +16,10 @@ SPEC.md is a brief, so these were decided here. Each is the owner's to change.
 2. Each side of a price comes from the best chain of fresh quotes.
 3. Rounding never works against the bank: a bid is rounded down and an ask up, once, from the exact rate.
 4. After each batch, all that's on my screen comes from one moment's quotes, however slowly I read.
-5. When a quote behind a price on my screen expires, I'm sent a new price or a withdrawal at once, whatever my pace. If I'm behind with my reading, it's in the next batch that there's room for, and old batches don't pile up ahead of it.
+5. When a quote behind a price on my screen expires, I'm sent a new price or a withdrawal at once, whatever my pace. If I'm behind with my reading, it's in the next batch that there's room for, and old batches don't pile up ahead of it. On a busy server it also waits its turn (rule 8).
 6. When I ask why, I'm told the quotes that made the price on my screen.
 7. Only a desk can change its own quotes.
+8. However much the screens ask for, desks that have requests waiting get about half of the server's time between them.
 
 ## Other rules
 - A loop that only breaks even is allowed, and so is a quote whose bid equals its ask.
@@ -29,6 +30,7 @@ SPEC.md is a brief, so these were decided here. Each is the owner's to change.
 - A pair has no price if either side, once rounded, is outside the range of prices.
 - A screen also gets a batch at once if a quote behind its prices is pulled, or is replaced by one that's held back or has expired, even if its desk quotes again straight away. If it's replaced by a live one, the screen hears at its own pace, or when the old quote would have expired if that's sooner.
 - While a screen is too far behind to be sent a batch, its requests are still carried out, and a `watch` still brings its batch at once. Any other batch follows within 50 ms of there being room.
+- While desks have requests waiting, a batch or a `price` reply waits for them, for up to as long as the pricing before it took. That goes for a withdrawal too, and may stretch a screen's pace.
 - A price is sent again when its quotes change, even if its numbers don't. An empty batch is never sent.
 - A client that's neither a desk nor watching anything is dropped after a minute's silence. Any client is dropped if it stalls for a minute partway through a line, or reads nothing for a minute while the server has a reply or a batch waiting for room.
 - Quote ids start from 1 again after a restart.

@@ -7,6 +7,7 @@ import ./market { Admission, Market }
 import ./quote { Pair, Quote, Slot, TwoWay }
 import ./screen { Screen }
 import ./snapshot { Snapshot }
+import ./turns { Turn }
 
 const quotes_changed = tasks.Notify.new()
 
@@ -145,7 +146,7 @@ pub fn quotes_of(desk: Str) -> List<Admission> {
   })
 }
 
-pub fn snapshot(pairs: [Pair]) -> Snapshot {
+pub fn snapshot(pairs: [Pair], _turn: Turn) -> Snapshot {
   claim every pair: Pair { result.crosses.has(pair) == pairs.has(pair) }
 
   shared_state.change(Shared, (state, tx) => state.snapshot(edit tx, pairs, Clock.monotonic()))

@@ -10,6 +10,7 @@ import ./reply
 import ./request { DeskRequest, Refusal, Request }
 import ./screen { Screen }
 import ./state
+import ./turns
 
 const max_line_size = 4096
 const longest_wait = 30s  // A longer one is made in steps, to stay under the idle timeout.
@@ -23,21 +24,25 @@ pub const options: listener.Options = listener.Options {
   memory_per_connection: 1 << 20,  // A screen keeps the quotes behind each price that it shows.
 }
 
-// What the server knows about one client. `desk` is set once it has signed in.
-type Session { desk: Text? = none, screen: Screen, backlog: Backlog }
+// What the server knows about one client.
+type Session {
+  desk: Text? = none,  // set once it has signed in
+  screen: Screen,
+  backlog: Backlog,
+
+  // Until then, a desk's waiting requests go ahead of its own batches too.
+  owed_until: MonotonicTime = MonotonicTime.distant_past(),
+}
 
 pub fn handle_connection(edit connection: listener.Connection, tokens: Tokens) {
   var session = Session { screen: Screen.new(), backlog: Backlog.new() }
   loop {
-    connection.mark_idle()  // A shutdown doesn't wait for a connection that is between requests.
-
-    // Otherwise a client whose lines are always waiting would keep the screens from their batches.
-    if not tasks.yield_now() { fail listener.EndReason.draining }
-
-    if not session.screen.watched.is_empty() {
-      can_read = update_screen(edit connection, edit session.screen, edit session.backlog)
-      if not can_read { continue }
+    invariant if session.desk is some(desk) {
+      last desk_with_token returned signed_in and signed_in == desk
     }
+
+    connection.mark_idle()  // A shutdown doesn't wait for a connection that is between requests.
+    if not session.prepare_to_read(edit connection) { continue }
 
     line = connection.read_line(max_line_size)
     answer = session.run(request.parse(line), edit connection, tokens) catch reason {
@@ -47,6 +52,26 @@ pub fn handle_connection(edit connection: listener.Connection, tokens: Tokens) {
 
     connection.send(answer)
   }
+}
+
+// Gives the other connections their turn, and then this one's screen. Returns false if a batch may
+// be due, and true if it's time to read a line.
+fn Session.prepare_to_read(edit self, edit connection: listener.Connection) -> Bool {
+  claim @desk == old @desk
+
+  // Otherwise a client whose lines are always waiting would keep the screens from their batches.
+  is_waiting_desk = @desk is not none and has_line(connection)
+  can_go_on = if is_waiting_desk { turns.yield_as_desk() } else { tasks.yield_now() }
+  if not can_go_on { fail listener.EndReason.draining }
+
+  if @screen.watched.is_empty() { return true }
+  if is_waiting_desk and Clock.monotonic() < @owed_until and not @screen.has_new_pairs {
+    return true
+  }
+
+  can_read = update_screen(edit connection, edit @screen, edit @backlog)
+  @owed_until = turns.owed_until()
+  can_read
 }
 
 // Sends a batch if one is due, and then waits. Returns true if a line can be read without waiting,
@@ -70,12 +95,18 @@ fn update_screen(
 }
 
 fn send_batch(edit connection: listener.Connection, edit screen: Screen) {
-  date = Clock.now()
-  changed = screen.show(state.snapshot(screen.watched))
-  if changed.is_empty() { return }
-  connection.send(reply.batch(screen, changed, date))
+  batch = take_batch(edit screen) else return
+  connection.send(batch)
   connection.flush()
   connection.mark_idle()
+}
+
+// Returns none if nothing on the screen has changed.
+fn take_batch(edit screen: Screen) -> Text? {
+  turn = turns.wait_for_turn()
+  date = Clock.now()
+  changed = screen.show(state.snapshot(screen.watched, turn))
+  if changed.is_empty() { none } else { reply.batch(screen, changed, date) }
 }
 
 fn wait_for_line_or_batch(edit connection: listener.Connection, screen: Screen) -> Bool {
@@ -117,7 +148,7 @@ fn Session.run(
       "ok {desk}\n"
     }
     :price(pair) => {
-      snapshot = state.snapshot([pair])
+      snapshot = state.snapshot([pair], turns.wait_for_turn())
       reply.price(pair, snapshot.crosses[pair], snapshot.time)
     }
     :watch(pairs) => if @screen.watch(pairs) { "ok\n" } else { fail Refusal.too_many_pairs }
