@@ -22,6 +22,9 @@ pub const options: listener.Options = listener.Options {
   write_timeout: max_stall,
   files_per_connection: 0,
   memory_per_connection: 1 << 20,  // A screen keeps the quotes behind each price that it shows.
+
+  // Or a large screen could be made to wait in line for seconds, with expired prices on it.
+  queues_new_callers: false,
 }
 
 // What the server knows about one client.
