@@ -8,8 +8,10 @@ SPEC.md is a brief, so these were decided here. Each is the owner's to change.
 - **How short is a short chain?** Three quotes at most, which is enough for NOK/MXN by way of EUR and USD.
 - **Does a quoted pair always show its own quote?** No. A quote is a chain of one, and a longer chain wins a side if its price is better.
 - **Which wins, a screen's pace or an expiry?** The expiry. The screen gets a whole batch early.
-- **How far behind may a slow screen be?** By its own receive buffer, plus 8 KB and one batch. That can be many seconds (README.md has figures), and a withdrawal waits behind it. Only having screens acknowledge each batch would close that gap, and it would change the protocol, so it isn't done.
-- **Who may connect?** A desk needs a token. A screen needs none, and can see every desk's quotes, so listen only on a network that's trusted with them.
+- **How far behind may a slow screen be?** By its own receive buffer, plus 8 KB and one batch. That can be minutes (README.md has figures), and a withdrawal waits behind it. Only having screens acknowledge each batch would close that gap, and it would change the protocol, so it isn't done.
+- **Who may connect?** A desk needs a token. A screen needs none, and can see every desk's quotes, so listen only on a network that's trusted with them. No connections are kept for desks either. If screens take them all, a desk that reconnects gets `full`, and can't pull its quotes. A token or a separate port for screens would prevent that.
+- **How fresh is a quote that arrives late?** Its lifetime counts from when the server takes it. If desks send more than the server can take, or the network stalls, an old quote goes live as if it were new. Preventing that needs a time in each quote, which would change the protocol.
+- **Must every market within the quotas be fast?** One whose best chains run through hundreds of currencies isn't, and a `pull` there can fail (README.md, under Speed). Only desks can build one, and a real market has short chains, so it's left. The cures are lower quotas, or a search that keeps its work between quotes.
 
 ## Rules that must always hold
 1. Nobody can make a profit by trading around our prices, and a quote is held back only if somebody could.
@@ -25,12 +27,12 @@ SPEC.md is a brief, so these were decided here. Each is the owner's to change.
 - A loop that only breaks even is allowed, and so is a quote whose bid equals its ask.
 - A desk's new quote retires its last one even if the new one is held back. EUR/USD and USD/EUR count as different pairs.
 - When a change frees several held quotes, a new quote is tried first, and then the held ones, oldest first. A desk isn't told when its quote goes live, but can see that with `quotes`.
-- A quote outlives its desk's connection. Its lifetime counts from when the server takes it, by a clock that changing the date doesn't move.
+- A quote outlives its desk's connection. Its lifetime is measured by a clock that changing the date doesn't move.
 - Of two chains with the same rate, the shorter is used.
 - A pair has no price if either side, once rounded, is outside the range of prices.
 - A screen also gets a batch at once if a quote behind its prices is pulled, or is replaced by one that's held back or has expired, even if its desk quotes again straight away. If it's replaced by a live one, the screen hears at its own pace, or when the old quote would have expired if that's sooner.
 - While a screen is too far behind to be sent a batch, its requests are still carried out, and a `watch` still brings its batch at once. Any other batch follows within 50 ms of there being room.
 - While desks have requests waiting, a batch or a `price` reply waits for them, for up to as long as the pricing before it took. That goes for a withdrawal too, and may stretch a screen's pace.
 - A price is sent again when its quotes change, even if its numbers don't. An empty batch is never sent.
-- A client that's neither a desk nor watching anything is dropped after a minute's silence. Any client is dropped if it stalls for a minute partway through a line, or reads nothing for a minute while the server has a reply or a batch waiting for room.
+- A client that's neither a desk nor watching anything is dropped after a minute's silence. Any client is dropped if it stalls for a minute partway through a line, or if its machine accepts nothing for a minute while the server has a reply or a batch waiting for room. A machine only accepts more once much of its buffer has been read, so that can happen to a screen that's reading very slowly.
 - Quote ids start from 1 again after a restart.

@@ -62,13 +62,14 @@ A request is one line of up to 4,096 bytes. Replies come in order, and a batch m
 
 - **A pair** is two codes of three capital letters. **A price** has up to ten decimal places, and is above 0 and at most 100,000,000.
 - **A batch** has a `price` or `no_price` line for each watched pair that has changed. Apply it as a whole, at `end`. Each price is good for MS milliseconds from the batch's time, so a screen that's behind or cut off can tell when to drop it.
+- **A `price` reply** has no time of its own, and may be sent along with later replies, so count its MS from when you asked.
 - **A trade** says whether the customer sells or buys the pair's first currency, and then gives the pair, the price, the desk and the quote's id.
 - **A refusal** is `error WORD`, and changes nothing. The words are `bad_pair`, `bad_price`, `bid_above_ask`, `bad_duration`, `not_a_desk`, `no_such_quote`, `not_watched`, `too_many_quotes` (100 for a desk), `too_many_currencies` (250 in all) and `too_many_pairs` (1,000 for a screen). After `bad_command`, `bad_token`, `try_later`, `line_too_long` or `full`, the connection is closed.
 
 ## Slow screens
 A screen that reads more slowly than its batches come is behind by whatever is on its way to it, and a withdrawal can't overtake that. The server keeps its own share small: it doesn't take a batch while more than 8 KB has yet to reach the screen's machine, so the screen skips the prices in between. But it can't see what's waiting unread in that machine's receive buffer, so **a slow screen can still be reading prices that have expired.**
 
-A screen that watched 56 busy pairs at `pace 10`, and read 20 kB a second, stayed about 7 s behind with Linux's usual 128 KB buffer, and 0.7 s behind with `SO_RCVBUF` set to 4,096. Linux may grow a buffer to megabytes if it isn't set. So choose a pace that you can read, set a small buffer, and drop each price when its MS is up. The 8 KB limit needs a system that reports unacknowledged bytes, as Linux and macOS do.
+A screen that watched 56 busy pairs at `pace 10`, and read 20 kB a second, stayed about 7 s behind with Linux's usual 128 KB buffer, and 0.7 s behind with `SO_RCVBUF` set to 4,096. With the usual buffer, one that read 1 kB a second was two minutes behind, and one that read half of that was dropped. Linux may grow a buffer to megabytes if it isn't set. So choose a pace that you can read, set a small buffer, and drop each price when its MS is up. The 8 KB limit needs a system that reports unacknowledged bytes, as Linux and macOS do.
 
 ## What's proved
 **Quotes**
@@ -85,14 +86,15 @@ A screen that watched 56 busy pairs at `pace 10`, and read 20 kB a second, staye
 - A watched pair is only left out of a batch if the screen has that same price, from the same quotes.
 
 **When a batch is due**
-- It's due by the first expiry of a quote behind the screen's prices, and the connection never asks to wait longer than that, unless the screen is [behind with its reading](#slow-screens).
+- It's due by the first expiry of a quote behind the screen's prices, and the connection never asks to wait past that for it to come due. Once it's due, it may still wait for a screen that's [behind with its reading](#slow-screens), or for [busy desks](#speed).
 - It's due at once if a pair is new, or if a desk whose quote is behind a price has since been left with no live one for that pair, even if it has quoted again. Any other change makes it due within the screen's pace, and nothing else makes it due sooner than that. The parts about lost and changed quotes take it that the screen's prices came from this server's own market.
 
 The proofs are about calls that return, and don't rule out a panic. A number that overflows or a value that's outside its type is caught at run time, and ends that connection.
 
 ## What's only tested
-- **The protocol's text.** The proofs begin with a parsed request, and stop before a reply is written out, apart from the word `live` or `held`.
-- **Sending on time:** reading the clock, waking a connection when a quote changes, and sending the batch once it's due.
+- **The way from a line to the market, and back:** parsing a request, passing on its pair, prices and lifetime, and writing out a reply or a batch, apart from the word `live` or `held`.
+- **Sending on time:** reading the clock, waking a connection when a quote changes, and sending the batch once it's due. Waits of over a minute are tested by slow/long_wait.py, which has to be run by hand.
+- **Sharing the core** between desks and screens (test/busy_screens.py).
 - **`why`** answers with the price that the screen has. Its chains are proved, but not that the right one is looked up.
 - **Slow screens,** both on the simulated network and on real sockets (test/slow_screen.py).
 - Refusing what's over a quota, which of several held quotes goes live first, that the shorter of two equal chains wins, and that the search for a loop ends.
@@ -101,3 +103,7 @@ src/model.tests compares holding and pricing with a brute-force model, across th
 
 ## Speed
 It runs on one core. With 200 quotes in 40 currencies, and 200 screens that each watch 30 pairs four times a second, it took about 3,000 quotes a second. With 2,000 quotes in 250 currencies, a batch of 1,000 pairs takes about 0.3 s, and replacing a quote that blocks 1,000 others took 0.6 s. Other clients wait meanwhile, even for a withdrawal.
+
+When both are busy, desks and pricing get about half of the time each. With those 2,000 quotes, and 40 screens that each watched 500 pairs at `pace 10`, a desk that sent 50 quotes a second was never more than 0.6 s behind.
+
+Long chains are far slower. With 250 currencies quoted in one line, each against the next, a quote took up to 0.3 s, and pulling one that blocked 1,600 others took 8 s. A request that needs over 10 s changes nothing and has its connection reset, so in such a market **a `pull` can fail and leave the quote live.**
