@@ -236,6 +236,7 @@ fn Market.remove_where(edit self, is_gone: pure fn(Quote) -> Bool) -> List<Quote
   var unblocked = List<Quote>()
   spec earlier = @held
   for done, held in replace(edit @held, []) {
+    // A quote only stays held if all of its loop is still live.
     invariant every kept in @held { is_blocked(kept, @live) }
 
     // Each held quote so far is still held, or is to be tried again, unless it's gone.

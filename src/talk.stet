@@ -40,6 +40,7 @@ type Session {
 pub fn handle_connection(edit connection: listener.Connection, tokens: Tokens) {
   var session = Session { screen: Screen.new(), backlog: Backlog.new() }
   loop {
+    // This is why main.stet's claims about who may change a quote hold.
     invariant if session.desk is some(desk) {
       last desk_with_token returned signed_in and signed_in == desk
     }
