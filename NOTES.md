@@ -3,15 +3,8 @@
 ## Open questions
 SPEC.md is a brief, so these were decided here. Each is the owner's to change.
 
-- **Only triangles?** A salesperson trades at derived prices, so a triangle on a screen can be a loop of up to nine quotes. With only triangles of quotes checked, a derived bid could be above its own ask. So a quote is held back if it would make a profitable loop of *any* length.
-- **Does "held back" mean refused?** No. The quote is kept, prices nothing, and goes live by itself if the conflict ends before it expires.
-- **How short is a short chain?** Three quotes at most, which is enough for NOK/MXN by way of EUR and USD.
-- **Does a quoted pair always show its own quote?** No. A quote is a chain of one, and a longer chain wins a side if its price is better.
-- **Which wins, a screen's pace or an expiry?** The expiry. The screen gets a whole batch early.
 - **How far behind may a slow screen be?** By its own receive buffer, plus 8 KB and one batch. That can be minutes (README.md has figures), and a withdrawal waits behind it. Only having screens acknowledge each batch would close that gap, and it would change the protocol, so it isn't done.
 - **Who may connect?** A desk needs a token. A screen needs none, and can see every desk's quotes, so listen only on a network that's trusted with them. No connections are kept for desks either. If screens take them all, a desk that reconnects gets `full`, and can't pull its quotes. A token or a separate port for screens would prevent that.
-- **How fresh is a quote that arrives late?** Its lifetime counts from when the server takes it. If desks send more than the server can take, or the network stalls, an old quote goes live as if it were new. Preventing that needs a time in each quote, which would change the protocol.
-- **Must every market within the quotas be fast?** One whose best chains run through hundreds of currencies isn't, and a `pull` there can fail (README.md, under Speed). Only desks can build one, and a real market has short chains, so it's left. The cures are lower quotas, or a search that keeps its work between quotes.
 
 ## Rules that must always hold
 1. Nobody can make a profit by trading around our prices, and a quote is held back only if somebody could.
@@ -24,6 +17,12 @@ SPEC.md is a brief, so these were decided here. Each is the owner's to change.
 8. However much the screens ask for, desks that have requests waiting get about half of the server's time between them.
 
 ## Other rules
+- A profitable loop of any length holds a quote back, since a triangle of derived prices can be a loop of up to nine quotes.
+- A held quote is kept. It prices nothing, and goes live by itself if the conflict ends before it expires.
+- A chain has three quotes at most, and a better chain beats a direct quote.
+- An expiry overrides a screen's pace, and brings a whole batch early. A withdrawal may wait its turn behind busy desks or a large batch.
+- A lifetime counts from when the server takes the quote, so one that was delayed on its way goes live as if it were new.
+- A market whose best chains run through hundreds of currencies may be slow, and a request there may fail (README.md, under Speed).
 - A loop that only breaks even is allowed, and so is a quote whose bid equals its ask.
 - A desk's new quote retires its last one even if the new one is held back. EUR/USD and USD/EUR count as different pairs.
 - When a change frees several held quotes, a new quote is tried first, and then the held ones, oldest first. A desk isn't told when its quote goes live, but can see that with `quotes`.
