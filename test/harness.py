@@ -38,30 +38,45 @@ class Client:
         assert self.ask("watch " + " ".join(pairs)) == [["ok"]]
         return self.read()[1:-1]
 
+    def leave(self):
+        """Closes the connection, once the server has closed its side."""
+        self.socket.shutdown(socket.SHUT_WR)
+        self.input.read()
+        self.input.close()
+        self.socket.close()
+
 
 @contextlib.contextmanager
-def server(title):
-    """Starts the server, and yields its desks, signed in."""
+def empty_server(title, names, open_files=None):
+    """Starts the server for desks with these names, and yields their tokens."""
     started = time.monotonic()
-    tokens = {f"desk{n}": os.urandom(16).hex() for n in range(DESKS)}
+    tokens = {name: os.urandom(16).hex() for name in names}
     setting = ",".join(f"{name}:{token}" for name, token in tokens.items())
+    limit = ["sh", "-c", f'ulimit -n {open_files} && exec "$@"', "sh"] if open_files else []
     process = subprocess.Popen(
-        [os.environ["PROGRAM"], "--listen", f"127.0.0.1:{PORT}"],
+        [*limit, os.environ["PROGRAM"], "--listen", f"127.0.0.1:{PORT}"],
         env={**os.environ, "DESK_TOKENS": setting},
         stdout=subprocess.PIPE,
     )
     try:
         assert process.stdout.readline().startswith(b"listening")
-        desks = [Client() for _ in tokens]
-        for desk, (name, token) in zip(desks, tokens.items()):
-            assert desk.ask(f"desk {token}") == [["ok", name]]
-            desk.token = token
-        yield desks
+        yield tokens
         process.terminate()
         assert process.wait(10) == 0
     finally:
         process.kill()
     print(f"{title}: {time.monotonic() - started:.1f} s")
+
+
+@contextlib.contextmanager
+def server(title):
+    """Starts the server, and yields its desks, signed in."""
+    with empty_server(title, [f"desk{n}" for n in range(DESKS)]) as tokens:
+        desks = [Client() for _ in tokens]
+        for desk, (name, token) in zip(desks, tokens.items()):
+            assert desk.ask(f"desk {token}") == [["ok", name]]
+            desk.token = token
+        yield desks
 
 
 def pair(base, counter):
