@@ -4,7 +4,7 @@
 SPEC.md is a brief, so these were decided here. Each is the owner's to change.
 
 - **How far behind may a slow screen be?** By its own receive buffer, plus 8 KB and one batch. That can be minutes (README.md has figures), and a withdrawal waits behind it. Only having screens acknowledge each batch would close that gap, and it would change the protocol, so it isn't done.
-- **Who may connect?** A desk needs a token. A screen needs none, and can see every desk's quotes, so listen only on a network that's trusted with them. No connections are kept for desks either. If screens take them all, a desk that reconnects gets `full`, and can't pull its quotes. A token or a separate port for screens would prevent that.
+- **Must a desk get in at its first try, even during a flood?** A newcomer can't be told from a desk until its first line comes. So clients that keep reconnecting without finishing a line can make a desk try several times, and the limits in README.md, under A full server, remain. A separate port for desks would end them, but every desk would have to move to it.
 
 ## Rules that must always hold
 1. Nobody can make a profit by trading around our prices, and a quote is held back only if somebody could.
@@ -15,6 +15,7 @@ SPEC.md is a brief, so these were decided here. Each is the owner's to change.
 6. When I ask why, I'm told the quotes that made the price on my screen.
 7. Only a desk can change its own quotes.
 8. However much the screens ask for, desks that have requests waiting get about half of the server's time between them.
+9. However many screens are connected, a desk can sign in and pull its quotes. No watching screen is dropped to make room.
 
 ## Other rules
 - A profitable loop of any length holds a quote back, since a triangle of derived prices can be a loop of up to nine quotes.
@@ -34,4 +35,6 @@ SPEC.md is a brief, so these were decided here. Each is the owner's to change.
 - While desks have requests waiting, a batch or a `price` reply waits for them, for up to as long as the pricing before it took. That goes for a withdrawal too, and may stretch a screen's pace.
 - A price is sent again when its quotes change, even if its numbers don't. An empty batch is never sent.
 - A client that's neither a desk nor watching anything is dropped after a minute's silence. Any client is dropped if it stalls for a minute partway through a line, or if its machine accepts nothing for a minute while the server has a reply or a batch waiting for room. A machine only accepts more once much of its buffer has been read, so that can happen to a screen that's reading very slowly.
+- A client takes one of the connections that aren't kept as soon as it connects, if there's one free, or else if one is free by its first request. It gives that up when it signs in.
+- When only kept connections are left, any first line but `desk TOKEN` gets `error full`, even one that's malformed or too long. After that or a wrong token, the connection is closed without waiting for the client to stop sending.
 - Quote ids start from 1 again after a restart.

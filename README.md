@@ -5,7 +5,7 @@ A TCP server that takes several desks' currency quotes, and derives a price for 
     stet build
     DESK_TOKENS=london:london-0123456789abcdef tmp/main --listen 127.0.0.1:9000
 
-`DESK_TOKENS` lists a `name:token` for each desk, separated by commas. Use random tokens of 16 bytes or more. Screens don't sign in, and nothing is encrypted, so listen only on a trusted network. Nothing is saved, so desks quote again after a restart.
+`DESK_TOKENS` lists a `name:token` for each desk, separated by commas. Use random tokens of 16 bytes or more. Screens don't sign in, they can see every desk's quotes, and nothing is encrypted, so listen only on a trusted network. Nothing is saved, so desks quote again after a restart.
 
 ## An example
 A desk connects, and sends the lines that are marked `>`.
@@ -66,6 +66,15 @@ A request is one line of up to 4,096 bytes. Replies come in order, and a batch m
 - **A trade** says whether the customer sells or buys the pair's first currency, and then gives the pair, the price, the desk and the quote's id.
 - **A refusal** is `error WORD`, and changes nothing. The words are `bad_pair`, `bad_price`, `bid_above_ask`, `bad_duration`, `not_a_desk`, `no_such_quote`, `not_watched`, `too_many_quotes` (100 for a desk), `too_many_currencies` (250 in all) and `too_many_pairs` (1,000 for a screen). After `bad_command`, `bad_token`, `try_later`, `line_too_long` or `full`, the connection is closed.
 
+## A full server
+The number of connections depends on the limits on open files and memory. With 1,024 files it's 704. Two for each desk in `DESK_TOKENS` are kept as one pool for all the desks, though never more than half of the total. Once the others are taken, a newcomer whose first request isn't `desk` gets `error full` and is closed. No watching screen is dropped to make room.
+
+A desk should send `desk TOKEN` as soon as it connects, and try again if it gets `full`. These can still keep it out:
+- **Clients that haven't finished a first line.** When no connection at all is free, each gives way to a newcomer once it has had 20 ms. While 50 of them kept reconnecting, a fifth to a half of a desk's tries got in.
+- **Other desks,** which may use the whole pool. A connection that died without closing counts for up to 200 s.
+- **Clients that were let in, and go on sending after they're closed for an error.** Each holds its connection for up to 8 s more.
+- **Screens at the desk's own public address.** The listener limits one such address to half of the connections. It doesn't limit private ones.
+
 ## Slow screens
 A screen that reads more slowly than its batches come is behind by whatever is on its way to it, and a withdrawal can't overtake that. The server keeps its own share small: it doesn't take a batch while more than 8 KB has yet to reach the screen's machine, so the screen skips the prices in between. But it can't see what's waiting unread in that machine's receive buffer, so **a slow screen can still be reading prices that have expired.**
 
@@ -89,11 +98,15 @@ A screen that watched 56 busy pairs at `pace 10`, and read 20 kB a second, staye
 - It's due by the first expiry of a quote behind the screen's prices, and the connection never asks to wait past that for it to come due. Once it's due, it may still wait for a screen that's [behind with its reading](#slow-screens), or for [busy desks](#speed).
 - It's due at once if a pair is new, or if a desk whose quote is behind a price has since been left with no live one for that pair, even if it has quoted again. Any other change makes it due within the screen's pace, and nothing else makes it due sooner than that. The parts about lost and changed quotes take it that the screen's prices came from this server's own market.
 
+**Connections**
+- The count of clients that haven't signed in leaves two connections for each desk, or else half of them, and it only refuses a client when the rest are kept.
+
 The proofs are about calls that return, and don't rule out a panic. A number that overflows or a value that's outside its type is caught at run time, and ends that connection.
 
 ## What's only tested
 - **The way from a line to the market, and back:** parsing a request, passing on its pair, prices and lifetime, and writing out a reply or a batch, apart from the word `live` or `held`.
 - **Sending on time:** reading the clock, waking a connection when a quote changes, and sending the batch once it's due. Waits of over a minute are tested by slow/long_wait.py, which has to be run by hand.
+- **Getting into a full server:** counting each client in and out, the number of connections that there really are, and making room (test/full_server.py, test/crowds.py, and slow/slow_line.py by hand).
 - **Sharing the core** between desks and screens (test/busy_screens.py).
 - **`why`** answers with the price that the screen has. Its chains are proved, but not that the right one is looked up.
 - **Slow screens,** both on the simulated network and on real sockets (test/slow_screen.py).

@@ -9,6 +9,7 @@ import tasks
 import server/config
 import server/listener
 import ./market
+import ./seats { Seating, Seats }
 import ./snapshot
 import ./state { Shared }
 import ./talk
@@ -48,7 +49,8 @@ fn main() {
     fail config.exit_error(2, "each desk's name in DESK_TOKENS has to be one word")
   }
 
-  with Shared = state.new() {
+  seating = Seating.new(talk.options.effective_max_connections(), tokens.names().size)
+  with Shared = state.new(), Seats = take seating {
     has_listened = listener.serve(
       address.host,
       address.port,

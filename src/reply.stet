@@ -9,6 +9,8 @@ import ./screen { Screen }
 
 pub fn refusal(reason: Refusal) -> Text { "error {reason.name}\n" }
 
+pub fn welcome(desk: Str) -> Text { "ok {desk}\n" }
+
 pub fn admission(outcome: Admission) -> Text {
   claim result.starts_with(if outcome is :live(_) { "live " } else { "held " })
 

@@ -32,6 +32,7 @@ pub type Refusal =
   | no_such_quote
   | too_many_pairs
   | not_watched
+  | full
 
 // After these, the client may be speaking some other protocol, or guessing at tokens.
 pub fn Refusal.ends_connection(self) -> Bool { self is :bad_command | :bad_token | :try_later }

@@ -9,6 +9,7 @@ import ./quote { Slot }
 import ./reply
 import ./request { DeskRequest, Refusal, Request }
 import ./screen { Screen }
+import ./seats { Seat }
 import ./state
 import ./turns
 
@@ -25,11 +26,17 @@ pub const options: listener.Options = listener.Options {
 
   // Or a large screen could be made to wait in line for seconds, with expired prices on it.
   queues_new_callers: false,
+
+  // A silent newcomer may be on a connection that's kept for desks, so it has to give way soon.
+  first_byte_timeout_when_full: 20ms,
 }
+
+// A client has to hold a seat or sign in, so only a desk can stay on a connection that's kept.
+type Role = guest(Seat) | desk(Text)
 
 // What the server knows about one client.
 type Session {
-  desk: Text? = none,  // set once it has signed in
+  role: Role,
   screen: Screen,
   backlog: Backlog,
 
@@ -38,10 +45,14 @@ type Session {
 }
 
 pub fn handle_connection(edit connection: listener.Connection, tokens: Tokens) {
-  var session = Session { screen: Screen.new(), backlog: Backlog.new() }
+  role = admit(edit connection, tokens) catch Refusal(reason) {
+    return turn_away(edit connection, reason)
+  }
+
+  var session = Session { role, screen: Screen.new(), backlog: Backlog.new() }
   loop {
     // This is why main.stet's claims about who may change a quote hold.
-    invariant if session.desk is some(desk) {
+    invariant if session.role is :desk(desk) {
       last desk_with_token returned signed_in and signed_in == desk
     }
 
@@ -58,13 +69,37 @@ pub fn handle_connection(edit connection: listener.Connection, tokens: Tokens) {
   }
 }
 
+// If every seat is taken, and still is when its first request comes, a newcomer has to sign in.
+fn admit(edit connection: listener.Connection, tokens: Tokens) -> Role {
+  if seats.take_free() is some(seat) { return :guest(seat) }
+
+  connection.mark_idle()
+  while not has_line(connection) { connection.fill_buffer() }
+  if seats.take_free() is some(seat) { return :guest(seat) }
+
+  line = connection.read_line(max_line_size) catch :too_long { fail Refusal.full }
+  asked = request.parse(line) catch _ { fail Refusal.full }
+  :sign_in(token) = asked else fail Refusal.full
+  desk = sign_in(edit connection, token, tokens)
+  connection.send(reply.welcome(desk))
+  :desk(desk)
+}
+
+// The listener would wait seconds for the client to stop sending, and a desk may need its place.
+fn turn_away(edit connection: listener.Connection, reason: Refusal) {
+  connection.send(reply.refusal(reason))
+  connection.flush()
+  Net.shutdown(connection.socket)
+  Net.close(connection.socket)
+}
+
 // Gives the other connections their turn, and then this one's screen. Returns false if a batch may
 // be due, and true if it's time to read a line.
 fn Session.prepare_to_read(edit self, edit connection: listener.Connection) -> Bool {
-  claim @desk == old @desk
+  claim identical(@role, old @role)
 
   // Otherwise a client whose lines are always waiting would keep the screens from their batches.
-  is_waiting_desk = @desk is not none and has_line(connection)
+  is_waiting_desk = @role is :desk(_) and has_line(connection)
   can_go_on = if is_waiting_desk { turns.yield_as_desk() } else { tasks.yield_now() }
   if not can_go_on { fail listener.EndReason.draining }
 
@@ -144,18 +179,32 @@ fn Session.run(
   edit connection: listener.Connection,
   tokens: Tokens,
 ) -> Text {
+  // Only a sign-in changes who the client is.
+  claim if asked is :sign_in(_) {
+    if succeeds {
+      @role is :desk(desk) and last desk_with_token returned signed_in and signed_in == desk
+    } else {
+      fails :bad_token | :try_later
+    }
+  } else {
+    identical(@role, old @role) and desk_with_token never called
+  }
+
   match asked {
     :sign_in(token) => {
-      desk = desk_with_token(connection.socket, token, tokens)
-      @desk = desk
-      connection.idle_timeout = forever  // A desk may be quiet for as long as its quotes last.
-      "ok {desk}\n"
+      desk = sign_in(edit connection, token, tokens)
+      @role = :desk(desk)
+      reply.welcome(desk)
     }
     :price(pair) => {
       snapshot = state.snapshot([pair], turns.wait_for_turn())
       reply.price(pair, snapshot.crosses[pair], snapshot.time)
     }
-    :watch(pairs) => if @screen.watch(pairs) { "ok\n" } else { fail Refusal.too_many_pairs }
+    :watch(pairs) => {
+      if not @screen.watch(pairs) { fail Refusal.too_many_pairs }
+      connection.evict_when_full = :never  // Not even if it's slow to finish a line.
+      "ok\n"
+    }
     :unwatch(pairs) => {
       @screen.unwatch(pairs)
       "ok\n"
@@ -170,8 +219,17 @@ fn Session.run(
       cross = @screen.shown.crosses.get(pair) else fail Refusal.not_watched
       reply.explanation(pair, cross)
     }
-    :desk(desk_request) => run_for_desk(@desk else fail Refusal.not_a_desk, desk_request)
+    :desk(desk_request) => {
+      :desk(desk) = @role else fail Refusal.not_a_desk
+      run_for_desk(desk, desk_request)
+    }
   }
+}
+
+fn sign_in(edit connection: listener.Connection, token: Str, tokens: Tokens) -> Text {
+  desk = desk_with_token(connection.socket, token, tokens)
+  connection.idle_timeout = forever  // A desk may be quiet for as long as its quotes last.
+  desk
 }
 
 fn desk_with_token(socket: net.Conn, token: Str, tokens: Tokens) -> Text {
