@@ -450,6 +450,65 @@ test "a quote that an expiry releases reaches the screens, though nobody sends a
   })
 }
 
+// ## Acknowledging
+
+// Leaves the screen "sales" with batch 1, which it hasn't acknowledged.
+fn watch_with_acks(pace: Int, lifetime: Int) {
+  _ = send("london", "quote EUR/USD 1.0850 1.0852 {lifetime}")
+  expect untimed(send("sales", "pace {pace}\nack 0\nwatch EUR/USD"))
+    == lines(["ok", "ok", "ok", "batch 1", "price EUR/USD 1.085 1.0852", "end"])
+}
+
+test "a batch waits for the last one to be acknowledged, and then has the prices of that moment" {
+  with_server(() => {
+    watch_with_acks(pace: 10, lifetime: 60_000)
+    _ = send("london", "quote EUR/USD 1.0860 1.0862 60000")
+    _ = send("london", "quote EUR/USD 1.0870 1.0872 60000")
+    expect listen("sales", 1s) == ""
+    expect send("sales", "why EUR/USD").starts_with("why EUR/USD 1.085 1.0852\n")
+    expect untimed(send("sales", "ack 1"))
+      == lines(["ok", "batch 2", "price EUR/USD 1.087 1.0872", "end"])
+  })
+}
+
+test "an expiry overrides the pace, but waits for an ack" {
+  with_server(() => {
+    watch_with_acks(pace: 60_000, lifetime: 500)
+    expect send("prompt", "pace 60000\nack 0\nwatch EUR/USD\nack 1").ends_with("end\nok\n")
+    expect listen("prompt", 100ms) == ""
+    expect listen("prompt", 100ms) == lines(["batch 2", "no_price EUR/USD", "end"])
+    expect listen("sales", 2s) == ""
+    expect untimed(send("sales", "ack 1")) == lines(["ok", "batch 2", "no_price EUR/USD", "end"])
+  })
+}
+
+test "a new pair's batch doesn't wait for an ack, and only an ack of the last batch brings another" {
+  with_server(() => {
+    watch_with_acks(pace: 10, lifetime: 60_000)
+    expect untimed(send("sales", "watch USD/EUR"))
+      == lines(["ok", "batch 2", "price USD/EUR 0.9214891264 0.9216589862", "end"])
+    expect send("london", "pull EUR/USD") == "ok\n"
+    for number in ["3", "-1", "x"] {
+      expect send("sales", "ack {number}") == "error no_such_batch\n"
+    }
+
+    expect send("sales", "ack 1\nwatch USD/EUR") == "ok\nok\n"
+    expect untimed(send("sales", "ack 2"))
+      == lines(["ok", "batch 3", "no_price EUR/USD", "no_price USD/EUR", "end"])
+  })
+}
+
+test "an ack that's refused doesn't turn acknowledging on" {
+  with_server(() => {
+    _ = send("sales", "pace 10\nwatch EUR/USD")
+    expect send("sales", "ack 5") == "error no_such_batch\n"
+    for bid in 2..=4 {
+      _ = send("york", "quote EUR/USD {bid} 9 60000")
+      expect listen("sales", 10ms) == lines(["batch {bid}", "price EUR/USD {bid} 9", "end"])
+    }
+  })
+}
+
 // ## Explanations
 
 test "a screen is told the best chain for each side" {

@@ -14,10 +14,10 @@ PAIRS = [pair(*each) for each in itertools.permutations(range(CURRENCIES), 2)]
 RECEIVE_BUFFER = 4096  # Linux doubles this.
 
 
-def requote(desk, turn):
+def requote(desk, turn, lifetime=60_000):
     """Changes every price, by quoting each currency against one that isn't watched."""
     for n in range(CURRENCIES):
-        line = f"quote {pair(n, CURRENCIES)} 1.{turn:05} 2.{turn:05} 60000"
+        line = f"quote {pair(n, CURRENCIES)} 1.{turn:05} 2.{turn:05} {lifetime}"
         assert desk.ask(line)[0][0] == "live"
 
 
@@ -37,23 +37,39 @@ def size(message):
     return sum(len(" ".join(line)) + 1 for line in message)
 
 
+def read_slowly(screen, desk, seconds, max_age, lifetime):
+    """Yields each batch's number once it has been read at 20 kB a second, while quotes change."""
+    turns = itertools.count()
+    end = time.monotonic() + seconds
+    requote(desk, next(turns), lifetime)
+    while time.monotonic() < end:
+        batch = screen.read()
+        next_read = time.monotonic() + size(batch) / 20_000
+        while time.monotonic() < next_read:
+            requote(desk, next(turns), lifetime)
+            time.sleep(0.005)
+
+        taken = datetime.fromisoformat(batch[0][2].replace("Z", "+00:00"))
+        age = time.time() - taken.timestamp()
+        assert age < max_age, f"batch {batch[0][1]} was {age:.1f} s old"
+        yield batch[0][1]
+
+
 def slow_reader():
     with server("a screen that reads 20 kB a second stays close behind") as desks:
         screen = Client(RECEIVE_BUFFER)
         start_watching(screen)
-        turns = itertools.count()
-        end = time.monotonic() + 8
-        requote(desks[0], next(turns))
-        while time.monotonic() < end:
-            batch = screen.read()
-            taken = datetime.fromisoformat(batch[0][2].replace("Z", "+00:00"))
-            age = time.time() - taken.timestamp()
-            assert age < 3, f"batch {batch[0][1]} was {age:.1f} s old"
+        list(read_slowly(screen, desks[0], seconds=8, max_age=3, lifetime=60_000))
 
-            next_read = time.monotonic() + size(batch) / 20_000
-            while time.monotonic() < next_read:
-                requote(desks[0], next(turns))
-                time.sleep(0.005)
+
+def acknowledging_reader():
+    with server("one that acknowledges stays within a batch, with the usual buffers") as desks:
+        screen = Client()
+        assert (reply := screen.ask("ack 0")) == [["ok"]], reply
+        start_watching(screen)
+        assert screen.ask("ack 1") == [["ok"]]
+        for number in read_slowly(screen, desks[0], seconds=15, max_age=1, lifetime=2000):
+            assert screen.ask(f"ack {number}") == [["ok"]]
 
 
 def withdrawal():
@@ -91,5 +107,6 @@ def requests():
 
 
 slow_reader()
+acknowledging_reader()
 withdrawal()
 requests()
