@@ -154,6 +154,11 @@ type Mirror {
   batch_count: Int = 0,
   last_batch: Int = 0,
   last_current: Int = 0,  // when all that it showed was last up to date
+  acknowledged: Int? = none,
+
+  // Whether a batch must have fallen due while the last one was unacknowledged, or may have.
+  has_missed_one: Bool = false,
+  may_have_missed_one: Bool = false,
 }
 
 fn Mirror.request(edit self, line: Str) {
@@ -177,7 +182,21 @@ fn Mirror.unwatch(edit self, pairs: [Text]) {
   @request("unwatch {pairs.join(" ")}")
 }
 
-// Whether the screen has to get a batch at once, whatever its pace.
+fn Mirror.acknowledge(edit self, number: Int) {
+  if 0 <= number <= @batch_count {
+    @acknowledged = max(number, @acknowledged else 0)
+    @request("ack {number}")
+  } else {
+    expect send(@name, "ack {number}") == "error no_such_batch\n"
+  }
+}
+
+// Whether the screen mustn't be sent a batch, whatever has happened to its prices.
+fn Mirror.is_behind(self) -> Bool {
+  @acknowledged is some(number) and number < @batch_count and @shown.size == @watched.size
+}
+
+// Whether the screen has to get a batch at once, whatever its pace, unless it's behind.
 fn Mirror.is_owed_a_batch(self, world: World) -> Bool {
   @shown.size < @watched.size
     or @shown.any((_, view) => view.offers.any(offer => world.has_lost(offer)))
@@ -188,21 +207,25 @@ fn Mirror.check(edit self, world: World) {
   pairs = world.views.keys()
   questions = pairs.map(pair => "why {pair}").join("\n")
   var replies = messages(replace(edit @unread, "") + send(@name, questions))
+  is_behind = @is_behind()
+  is_owed = @is_owed_a_batch(world)
+  is_allowed = is_owed or world.now - @last_batch >= @pace
   if replies[0].starts_with("batch ") {
-    expect @is_owed_a_batch(world) or world.now - @last_batch >= @pace
+    expect not is_behind and (is_allowed or @may_have_missed_one)
     batch = replies.remove(0)
     @apply(batch, Map.of_pairs(List.filled_by(pairs.size, n => (pairs[n], replies[n]))), world)
   } else {
-    expect not @is_owed_a_batch(world)
+    expect is_behind or not is_owed
   }
 
   expect replies.join("")
     == pairs.map(pair => @shown.get(pair)?.why else "error not_watched\n").join("")
-  if @shown.all((pair, view) => world.views[pair].has(view)) {
-    @last_current = world.now
-  } else {
-    expect world.now - @last_current < @pace
-  }
+  is_current = @shown.all((pair, view) => world.views[pair].has(view))
+  if is_current { @last_current = world.now }
+  is_late = not is_current and (@has_missed_one or is_owed or world.now - @last_current >= @pace)
+  expect is_behind or not is_late
+  @has_missed_one = is_late
+  @may_have_missed_one = is_behind and (is_allowed or @may_have_missed_one)
 }
 
 // A batch has to bring the whole screen up to date, and to have a line for just the pairs that need
@@ -216,7 +239,7 @@ fn Mirror.apply(edit self, batch: Str, whys: Map<Text, Text>, world: World) {
   expect number.to_int() == @batch_count
   expect 0ms
     <= sent - (world.start + world.now * 1s)
-    <= if @is_owed_a_batch(world) { max_delay } else { read_after }
+    <= if @is_owed_a_batch(world) or @has_missed_one { max_delay } else { read_after }
 
   var changed = 0
   for pair in copy @watched {
@@ -259,7 +282,15 @@ fn take_step(edit dealer: Dealer, edit world: World, edit screen: Mirror) {
   }
 }
 
-test "what desks and screens are sent agrees with the model" (seed: u32, spread: Spread) {
+// Has a screen acknowledge its last batch, or now and then give some other number.
+fn acknowledge(edit dealer: Dealer, edit screen: Mirror) {
+  is_last = dealer.rng.below(2) == 0
+  screen.acknowledge(screen.batch_count + if is_last { 0 } else { dealer.rng.below(4) - 2 })
+}
+
+// Screens acknowledge on `ack_percent` of the steps, and before they can be dropped for not doing
+// so.
+fn run_against_model(seed: u32, spread: Spread, ack_percent: Int) {
   with_server(() => {
     var dealer = Dealer.new(seed, spread, currencies)
     var screens = [Mirror { name: "first" }, Mirror { name: "second" }]
@@ -272,11 +303,25 @@ test "what desks and screens are sent agrees with the model" (seed: u32, spread:
       world.change([], offer => offer.until <= now)
       if now % 2 == 0 {
         chosen = dealer.rng.below(2)
-        take_step(edit dealer, edit world, edit screens[chosen])
+        if screens.find_where(each => each.is_behind() and now - each.last_batch > 50) is some(at) {
+          screens[at].acknowledge(screens[at].batch_count)
+        } else if dealer.rng.below(100) < ack_percent {
+          acknowledge(edit dealer, edit screens[chosen])
+        } else {
+          take_step(edit dealer, edit world, edit screens[chosen])
+        }
       }
 
       _ = tasks.sleep(world.start + now * 1s + read_after - Clock.now())
       for edit screen in screens { screen.check(world) }
     }
   })
+}
+
+test "what desks and screens are sent agrees with the model" (seed: u32, spread: Spread) {
+  run_against_model(seed, spread, ack_percent: 0)
+}
+
+test "so does what's sent to screens that acknowledge" (seed: u32, spread: Spread) {
+  run_against_model(seed, spread, ack_percent: 25)
 }
