@@ -1,9 +1,6 @@
 # Notes
 
 ## Open questions
-SPEC.md is a brief, so these were decided here. Each is the owner's to change.
-
-- **How far behind may a slow screen be?** By its own receive buffer, plus 8 KB and one batch. That can be minutes (README.md has figures), and a withdrawal waits behind it. Only having screens acknowledge each batch would close that gap, and it would change the protocol, so it isn't done.
 - **Must a desk get in at its first try, even during a flood?** A newcomer can't be told from a desk until its first line comes. So clients that keep reconnecting without finishing a line can make a desk try several times, and the limits in README.md, under A full server, remain. A separate port for desks would end them, but every desk would have to move to it.
 
 ## Rules that must always hold
@@ -11,11 +8,13 @@ SPEC.md is a brief, so these were decided here. Each is the owner's to change.
 2. Each side of a price comes from the best chain of fresh quotes.
 3. Rounding never works against the bank: a bid is rounded down and an ask up, once, from the exact rate.
 4. After each batch, all that's on my screen comes from one moment's quotes, however slowly I read.
-5. When a quote behind a price on my screen expires, I'm sent a new price or a withdrawal at once, whatever my pace. If I'm behind with my reading, it's in the next batch that there's room for, and old batches don't pile up ahead of it. On a busy server it also waits its turn (rule 8).
+5. When a quote behind a price on my screen expires, I'm sent a new price or a withdrawal at once, whatever my pace. If I'm behind with my reading, it's in the next batch that there's room for, and old batches don't pile up ahead of it. If I owe an `ack`, it follows that. On a busy server it also waits its turn (rule 8).
 6. When I ask why, I'm told the quotes that made the price on my screen.
 7. Only a desk can change its own quotes.
 8. However much the screens ask for, desks that have requests waiting get about half of the server's time between them.
 9. However many screens are connected, a desk can sign in and pull its quotes. No watching screen is dropped to make room.
+10. If I acknowledge my batches, I'm never sent one while another is unacknowledged, unless I asked for it with `watch`.
+11. Acknowledging loses me nothing: whatever expired, was pulled or changed while I was behind is put right in the next batch that's due.
 
 ## Other rules
 - A profitable loop of any length holds a quote back, since a triangle of derived prices can be a loop of up to nine quotes.
@@ -32,6 +31,8 @@ SPEC.md is a brief, so these were decided here. Each is the owner's to change.
 - A pair has no price if either side, once rounded, is outside the range of prices.
 - A screen also gets a batch at once if a quote behind its prices is pulled, or is replaced by one that's held back or has expired, even if its desk quotes again straight away. If it's replaced by a live one, the screen hears at its own pace, or when the old quote would have expired if that's sooner.
 - While a screen is too far behind to be sent a batch, its requests are still carried out, and a `watch` still brings its batch at once. Any other batch follows within 50 ms of there being room.
+- A batch that fell due while it waited for an `ack` stays due, even if the screen then slows its pace. After the `ack` it still waits for room, and for busy desks.
+- The minute that a batch may wait for an `ack` only starts once one of the screen's own prices has changed, and the batch that a `watch` brings ends it. If the batch has become empty when the minute is up, the screen stays. Otherwise it's closed with no message.
 - While desks have requests waiting, a batch or a `price` reply waits for them, for up to as long as the pricing before it took. That goes for a withdrawal too, and may stretch a screen's pace.
 - A price is sent again when its quotes change, even if its numbers don't. An empty batch is never sent.
 - A client that's neither a desk nor watching anything is dropped after a minute's silence. Any client is dropped if it stalls for a minute partway through a line, or if its machine accepts nothing for a minute while the server has a reply or a batch waiting for room. A machine only accepts more once much of its buffer has been read, so that can happen to a screen that's reading very slowly.

@@ -58,13 +58,14 @@ A request is one line of up to 4,096 bytes. Replies come in order, and a batch m
 | `watch PAIR…` | `ok`, and then a batch with any pairs that are new |
 | `unwatch PAIR…` | `ok` |
 | `pace MS` | `ok`. It's the least time between ordinary batches, from 10 ms to a day, and starts as a second |
+| `ack N` | `ok`. It says that the screen has applied batch N and all before it. See [Slow screens](#slow-screens) |
 | `why PAIR` | The price that this screen was last sent, and the trades behind its bid and its ask |
 
 - **A pair** is two codes of three capital letters. **A price** has up to ten decimal places, and is above 0 and at most 100,000,000.
 - **A batch** has a `price` or `no_price` line for each watched pair that has changed. Apply it as a whole, at `end`. Each price is good for MS milliseconds from the batch's time, so a screen that's behind or cut off can tell when to drop it.
 - **A `price` reply** has no time of its own, and may be sent along with later replies, so count its MS from when you asked.
 - **A trade** says whether the customer sells or buys the pair's first currency, and then gives the pair, the price, the desk and the quote's id.
-- **A refusal** is `error WORD`, and changes nothing. The words are `bad_pair`, `bad_price`, `bid_above_ask`, `bad_duration`, `not_a_desk`, `no_such_quote`, `not_watched`, `too_many_quotes` (100 for a desk), `too_many_currencies` (250 in all) and `too_many_pairs` (1,000 for a screen). After `bad_command`, `bad_token`, `try_later`, `line_too_long` or `full`, the connection is closed.
+- **A refusal** is `error WORD`, and changes nothing. The words are `bad_pair`, `bad_price`, `bid_above_ask`, `bad_duration`, `not_a_desk`, `no_such_quote`, `not_watched`, `no_such_batch`, `too_many_quotes` (100 for a desk), `too_many_currencies` (250 in all) and `too_many_pairs` (1,000 for a screen). After `bad_command`, `bad_token`, `try_later`, `line_too_long` or `full`, the connection is closed.
 
 ## A full server
 The number of connections depends on the limits on open files and memory. With 1,024 files it's 704. Two for each desk in `DESK_TOKENS` are kept as one pool for all the desks, though never more than half of the total. Once the others are taken, a newcomer whose first request isn't `desk` gets `error full` and is closed. No watching screen is dropped to make room.
@@ -76,9 +77,16 @@ A desk should send `desk TOKEN` as soon as it connects, and try again if it gets
 - **Screens at the desk's own public address.** The listener limits one such address to half of the connections. It doesn't limit private ones.
 
 ## Slow screens
-A screen that reads more slowly than its batches come is behind by whatever is on its way to it, and a withdrawal can't overtake that. The server keeps its own share small: it doesn't take a batch while more than 8 KB has yet to reach the screen's machine, so the screen skips the prices in between. But it can't see what's waiting unread in that machine's receive buffer, so **a slow screen can still be reading prices that have expired.**
+**A screen should acknowledge its batches:** send `ack 0` first, and `ack N` once it has applied batch N. However slowly it reads, it then stays within one batch of the server.
 
-A screen that watched 56 busy pairs at `pace 10`, and read 20 kB a second, stayed about 7 s behind with Linux's usual 128 KB buffer, and 0.7 s behind with `SO_RCVBUF` set to 4,096. With the usual buffer, one that read 1 kB a second was two minutes behind, and one that read half of that was dropped. Linux may grow a buffer to megabytes if it isn't set. So choose a pace that you can read, set a small buffer, and drop each price when its MS is up. The 8 KB limit needs a system that reports unacknowledged bytes, as Linux and macOS do.
+- The first `ack` that's accepted turns acknowledging on for the rest of the connection. N is a whole number from 0 to that of the last batch sent, or the reply is `error no_such_batch`. Repeating an `ack`, or giving a lower N, changes nothing.
+- While the last batch is unacknowledged, no other is sent, even for an expiry or a pull, except the one that a `watch` of new pairs brings. Requests are still answered, and `why` is about the last batch sent.
+- A batch that fell due meanwhile follows the `ok` at once, from the quotes of that moment.
+- A screen is dropped once a batch that's due has waited a minute for an `ack`.
+
+A screen that doesn't acknowledge, and reads more slowly than its batches come is behind by whatever is on its way to it, and a withdrawal can't overtake that. The server keeps its own share small: it doesn't take a batch while more than 8 KB has yet to reach the screen's machine, so the screen skips the prices in between. But it can't see what's waiting unread in that machine's receive buffer, so **such a screen can still be reading prices that have expired.**
+
+A screen that watched 56 busy pairs at `pace 10`, and read 20 kB a second, stayed within 0.2 s if it acknowledged. If it didn't, it stayed about 7 s behind with Linux's usual 128 KB buffer, and 0.7 s behind with `SO_RCVBUF` set to 4,096. With the usual buffer, one that read 1 kB a second was two minutes behind, and one that read half of that was dropped. Linux may grow a buffer to megabytes if it isn't set. Whether or not you acknowledge, drop each price when its MS is up. The 8 KB limit needs a system that reports unacknowledged bytes, as Linux and macOS do.
 
 ## What's proved
 **Quotes**
@@ -95,8 +103,13 @@ A screen that watched 56 busy pairs at `pace 10`, and read 20 kB a second, staye
 - A watched pair is only left out of a batch if the screen has that same price, from the same quotes.
 
 **When a batch is due**
-- It's due by the first expiry of a quote behind the screen's prices, and the connection never asks to wait past that for it to come due. Once it's due, it may still wait for a screen that's [behind with its reading](#slow-screens), or for [busy desks](#speed).
+- It's due by the first expiry of a quote behind the screen's prices, and unless the screen owes an `ack`, the connection never asks to wait past that for it to come due. Once it's due, it may still wait for a screen that's [behind with its reading or its acks](#slow-screens), or for [busy desks](#speed).
 - It's due at once if a pair is new, or if a desk whose quote is behind a price has since been left with no live one for that pair, even if it has quoted again. Any other change makes it due within the screen's pace, and nothing else makes it due sooner than that. The parts about lost and changed quotes take it that the screen's prices came from this server's own market.
+
+**Acknowledging**
+- Once a screen acknowledges, no batch is made for it while its last one is unacknowledged, unless a `watch` has added a pair.
+- An `ack` is accepted just when its number is from 0 to that of the last batch, and is never taken back.
+- Holding a batch back leaves the record of the screen's prices as it was, so the next batch has all that changed meanwhile. Sending that batch after the `ack` is only tested.
 
 **Connections**
 - The count of clients that haven't signed in leaves two connections for each desk, or else half of them, and it only refuses a client when the rest are kept.
@@ -109,10 +122,10 @@ The proofs are about calls that return, and don't rule out a panic. A number tha
 - **Getting into a full server:** counting each client in and out, the number of connections that there really are, and making room (test/full_server.py, test/crowds.py, and slow/slow_line.py by hand).
 - **Sharing the core** between desks and screens (test/busy_screens.py).
 - **`why`** answers with the price that the screen has. Its chains are proved, but not that the right one is looked up.
-- **Slow screens,** both on the simulated network and on real sockets (test/slow_screen.py).
+- **Slow screens,** including the minute's wait for an `ack`, both on the simulated network and on real sockets (test/slow_screen.py).
 - Refusing what's over a quota, which of several held quotes goes live first, that the shorter of two equal chains wins, and that the search for a loop ends.
 
-src/model.tests compares holding and pricing with a brute-force model, across the whole range of prices. src/mirror.tests runs the whole server on drawn mixes of quotes, pulls, expiries, `watch`, `unwatch` and `pace`, one event at a time, and checks each reply, batch and `why` against that model. Events that coincide are tested in fixed scenes, in src/main.tests. test/largest.py runs the built server at its largest sizes, and compares its prices with Python's fractions.
+src/model.tests compares holding and pricing with a brute-force model, across the whole range of prices. src/mirror.tests runs the whole server on drawn mixes of quotes, pulls, expiries, `watch`, `unwatch`, `pace` and `ack`, one event at a time, and checks each reply, batch and `why` against that model. Events that coincide are tested in fixed scenes, in src/main.tests. test/largest.py runs the built server at its largest sizes, and compares its prices with Python's fractions.
 
 ## Speed
 It runs on one core. With 200 quotes in 40 currencies, and 200 screens that each watch 30 pairs four times a second, it took about 3,000 quotes a second. With 2,000 quotes in 250 currencies, a batch of 1,000 pairs takes about 0.3 s, and replacing a quote that blocks 1,000 others took 0.6 s. Other clients wait meanwhile, even for a withdrawal.

@@ -9,6 +9,8 @@ import tasks
 import server/config
 import server/listener
 import ./market
+import ./reply
+import ./screen
 import ./seats { Seating, Seats }
 import ./snapshot
 import ./state { Shared }
@@ -27,6 +29,17 @@ claim before state.pull(slot) inside talk.handle_connection {
 claim never uses market.Market.submit except [state.submit]
 claim never uses market.Market.pull except [state.pull]
 claim never uses snapshot.Snapshot.of except [state.State.snapshot]
+
+// No batch is written while the screen has one to acknowledge, unless a `watch` has added pairs.
+claim before reply.batch(_, _, _) inside talk.take_batch {
+  screen.Screen.show called and not reply.batch called
+}
+
+claim before screen.Screen.show(earlier, _) {
+  earlier.has_new_pairs
+    or earlier.acknowledged is none
+    or earlier.acknowledged == earlier.batch_count
+}
 
 // The listener may extend a wait that's as long as its idle timeout, and a batch would be late.
 claim before listener.Connection.wait_for_more_input_or(

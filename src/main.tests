@@ -509,6 +509,77 @@ test "an ack that's refused doesn't turn acknowledging on" {
   })
 }
 
+test "an ack doesn't hurry a batch that isn't due, and a lower one changes nothing" {
+  with_server(() => {
+    watch_with_acks(pace: 5000, lifetime: 60_000)
+    _ = send("london", "quote EUR/USD 1 2 60000")
+    expect send("sales", "ack 1\nack 1\nack 0") == "ok\nok\nok\n"
+    expect listen("sales", 4500ms) == ""
+    expect listen("sales", 300ms) == lines(["batch 2", "price EUR/USD 1 2", "end"])
+  })
+}
+
+test "a batch that fell due follows its ack, ahead of the next reply and whatever the pace is now" {
+  with_server(() => {
+    watch_with_acks(pace: 10, lifetime: 60_000)
+    _ = send("london", "quote EUR/USD 1 2 60000")
+    expect untimed(send("sales", "pace 60000\nack 1\nquotes"))
+      == lines(["ok", "ok", "batch 2", "price EUR/USD 1 2", "end", "error not_a_desk"])
+  })
+}
+
+test "a screen is dropped once a batch has waited a minute for an ack, however much it says" {
+  with_server(() => {
+    watch_with_acks(pace: 10, lifetime: 600_000)
+    _ = send("tokyo", "quote USD/JPY 150 151 600000")
+    wait(40s)
+    _ = send("london", "quote EUR/USD 1 2 600000")
+    wait(40s)
+    _ = send("london", "quote EUR/USD 1 3 600000")
+    expect send("sales", "ack 0") == "ok\n"
+    expect not write_bytes("sales", "", 19s).is_closed()
+    dropped = write_bytes("sales", "", 1s)
+    expect dropped.is_closed() and dropped.bytes().is_empty()
+  })
+}
+
+test "a screen that owes an ack stays for as long as there's nothing to send it" {
+  with_server(() => {
+    watch_with_acks(pace: 10, lifetime: 600_000)
+    _ = send("tokyo", "quote USD/JPY 150 151 600000")
+    wait(2m)
+
+    // A better price comes and goes, so the batch that fell due is left empty.
+    _ = send("york", "quote EUR/USD 1.0851 1.0852 1000")
+    wait(2m)
+    expect send("sales", "ack 1") == "ok\n"
+  })
+}
+
+test "a batch that a new pair brings has all that was waiting, so the minute starts again" {
+  with_server(() => {
+    watch_with_acks(pace: 10, lifetime: 600_000)
+    _ = send("london", "pull EUR/USD")
+    wait(50s)
+    expect untimed(send("sales", "watch USD/JPY"))
+      == lines(["ok", "batch 2", "no_price EUR/USD", "no_price USD/JPY", "end"])
+    _ = send("tokyo", "quote USD/JPY 150 151 600000")
+    wait(50s)
+    expect untimed(send("sales", "ack 2"))
+      == lines(["ok", "batch 3", "price USD/JPY 150 151", "end"])
+  })
+}
+
+test "a pull that coincides with an ack reaches the screen" {
+  with_server(() => {
+    watch_with_acks(pace: 60_000, lifetime: 60_000)
+    requests = [("sales", "ack 1"), ("london", "pull EUR/USD")]
+    replies = simulate(only: [], () => tasks.map(requests, ((name, text)) => send(name, text)))
+    expect untimed(replies[0]) + listen("sales", 100ms)
+      == lines(["ok", "batch 2", "no_price EUR/USD", "end"])
+  })
+}
+
 // ## Explanations
 
 test "a screen is told the best chain for each side" {

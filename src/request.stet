@@ -12,6 +12,7 @@ pub type Request =
   | unwatch(List<Pair>)
   | pace(Duration)
   | why(Pair)
+  | ack(batch: Int)
   | desk(DeskRequest)
 
 // What only a desk that has signed in may ask for.
@@ -32,6 +33,7 @@ pub type Refusal =
   | no_such_quote
   | too_many_pairs
   | not_watched
+  | no_such_batch
   | full
 
 // After these, the client may be speaking some other protocol, or guessing at tokens.
@@ -47,6 +49,7 @@ pub fn parse(line: [u8]) -> Request fails Refusal {
     ["unwatch", _, ..] => :unwatch(words[1..].map(word => parse_pair(word)))
     ["pace", gap] => :pace(parse_duration(gap, fastest_pace, slowest_pace))
     ["why", pair] => :why(parse_pair(pair))
+    ["ack", number] => :ack(number.to_int() else fail Refusal.no_such_batch)
     ["quote", pair, bid, ask, lifetime] => :desk(
       :quote(parse_pair(pair), parse_two_way(bid, ask), parse_duration(lifetime, 1ms, max_lifetime))
     )

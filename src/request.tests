@@ -24,6 +24,9 @@ expect parse("quote EUR/USD 1 2") fails :bad_command
 expect parse("pace 10") == :pace(10ms)
 expect parse("pace 9") fails :bad_duration
 expect parse("watch EUR/USD EUR") fails :bad_pair
+expect parse("ack 0") == :ack(0)
+expect parse("ack {each("1.0", "x", "99999999999999999999")}") fails :no_such_batch
+expect parse("ack") fails :bad_command
 expect parse("watch") fails :bad_command
 expect parse("") fails :bad_command
 expect parse([0xff]) fails :bad_command

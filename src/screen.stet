@@ -1,7 +1,7 @@
 // What one client watches, what it has been shown, and when its next batch is due. Nothing is
 // queued for a screen. Each batch is the difference between what it shows and the prices of that
-// moment, so a slow screen just skips the moments in between. backlog.stet keeps the socket from
-// queuing them instead.
+// moment, so a slow screen just skips the moments in between. backlog.stet keeps our socket from
+// queuing them instead, and a screen that acknowledges its batches keeps its own from doing so.
 import ./board { Cross }
 import ./quote { Pair, Quote }
 import ./snapshot { Snapshot }
@@ -15,10 +15,20 @@ pub type Screen {
   pub readonly shown: Snapshot,
   pub readonly batch_count: Int = 0,
   pub readonly has_new_pairs: Bool = false,
+  pub readonly acknowledged: Int? = none,  // none until the client turns acknowledging on
+
+  // When a batch that's still to be sent first had to wait for an ack.
+  pub readonly overdue_since: MonotonicTime? = none,
 }
   // It shows only pairs that it watches, and all of those unless a batch is owed for new ones.
   claim every pair, _ in @shown.crosses { @watched.has(pair) }
   claim every pair in @watched { @has_new_pairs or @shown.crosses.has(pair) }
+
+  // Only a batch that has been sent can be acknowledged, and an ack is never taken back.
+  claim if @acknowledged is some(number) { 0 <= number <= @batch_count }
+  claim every method {
+    if old @acknowledged is some(earlier) { @acknowledged is some(later) and earlier <= later }
+  }
 
 // Whether this quote is behind a price on the screen.
 pub spec fn Screen.rests_on(self, quote: Quote) -> Bool {
@@ -46,6 +56,10 @@ pub fn Screen.new() -> Screen { Screen { shown: Snapshot.empty() } }
 
 // Returns false, and adds none of them, if that would be too many pairs.
 pub fn Screen.watch(edit self, pairs: [Pair]) -> Bool {
+  claim if @has_new_pairs {
+    (old @has_new_pairs) or any pair in pairs { not (old @watched).has(pair) }
+  }
+
   together = Set.of(@watched + pairs)
   if together.size > max_watched { return false }
   if pairs.any(pair => not @shown.crosses.has(pair)) { @has_new_pairs = true }
@@ -57,6 +71,23 @@ pub fn Screen.unwatch(edit self, pairs: [Pair]) {
   dropped = Set.of(pairs)
   @watched.retain(pair => not dropped.has(pair))
   @shown.forget(dropped)
+}
+
+// Returns false, and changes nothing, if no such batch has been sent.
+pub fn Screen.acknowledge(edit self, number: Int) -> Bool {
+  claim result == (0 <= number <= @batch_count)
+  claim if result { @acknowledged == max(number, (old @acknowledged) else 0) }
+  claim if result and number == @batch_count { not @is_behind() }
+  claim if not result { @acknowledged == old @acknowledged }
+
+  if not 0 <= number <= @batch_count { return false }
+  @acknowledged = max(number, @acknowledged else 0)
+  true
+}
+
+// Whether its next batch has to wait for an ack. The batch that a `watch` brings never does.
+pub fn Screen.is_behind(self) -> Bool {
+  @acknowledged is some(number) and number < @batch_count and not @has_new_pairs
 }
 
 // Says when to take the next snapshot, given the current version of the live quotes. The pace only
@@ -97,11 +128,34 @@ pub fn Screen.show(edit self, take snapshot: Snapshot) -> List<Pair> {
     result.has(pair) or (old @shown).crosses.get(pair) == @shown.crosses.get(pair)
   }
 
+  // Each batch has the next number, and so has yet to be acknowledged.
+  claim @batch_count == (old @batch_count) + if result.is_empty() { 0 } else { 1 }
+  claim @acknowledged == old @acknowledged and not @has_new_pairs
+
   changed = @watched.filter(pair => not @shows(pair, snapshot.crosses[pair]))
   @shown = snapshot
   @has_new_pairs = false
+  @overdue_since = none
   if not changed.is_empty() { @batch_count += 1 }
   changed
+}
+
+// Takes the place of `show` for a screen that's behind. Quotes that it doesn't depend on may have
+// changed, so it takes a snapshot to tell whether there's a batch to wait for the ack.
+pub fn Screen.hold_back(edit self, take snapshot: Snapshot) {
+  proved require every pair: Pair { snapshot.crosses.has(pair) == @watched.has(pair) }
+
+  // It goes on showing just what the client has, so the next batch will have all that it missed.
+  claim every pair in @watched { @shown.crosses.get(pair) == (old @shown).crosses.get(pair) }
+  claim (@overdue_since is none)
+    == every pair in @watched { @shown.crosses.get(pair) == (old snapshot).crosses.get(pair) }
+
+  if @watched.all(pair => @shows(pair, snapshot.crosses[pair])) {
+    @shown = snapshot
+    @overdue_since = none
+  } else if @overdue_since is none {
+    @overdue_since = snapshot.time
+  }
 }
 
 fn Screen.shows(self, pair: Pair, cross: Cross?) -> Bool {

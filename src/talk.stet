@@ -15,6 +15,7 @@ import ./turns
 
 const max_line_size = 4096
 const longest_wait = 30s  // A longer one is made in steps, to stay under the idle timeout.
+const max_ack_wait = 60s
 const never_woken = tasks.Notify.new()
 
 pub const options: listener.Options = listener.Options {
@@ -120,17 +121,42 @@ fn update_screen(
   edit screen: Screen,
   edit backlog: Backlog,
 ) -> Bool {
-  if Clock.monotonic() >= state.next_batch_due(screen) {
+  is_due = screen.overdue_since is not none or Clock.monotonic() >= state.next_batch_due(screen)
+  if is_due and screen.is_behind() {
+    if hold_batch(edit screen) is some(time_left) {
+      return wait_for_line(edit connection, time_left)
+    }
+  } else if is_due {
     // The batch for a `watch` is part of its reply, and the next request may be a `why` about it.
     if not screen.has_new_pairs and backlog.delay(connection.socket) is some(delay) {
-      event = connection.wait_for_more_input_or(never_woken, delay, () => false)
-      return event is :input and has_line(connection)
+      return wait_for_line(edit connection, delay)
     }
 
     send_batch(edit connection, edit screen)
+
+    // A large screen may be due again already. Its ack may well come sooner than we could price it
+    // again, and then `hold_batch` needn't.
+    if screen.is_behind() {
+      return wait_for_line(edit connection, Clock.monotonic() - screen.shown.time)
+    }
   }
 
   wait_for_line_or_batch(edit connection, screen)
+}
+
+// Returns how much longer a batch may wait for the screen's ack, or none if there's nothing to
+// send. It looks again before it drops the screen, in case the batch has become empty.
+fn hold_batch(edit screen: Screen) -> Duration? {
+  if ack_time_left(screen) is some(left) and left > 0s { return left }
+
+  screen.hold_back(state.snapshot(screen.watched, turns.wait_for_turn()))
+  left = try ack_time_left(screen)
+  if left <= 0s { fail listener.EndReason.idle }
+  left
+}
+
+fn ack_time_left(screen: Screen) -> Duration? {
+  (try screen.overdue_since) + max_ack_wait - Clock.monotonic()
 }
 
 fn send_batch(edit connection: listener.Connection, edit screen: Screen) {
@@ -165,6 +191,11 @@ fn wait_for_line_or_batch(edit connection: listener.Connection, screen: Screen) 
     () => state.next_batch_due(screen) < due,
   )
 
+  event is :input and has_line(connection)
+}
+
+fn wait_for_line(edit connection: listener.Connection, timeout: Duration) -> Bool {
+  event = connection.wait_for_more_input_or(never_woken, min(timeout, longest_wait), () => false)
   event is :input and has_line(connection)
 }
 
@@ -219,6 +250,7 @@ fn Session.run(
       cross = @screen.shown.crosses.get(pair) else fail Refusal.not_watched
       reply.explanation(pair, cross)
     }
+    :ack(number) => if @screen.acknowledge(number) { "ok\n" } else { fail Refusal.no_such_batch }
     :desk(desk_request) => {
       :desk(desk) = @role else fail Refusal.not_a_desk
       run_for_desk(desk, desk_request)
