@@ -1,7 +1,7 @@
 # Notes
 
 ## Open questions
-- **Must a desk get in at its first try, even during a flood?** A newcomer can't be told from a desk until its first line comes. So clients that keep reconnecting without finishing a line can make a desk try several times, and the limits in README.md, under A full server, remain. A separate port for desks would end them, but every desk would have to move to it.
+None.
 
 ## Rules that must always hold
 1. Nobody can make a profit by trading around our prices, and a quote is held back only if somebody could.
@@ -12,24 +12,32 @@
 6. When I ask why, I'm told the quotes that made the price on my screen.
 7. Only a desk can change its own quotes.
 8. However much the screens ask for, desks that have requests waiting get about half of the server's time between them.
-9. However many screens are connected, a desk can sign in and pull its quotes. No watching screen is dropped to make room.
+9. However many screens are connected, a desk can sign in and pull its quotes. No watching screen is dropped to make room. During a flood a desk may have to try again, and the limits in README.md, under A full server, stand. There's no separate port for desks.
 10. If I acknowledge my batches, I'm never sent one while another is unacknowledged, unless I asked for it with `watch`.
 11. Acknowledging loses me nothing: whatever expired, was pulled or changed while I was behind is put right in the next batch that's due.
+12. Nobody ever sees part of a move. Every batch, price and list of quotes is from before all of it or after all of it.
+13. A move that's refused or never ended changes nothing.
+14. My new quotes are never held back by the ones that the same move replaces or pulls.
 
 ## Other rules
 - A profitable loop of any length holds a quote back, since a triangle of derived prices can be a loop of up to nine quotes.
 - A held quote is kept. It prices nothing, and goes live by itself if the conflict ends before it expires.
 - A chain has three quotes at most, and a better chain beats a direct quote.
 - An expiry overrides a screen's pace, and brings a whole batch early. A withdrawal may wait its turn behind busy desks or a large batch.
-- A lifetime counts from when the server takes the quote, so one that was delayed on its way goes live as if it were new.
+- A lifetime counts from when the server takes the quote, so one that was delayed on its way goes live as if it were new. A move's quotes are all taken at its `end`.
 - A market whose best chains run through hundreds of currencies may be slow, and a request there may fail (README.md, under Speed).
 - A loop that only breaks even is allowed, and so is a quote whose bid equals its ask.
 - A desk's new quote retires its last one even if the new one is held back. EUR/USD and USD/EUR count as different pairs.
-- When a change frees several held quotes, a new quote is tried first, and then the held ones, oldest first. A desk isn't told when its quote goes live, but can see that with `quotes`.
+- When a change frees several held quotes, a new quote is tried first, or a move's new quotes in line order, and then the held ones, oldest first. A desk isn't told when its quote goes live, but can see that with `quotes`.
 - A quote outlives its desk's connection. Its lifetime is measured by a clock that changing the date doesn't move.
 - Of two chains with the same rate, the shorter is used.
 - A pair has no price if either side, once rounded, is outside the range of prices.
 - A screen also gets a batch at once if a quote behind its prices is pulled, or is replaced by one that's held back or has expired, even if its desk quotes again straight away. If it's replaced by a live one, the screen hears at its own pace, or when the old quote would have expired if that's sooner.
+- A move is one change to a screen, so one that only replaces live quotes with live ones waits for the screen's pace.
+- A move's quotas are judged on what it would leave, so a currency that only its old quotes had doesn't count. Quotes that have expired by its `end` don't count either, and `move all` doesn't list them as pulled.
+- Inside a move, a `quote` or `pull` with the wrong number of words, a blank line and an `ack` are each another kind of line, and get `error bad_command` even if an earlier line was at fault. Lines at fault count toward the 200. A line that's too long gets `error line_too_long`, as it does anywhere.
+- A move's minute counts from when the server reads `move`, and no later line or batch extends it. When it's up, the connection is closed with no message. A shutdown doesn't wait for an open move.
+- A move belongs to its connection. What the same desk does on another one meanwhile comes before the move, so `move all` pulls those quotes too.
 - While a screen is too far behind to be sent a batch, its requests are still carried out, and a `watch` still brings its batch at once. Any other batch follows within 50 ms of there being room.
 - A batch that fell due while it waited for an `ack` stays due, even if the screen then slows its pace. After the `ack` it still waits for room, and for busy desks.
 - The minute that a batch may wait for an `ack` only starts once one of the screen's own prices has changed, and the batch that a `watch` brings ends it. If the batch has become empty when the minute is up, the screen stays. Otherwise it's closed with no message.
