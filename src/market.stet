@@ -1,7 +1,8 @@
 // The desks' quotes, and the rules for changing them.
 import ./arbitrage { allow_no_profit, gains }
 import ./chain { Leg }
-import ./quote { Currency, Quote, Slot, TwoWay }
+import ./move { Move }
+import ./quote { Currency, Pair, Quote, Slot, TwoWay }
 
 const max_quotes_per_desk = 100
 
@@ -47,6 +48,22 @@ pub spec fn Market.has_room_for(self, slot: Slot, known: [Currency]) -> Bool {
     }
 }
 
+// The same for a change that removes some quotes, and gives the desk new ones for `added`.
+spec fn Market.would_fit(
+  self,
+  desk: Str,
+  added: [Pair],
+  is_gone: pure fn(Quote) -> Bool,
+  known: [Currency],
+) -> Bool {
+  @quotes().count(quote => quote.slot.desk == desk and not is_gone(quote)) + added.size <= 100
+    and known.size <= 250
+    and (every pair in added { known.has(pair.base) and known.has(pair.counter) })
+    and every quote in @quotes() {
+      is_gone(quote) or (known.has(quote.slot.pair.base) and known.has(quote.slot.pair.counter))
+    }
+}
+
 // Any list of currencies, for a claim about all of them.
 pub spec data Currencies { known: List<Currency> }
 
@@ -62,7 +79,7 @@ pub spec fn Market.bears_out(self, admission: Admission) -> Bool {
   }
 }
 
-pub spec fn Admission.quote(self) -> Quote {
+pub fn Admission.quote(self) -> Quote {
   match self {
     :live(quote) => quote
     :held(held) => held.quote
@@ -101,7 +118,7 @@ pub fn Market.submit(edit self, slot: Slot, prices: TwoWay, expires: MonotonicTi
 
   claim if fails { identical(self, old self) }
 
-  @check_quotas(slot)
+  @check_quotas(slot.desk, [slot.pair], quote => quote.slot == slot)
   unblocked = @remove_where(quote => quote.slot == slot)
 
   // The new quote goes first, so that a desk that repeats its price doesn't lose its place to a
@@ -128,6 +145,41 @@ pub fn Market.pull(edit self, slot: Slot) -> Bool {
   had_quote = @count(quote => quote.slot == slot) > 0
   @readmit(@remove_where(quote => quote.slot == slot))
   had_quote
+}
+
+// What a move did about one pair.
+pub type Outcome = quoted(Admission) | pulled(Pair) | no_quote(Pair)
+
+// Returns an outcome for each line, and then one for each unnamed quote that went, oldest first.
+pub fn Market.apply(edit self, move: Move, now: MonotonicTime) -> List<Outcome> {
+  @check_quotas(move.desk, move.quoted_pairs(), quote => move.clears(quote.slot))
+  cleared = @pairs_cleared_by(move)
+
+  // The old quotes all go first, so that they can't hold back the new ones.
+  unblocked = @remove_where(quote => move.clears(quote.slot))
+  var outcomes = List<Outcome>()
+  for line in move.lines {
+    outcomes.push(match line {
+      :quote(pair, prices, lifetime) => {
+        @last_id += 1
+        slot = Slot { desk: move.desk, pair }
+        :quoted(@admit(Quote { id: @last_id, slot, prices, expires: now + lifetime }))
+      }
+      :pull(pair) => if cleared.has(pair) { :pulled(pair) } else { :no_quote(pair) }
+    })
+  }
+
+  @readmit(unblocked)
+  outcomes + cleared.filter(pair => not move.names(pair)).map(pair => Outcome.pulled(pair))
+}
+
+// The pairs of the quotes that a move replaces or pulls, in order of id.
+fn Market.pairs_cleared_by(self, move: Move) -> List<Pair> {
+  @quotes_of(move.desk)
+    .map(entry => entry.quote())
+    .filter(quote => move.clears(quote.slot))
+    .sorted_by(quote => quote.id)
+    .map(quote => quote.slot.pair)
 }
 
 // Whether this market has just those of the earlier one's quotes that are fresh, and the ones that
@@ -168,20 +220,22 @@ pub fn Market.quotes_of(self, desk: Str) -> List<Admission> {
   live + @held.filter(held => held.quote.slot.desk == desk).map(held => Admission.held(held))
 }
 
-fn Market.check_quotas(self, slot: Slot) fails OverQuota {
+// Judges what would be left if some quotes were gone, and the desk had new ones for `added`.
+fn Market.check_quotas(self, desk: Str, added: [Pair], is_gone: pure fn(Quote) -> Bool)
+    fails OverQuota {
   claim every listed: Currencies {
-    if @has_room_for(slot, listed.known) { succeeds }
+    if @would_fit(desk, added, is_gone, listed.known) { succeeds }
   }
 
-  others = @count(quote => quote.slot.desk == slot.desk and quote.slot != slot)
-  if others >= max_quotes_per_desk { fail :too_many_quotes }
+  kept = @count(quote => quote.slot.desk == desk and not is_gone(quote))
+  if kept + added.size > max_quotes_per_desk { fail :too_many_quotes }
 
   var currencies = Set<Currency>()
-  for pair in [slot.pair]
-      + @live.map(quote => quote.slot.pair)
-      + @held.map(held => held.quote.slot.pair) {
+  for pair in added
+      + @live.filter_map(quote => if is_gone(quote) { none } else { quote.slot.pair })
+      + @held.filter_map(held => if is_gone(held.quote) { none } else { held.quote.slot.pair }) {
     invariant every listed: Currencies {
-      if @has_room_for(slot, listed.known) {
+      if @would_fit(desk, added, is_gone, listed.known) {
         every currency in currencies { listed.known.has(currency) }
       }
     }
@@ -192,7 +246,7 @@ fn Market.check_quotas(self, slot: Slot) fails OverQuota {
 
   // Any list that has all of these currencies is at least as long.
   prove every listed: Currencies {
-    if @has_room_for(slot, listed.known) { currencies.size <= listed.known.size }
+    if @would_fit(desk, added, is_gone, listed.known) { currencies.size <= listed.known.size }
   } by {
     pigeonhole(currencies.keys(), currency => currency, listed.known)
   }

@@ -116,3 +116,79 @@ test "of two held quotes that conflict with each other, the older goes live" {
   market.expire(at(10))
   expect market.live_ids() == [2, 3]
 }
+
+// ## Moves
+
+// Applies lines such as "EUR/USD 1.1 1.2", or just a pair for a pull, and describes the outcomes.
+fn Market.requote(edit self, desk: Str, lines: [Text], is_all: Bool = false) -> List<Text> {
+  var move = Move.new(desk, is_all)
+  for line in lines {
+    expect move.add(match line.words().list() {
+      [name, bid, ask] => :quote(pair(name), two_way(bid, ask), 60s)
+      else => :pull(pair(line))
+    })
+  }
+
+  @apply(move, at(0)).map(outcome => match outcome {
+    :quoted(:live(quote)) => "live {quote.id}"
+    :quoted(:held(held)) => "held {held.quote.id}"
+    :pulled(gone) => "pulled {gone}"
+    :no_quote(missing) => "no_quote {missing}"
+  })
+}
+
+test "a move's quote isn't held back by one that the same move takes away" {
+  var market = two_sides_of_a_triangle()
+  outcomes = match each("replaced", "pulled", "unnamed") {
+    "replaced" => market.requote("york", ["EUR/JPY 190 191", "EUR/USD 1.2 1.3"])
+    "pulled" => market.requote("york", ["EUR/JPY 190 191", "EUR/USD"])
+    else => market.requote("york", ["EUR/JPY 190 191"], is_all: true)
+  }
+
+  expect outcomes[0] == "live 3"
+}
+
+test "a move's quote is held back by an earlier line, which doesn't stop the rest" {
+  var market = Market.new()
+  expect market.requote("york", ["EUR/USD 2 3", "USD/EUR 1 2", "GBP/USD 1 2"])
+    == ["live 1", "held 2", "live 3"]
+}
+
+test "the quotes that a move frees are tried after its own, oldest first" {
+  var market = two_sides_of_a_triangle()
+  expect not market.offer("london EUR/JPY 190 191") and not market.offer("oslo EUR/JPY 200 201")
+  expect not market.offer("rome EUR/JPY 190 192")
+  if each(true, false) {
+    expect market.requote("york", ["EUR/USD"]) == ["pulled EUR/USD"]
+    expect market.live_ids() == [2, 3, 5]
+  } else {
+    expect market.requote("york", ["EUR/USD", "EUR/JPY 200 202"]) == ["pulled EUR/USD", "live 6"]
+    expect market.live_ids() == [2, 4, 6]
+  }
+}
+
+test "a move of all lists the unnamed quotes that went by id, whether they were live or held" {
+  var market = two_sides_of_a_triangle()
+  expect market.requote("london", ["GBP/USD 1 2", "EUR/JPY 190 191", "CHF/USD 1 2", "AUD/USD 1 2"])
+    == ["live 3", "held 4", "live 5", "live 6"]
+  expect market.requote("london", ["CHF/USD", "USD/JPY"], is_all: true)
+    == ["pulled CHF/USD", "no_quote USD/JPY", "pulled GBP/USD", "pulled EUR/JPY", "pulled AUD/USD"]
+  expect market.live_ids() == [1, 2] and market.held.is_empty()
+}
+
+test "a move may bring a new currency to a full market if it takes away another's last quote" {
+  var market = Market.new()
+  for n in 0..249 { expect market.offer("desk{n} {nth_pair(n)} 1 2") }
+
+  added = "{nth_pair(249)} 1 2"
+  expect market.requote("desk1", [added]) fails :too_many_currencies
+  expect market.requote("desk1", [added, "AAB/USD"]) == ["live 250", "pulled AAB/USD"]
+
+  // A currency still counts while another desk has a quote in it, even a held one.
+  expect not market.offer("york AAC/USD 3 4")
+  expect market.requote("desk2", ["EUR/USD 1 2"], is_all: true) fails :too_many_currencies
+  expect market.requote("desk3", ["EUR/USD 1 2"], is_all: true) == ["live 252", "pulled AAD/USD"]
+
+  over_both = List.filled_by(101, n => "{nth_pair(300 + n)} 1 2")
+  expect market.requote("desk4", over_both, is_all: true) fails :too_many_quotes
+}

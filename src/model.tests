@@ -6,6 +6,7 @@ import ./board { Board }
 import ./chain { Leg }
 import ./helpers { at, pair }
 import ./market { Market }
+import ./move { Move }
 import ./quote { Amount, Slot, TwoWay }
 
 const codes = ["AAA", "BBB", "CCC", "DDD", "EEE", "FFF"]
@@ -25,6 +26,10 @@ pub data Trip { trades: List<Trade>, paid: Nat, got: Nat }
 
 // A pair's bid and ask, and all the trips that could be behind each.
 pub data Pricing { bid: Int, ask: Int, selling: List<Trip>, buying: List<Trip> }
+
+// One line of a move, which is a pull if it has no offer.
+pub data Step { place: Place, offer: Offer? }
+pub data Plan { desk: Int, is_all: Bool, steps: List<Step> }
 
 pub data Model { live: List<Offer> = [], held: List<Offer> = [] }
 
@@ -83,6 +88,14 @@ pub fn Model.change(edit self, added: [Offer], is_gone: fn(Offer) -> Bool) {
   for offer in waiting {
     if allows_profit(@live + [offer]) { @held.push(offer) } else { @live.push(offer) }
   }
+}
+
+pub fn Plan.offers(self) -> List<Offer> { @steps.filter_map(step => step.offer) }
+
+pub fn Plan.names(self, place: Place) -> Bool { @steps.any(step => step.place == place) }
+
+pub fn Plan.removes(self, offer: Offer) -> Bool {
+  if @is_all { offer.place.desk == @desk } else { @names(offer.place) }
 }
 
 // Of two trips with the same rate, the shorter one wins.
@@ -151,7 +164,26 @@ pub fn Dealer.offer(edit self, place: Place, until: Int) -> Offer {
   Offer { id: @last_id, place, bid, ask, until }
 }
 
-// ## The test
+// Draws a move of up to five lines. About half of them are for places that have offers already.
+pub fn Dealer.plan(edit self, offers: [Offer], until: fn() -> Int) -> Plan {
+  var plan = Plan { desk: @rng.below(2), is_all: @rng.below(4) == 0, steps: [] }
+  for _ in 0..@rng.below(6) {
+    near = if @rng.below(2) == 0 and @rng.choice(offers) is some(offer) {
+      offer.place
+    } else {
+      @place()
+    }
+
+    place = Place { ..near, desk: plan.desk }
+    if plan.names(place) { continue }
+    offer: Offer? = if @rng.below(4) == 0 { none } else { @offer(place, until()) }
+    plan.steps.push(Step { place, offer })
+  }
+
+  plan
+}
+
+// ## The tests
 
 fn is_one_of(legs: [Leg], allowed: [Trip]) -> Bool {
   made = legs.map(leg => (leg.quote.id, leg.side is :bid))
@@ -205,6 +237,37 @@ test "the market and its prices agree with the model" (seed: u32) {
       }
     }
 
+    expect_agreement(market, model)
+  }
+}
+
+fn move_of(plan: Plan, now: Int) -> Move {
+  var move = Move.new("desk{plan.desk}", plan.is_all)
+  for Step { place, offer } in plan.steps {
+    named = pair(pair_name(place.base, place.counter))
+    expect move.add(
+      if offer is some(added) {
+        prices = TwoWay { bid: Amount.units(added.bid), ask: Amount.units(added.ask) }
+        :quote(named, prices, (added.until - now) * 1s)
+      } else {
+        :pull(named)
+      }
+    )
+  }
+
+  move
+}
+
+test "so do a market and its prices that are changed by moves" (seed: u32) {
+  var dealer = Dealer.new(seed, each(Spread.all), codes.size)
+  var market = Market.new(), model = Model {}, lifetimes = random.new(seed)
+  for now in 0..12 {
+    market.expire(at(now))
+    model.change([], offer => offer.until <= now)
+
+    plan = dealer.plan(model.live + model.held, () => now + 1 + lifetimes.below(8))
+    _ = market.apply(move_of(plan, now), at(now))
+    model.change(plan.offers(), offer => plan.removes(offer))
     expect_agreement(market, model)
   }
 }

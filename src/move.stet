@@ -1,0 +1,37 @@
+// Several changes to one desk's quotes, which are to be made in one moment.
+import ./quote { Pair, Slot, TwoWay }
+
+pub type Line = quote(pair: Pair, prices: TwoWay, lifetime: Duration) | pull(Pair)
+
+pub fn Line.pair(self) -> Pair {
+  match self {
+    :quote(pair, _, _) | :pull(pair) => pair
+  }
+}
+
+// With `is_all`, the desk's quotes for the pairs that no line names go too.
+pub type Move {
+  pub readonly desk: Text,
+  pub readonly is_all: Bool,
+  pub readonly lines: List<Line> = [],
+}
+
+pub fn Move.new(desk: Str, is_all: Bool) -> Move { Move { desk, is_all } }
+
+// Returns false, and adds nothing, if an earlier line names the same pair.
+pub fn Move.add(edit self, line: Line) -> Bool {
+  if @names(line.pair()) { return false }
+  @lines.push(line)
+  true
+}
+
+pub fn Move.names(self, pair: Pair) -> Bool { @lines.any(line => line.pair() == pair) }
+
+// Whether the move replaces or pulls any quote that's in this slot.
+pub fn Move.clears(self, slot: Slot) -> Bool {
+  slot.desk == @desk and (@is_all or @names(slot.pair))
+}
+
+pub fn Move.quoted_pairs(self) -> List<Pair> {
+  @lines.filter(line => line is :quote(_, _, _)).map(line => line.pair())
+}
