@@ -1,4 +1,5 @@
 // Parses the lines that clients send. README.md describes the protocol.
+import ./move { Line }
 import ./quote { Amount, Pair, Price, TwoWay }
 
 const max_lifetime = 24h
@@ -25,6 +26,7 @@ pub type Refusal =
   | bad_price
   | bid_above_ask
   | bad_duration
+  | repeated_pair
   | bad_token
   | try_later
   | not_a_desk
@@ -50,11 +52,24 @@ pub fn parse(line: [u8]) -> Request fails Refusal {
     ["pace", gap] => :pace(parse_duration(gap, fastest_pace, slowest_pace))
     ["why", pair] => :why(parse_pair(pair))
     ["ack", number] => :ack(number.to_int() else fail Refusal.no_such_batch)
-    ["quote", pair, bid, ask, lifetime] => :desk(
-      :quote(parse_pair(pair), parse_two_way(bid, ask), parse_duration(lifetime, 1ms, max_lifetime))
-    )
+    ["quote", pair, bid, ask, lifetime] =>
+      :desk(:quote(parse_pair(pair), parse_two_way(bid, ask), parse_lifetime(lifetime)))
     ["pull", pair] => :desk(:pull(parse_pair(pair)))
     ["quotes"] => :desk(:list)
+    else => fail Refusal.bad_command
+  }
+}
+
+pub fn ends_move(line: [u8]) -> Bool { line.trim() == "end" }
+
+// Parses a line that comes between `move` and `end`.
+pub fn parse_move_line(line: [u8]) -> Line fails Refusal {
+  text = line.utf8() else fail Refusal.bad_command
+  match text.words().list() {
+    ["quote", pair, bid, ask, lifetime] => {
+      :quote(parse_pair(pair), parse_two_way(bid, ask), parse_lifetime(lifetime))
+    }
+    ["pull", pair] => :pull(parse_pair(pair))
     else => fail Refusal.bad_command
   }
 }
@@ -73,6 +88,8 @@ fn parse_two_way(bid_word: Str, ask_word: Str) -> TwoWay {
   if bid > ask { fail Refusal.bid_above_ask }
   TwoWay { bid, ask }
 }
+
+fn parse_lifetime(word: Str) -> Duration { parse_duration(word, 1ms, max_lifetime) }
 
 fn parse_duration(word: Str, shortest: Duration, longest: Duration) -> Duration {
   milliseconds = word.to_int() else fail Refusal.bad_duration

@@ -27,10 +27,12 @@ expect parse("watch EUR/USD EUR") fails :bad_pair
 expect parse("ack 0") == :ack(0)
 expect parse("ack {each("1.0", "x", "99999999999999999999")}") fails :no_such_batch
 expect parse("ack") fails :bad_command
+expect ends_move(each("end", " end\t")) and not ends_move(each("", "end 1", "ended"))
 expect parse("watch") fails :bad_command
 expect parse("") fails :bad_command
 expect parse([0xff]) fails :bad_command
 
 test "no line makes the parser panic" (line: List<u8>) {
   _ = parse(line) catch _ {}
+  _ = parse_move_line(line) catch _ {}
 }
