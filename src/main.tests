@@ -580,6 +580,179 @@ test "a pull that coincides with an ack reaches the screen" {
   })
 }
 
+// ## Moves
+
+const rise: List<Text> = ["quote EUR/USD 1.0860 1.0861 60000", "quote EUR/JPY 163.01 163.03 60000"]
+const watch_triangle = "watch EUR/USD USD/JPY EUR/JPY"
+
+fn move_of(body: [Text], opening: Str = "move") -> Text {
+  "{opening}\n{body.map(line => "{line}\n").join("")}end"
+}
+
+fn quote_triangle() {
+  terms = ["EUR/USD 1.0850 1.0851", "USD/JPY 150.10 150.11", "EUR/JPY 162.86 162.88"]
+  expect send("london", terms.map(each_one => "quote {each_one} 60000").join("\n"))
+    == lines(["live 1", "live 2", "live 3"])
+}
+
+// Connects london again, and checks that it has just the quotes that `quote_triangle` made.
+fn expect_triangle_untouched() {
+  close("london")
+  expect send("london", "desk {token_of("london")}\nquotes") == lines([
+    "ok london",
+    "quotes",
+    "quote 1 EUR/USD 1.085 1.0851 live",
+    "quote 2 USD/JPY 150.1 150.11 live",
+    "quote 3 EUR/JPY 162.86 162.88 live",
+    "end",
+  ])
+}
+
+test "a move that replaces live quotes with live ones comes in one batch, at the screen's pace" {
+  with_server(() => {
+    quote_triangle()
+    _ = send("sales", "pace 2000\n{watch_triangle}")
+    expect send("london", move_of(rise)) == lines(["moved", "live 4", "live 5", "end"])
+    expect listen("sales", 1750ms) == ""
+    expect listen("sales", 100ms)
+      == lines(["batch 2", "price EUR/USD 1.086 1.0861", "price EUR/JPY 163.01 163.03", "end"])
+  })
+}
+
+test "a move changes nothing until its end, and its lifetimes count from then" {
+  with_server(() => {
+    quote_triangle()
+    expect send("london", "move\n{rise.join("\n")}") == ""
+    expect untimed(send("tokyo", "price EUR/USD")) == "price EUR/USD 1.085 1.0851\n"
+    expect_triangle_untouched()
+
+    expect send("london", "move\nquote GBP/USD 1.27 1.2702 500") == ""
+    expect send("london", "end\nprice GBP/USD")
+      == lines(["moved", "live 4", "end", "price GBP/USD 1.27 1.2702 500"])
+    wait(300ms)
+    expect untimed(send("tokyo", "price GBP/USD")) == "price GBP/USD 1.27 1.2702\n"
+    expect send("tokyo", "price GBP/USD") == "no_price GBP/USD\n"
+  })
+}
+
+test "a move that repeats its prices keeps its place, and one that follows a held quote frees it" {
+  with_server(() => {
+    quote_triangle()
+    expect send("tokyo", "quote EUR/USD 1.0860 1.0862 60000").starts_with("held 4\n")
+    same = move_of(["quote EUR/USD 1.0850 1.0851 60000", "quote EUR/JPY 162.86 162.88 60000"])
+    expect send("london", same) == lines(["moved", "live 5", "live 6", "end"])
+    expect send("tokyo", "quotes") == "quotes\nquote 4 EUR/USD 1.086 1.0862 held\nend\n"
+    expect send("london", move_of(rise)) == lines(["moved", "live 7", "live 8", "end"])
+    expect send("tokyo", "quotes") == "quotes\nquote 4 EUR/USD 1.086 1.0862 live\nend\n"
+  })
+}
+
+test "a move whose quote is held shows the loop, and brings one batch at once" {
+  with_server(() => {
+    quote_triangle()
+    _ = send("sales", "pace 60000\n{watch_triangle}")
+    sent = move_of([rise[0], "quote EUR/JPY 163.50 163.55 60000", "pull GBP/USD"])
+    expect send("london", sent) == lines([
+      "moved",
+      "live 4",
+      "held 5",
+      "loop sell EUR/JPY 163.5 london 5",
+      "loop buy USD/JPY 150.11 london 2",
+      "loop buy EUR/USD 1.0861 london 4",
+      "no_quote GBP/USD",
+      "end",
+    ])
+    expect listen("sales", 10ms) == lines([
+      "batch 2",
+      "price EUR/USD 1.086 1.0861",
+      "price EUR/JPY 163.0086 163.034471",
+      "end",
+    ])
+    expect listen("sales", 50s) == ""
+  })
+}
+
+test "a move that's refused changes nothing, and uses no ids" {
+  with_server(() => {
+    quote_triangle()
+    expect send("london", move_of([rise[0], "quote EUR/JPY 163.03 163.01 60000", "pull usd/jpy"]))
+      == "error bid_above_ask 2\n"
+    expect send("london", move_of([rise[0], "pull EUR/USD"])) == "error repeated_pair 2\n"
+    other = write_bytes("london", "move all\nprice EUR/USD\n", 1s)
+    expect other.bytes() == "error bad_command\n" and other.is_closed()
+    expect send("sales", "move\npace 10") == "error not_a_desk\nok\n"
+
+    expect_triangle_untouched()
+    expect send("london", "quote GBP/USD 1 2 60000") == "live 4\n"
+  })
+}
+
+test "a 201st line, one that's too long, or an end with no move closes the connection" {
+  with_server(() => {
+    quote_triangle()
+    pulls = List.filled_by(200, n => "pull {nth_pair(n)}")
+    expect send("london", move_of(pulls)).count("no_quote") == 200
+    (sent, word) = each(
+      (move_of(pulls + ["pull EUR/USD"], "move all"), "bad_command"),
+      (move_of(["a".repeat(5000)], "move all"), "line_too_long"),
+      (move_of([], "move some"), "bad_command"),
+      (lines(["end"]), "bad_command"),
+    )
+    refused = write_bytes("london", "{sent}\n", 1s)
+    expect refused.bytes() == "error {word}\n" and refused.is_closed()
+    expect_triangle_untouched()
+  })
+}
+
+test "a move's quota of quotes is judged on what it would leave" {
+  with_server(() => {
+    quote_triangle()
+    first = List.filled_by(100, n => "quote {nth_pair(n)} 1 2 60000")
+    expect send("tokyo", first.join("\n")).count("live") == 100
+
+    added = "quote AAA/AAB 0.5 2 60000"
+    expect send("tokyo", move_of([added])) == "error too_many_quotes\n"
+    expect send("tokyo", move_of([added, "pull AAC/USD"]))
+      == lines(["moved", "live 104", "pulled AAC/USD", "end"])
+
+    inverses = List.filled_by(100, n => "quote USD/{nth_pair(n).base.code()} 1 2 60000")
+    replaced = send("tokyo", move_of(inverses, "move all"))
+    expect replaced.count("live") == 100 and replaced.count("pulled") == 100
+  })
+}
+
+test "a move of all pulls what it doesn't name, and a screen hears after its ack" {
+  with_server(() => {
+    quote_triangle()
+    expect send("tokyo", "quote GBP/CHF 1.10 1.11 60000") == "live 4\n"
+    _ = send("sales", "pace 10\nack 0\n{watch_triangle}")
+    expect send("london", move_of(["quote USD/JPY 150.20 150.21 60000"], "move all"))
+      == lines(["moved", "live 5", "pulled EUR/USD", "pulled EUR/JPY", "end"])
+    expect listen("sales", 1s) == ""
+    expect untimed(send("sales", "ack 1")) == lines([
+      "ok",
+      "batch 2",
+      "no_price EUR/USD",
+      "price USD/JPY 150.2 150.21",
+      "no_price EUR/JPY",
+      "end",
+    ])
+
+    expect send("london", move_of([])) == lines(["moved", "end"])
+    expect send("london", move_of([], "move all")) == lines(["moved", "pulled USD/JPY", "end"])
+    expect send("tokyo", "quotes") == "quotes\nquote 4 GBP/CHF 1.1 1.11 live\nend\n"
+  })
+}
+
+test "while a move is open, quotes expire and batches go out, to its own connection too" {
+  with_server(() => {
+    _ = send("london", "quote EUR/USD 1 2 3000\nquote GBP/USD 1 2 3000\nwatch EUR/USD")
+    expect send("london", "move all\npull EUR/USD") == ""
+    expect listen("london", 2s) == lines(["batch 2", "no_price EUR/USD", "end"])
+    expect send("london", "end") == lines(["moved", "no_quote EUR/USD", "end"])
+  })
+}
+
 // ## Explanations
 
 test "a screen is told the best chain for each side" {

@@ -2,22 +2,32 @@
 import time
 import ./board { Cross }
 import ./chain { Leg }
-import ./market { Admission }
+import ./draft { Fault }
+import ./market { Admission, Outcome }
 import ./quote { Pair, Price, Quote, TwoWay }
 import ./request { Refusal }
 import ./screen { Screen }
 
 pub fn refusal(reason: Refusal) -> Text { "error {reason.name}\n" }
 
+pub fn faulty_move(fault: Fault) -> Text { "error {fault.reason.name} {fault.line}\n" }
+
 pub fn welcome(desk: Str) -> Text { "ok {desk}\n" }
 
 pub fn admission(outcome: Admission) -> Text {
   claim result.starts_with(if outcome is :live(_) { "live " } else { "held " })
 
-  match outcome {
-    :live(quote) => "live {quote.id}\n"
-    :held(held) => "held {held.quote.id}\n{leg_lines("loop", held.profit)}end\n"
-  }
+  admission_lines(outcome) + if outcome is :held(_) { "end\n" } else { "" }
+}
+
+pub fn moved(outcomes: [Outcome]) -> Text {
+  lines = outcomes.map(outcome => match outcome {
+    :quoted(admitted) => admission_lines(admitted)
+    :pulled(pair) => "pulled {pair}\n"
+    :no_quote(pair) => "no_quote {pair}\n"
+  })
+
+  "moved\n{lines.join("")}end\n"
 }
 
 pub fn quote_list(admissions: [Admission]) -> Text {
@@ -49,6 +59,15 @@ pub fn explanation(pair: Pair, cross: Cross?) -> Text {
   found = cross else return "why {pair}\nend\n"
   legs = leg_lines("bid", found.bid_legs) + leg_lines("ask", found.ask_legs)
   "why {pair} {two_way(found.prices)}\n{legs}end\n"
+}
+
+fn admission_lines(outcome: Admission) -> Text {
+  claim result.starts_with(if outcome is :live(_) { "live " } else { "held " })
+
+  match outcome {
+    :live(quote) => "live {quote.id}\n"
+    :held(held) => "held {held.quote.id}\n{leg_lines("loop", held.profit)}"
+  }
 }
 
 fn quote_line(quote: Quote, status: Str) -> Text {

@@ -1,4 +1,5 @@
 // Parses the lines that clients send. README.md describes the protocol.
+import ./market { OverQuota }
 import ./move { Line }
 import ./quote { Amount, Pair, Price, TwoWay }
 
@@ -15,6 +16,7 @@ pub type Request =
   | why(Pair)
   | ack(batch: Int)
   | desk(DeskRequest)
+  | move(is_all: Bool)  // for desks too, and its lines follow
 
 // What only a desk that has signed in may ask for.
 pub type DeskRequest = quote(pair: Pair, prices: TwoWay, lifetime: Duration) | pull(Pair) | list
@@ -41,6 +43,11 @@ pub type Refusal =
 // After these, the client may be speaking some other protocol, or guessing at tokens.
 pub fn Refusal.ends_connection(self) -> Bool { self is :bad_command | :bad_token | :try_later }
 
+pub table quota_refusal(quota: OverQuota) -> Refusal {
+  :too_many_quotes     => :too_many_quotes
+  :too_many_currencies => :too_many_currencies
+}
+
 pub fn parse(line: [u8]) -> Request fails Refusal {
   text = line.utf8() else fail Refusal.bad_command
   words = text.words().list()
@@ -56,6 +63,8 @@ pub fn parse(line: [u8]) -> Request fails Refusal {
       :desk(:quote(parse_pair(pair), parse_two_way(bid, ask), parse_lifetime(lifetime)))
     ["pull", pair] => :desk(:pull(parse_pair(pair)))
     ["quotes"] => :desk(:list)
+    ["move"] => :move(false)
+    ["move", "all"] => :move(true)
     else => fail Refusal.bad_command
   }
 }

@@ -3,7 +3,8 @@
 import shared_state { SharedState, Tx }
 import tasks
 import ./board { Board }
-import ./market { Admission, Market }
+import ./market { Admission, Market, Outcome }
+import ./move { Move }
 import ./quote { Pair, Quote, Slot, TwoWay }
 import ./screen { Screen }
 import ./snapshot { Snapshot }
@@ -137,6 +138,18 @@ fn State.pull(edit self, edit tx: Tx, slot: Slot, now: MonotonicTime) -> Bool {
   had_quote = market.pull(slot)
   @publish(edit tx, market)
   had_quote
+}
+
+pub fn apply(move: Move) -> List<Outcome> {
+  shared_state.change(Shared, (state, tx) => state.apply(edit tx, move, Clock.monotonic()))
+}
+
+fn State.apply(edit self, edit tx: Tx, move: Move, now: MonotonicTime) -> List<Outcome> {
+  @expire(edit tx, now)
+  var market = copy @market.value
+  outcomes = market.apply(move, now)
+  @publish(edit tx, market)
+  outcomes
 }
 
 pub fn quotes_of(desk: Str) -> List<Admission> {

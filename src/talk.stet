@@ -5,6 +5,7 @@ import server/auth_throttle
 import server/config { Tokens }
 import server/listener
 import ./backlog { Backlog, max_stall }
+import ./draft { Draft }
 import ./quote { Slot }
 import ./reply
 import ./request { DeskRequest, Refusal, Request }
@@ -57,11 +58,8 @@ pub fn handle_connection(edit connection: listener.Connection, tokens: Tokens) {
       last desk_with_token returned signed_in and signed_in == desk
     }
 
-    connection.mark_idle()  // A shutdown doesn't wait for a connection that is between requests.
-    if not session.prepare_to_read(edit connection) { continue }
-
-    line = connection.read_line(max_line_size)
-    answer = session.run(request.parse(line), edit connection, tokens) catch reason {
+    line = session.next_line(edit connection)
+    answer = session.run(request.parse(line), edit connection, tokens) catch Refusal(reason) {
       if reason.ends_connection() { return connection.send(reply.refusal(reason)) }
       reply.refusal(reason)
     }
@@ -92,6 +90,16 @@ fn turn_away(edit connection: listener.Connection, reason: Refusal) {
   connection.flush()
   Net.shutdown(connection.socket)
   Net.close(connection.socket)
+}
+
+// Sends any batches that fall due while it waits.
+fn Session.next_line(edit self, edit connection: listener.Connection) -> List<u8> {
+  claim identical(@role, old @role)
+
+  loop {
+    connection.mark_idle()  // A shutdown doesn't wait for a connection that is between lines.
+    if @prepare_to_read(edit connection) { return connection.read_line(max_line_size) }
+  }
 }
 
 // Gives the other connections their turn, and then this one's screen. Returns false if a batch may
@@ -255,7 +263,28 @@ fn Session.run(
       :desk(desk) = @role else fail Refusal.not_a_desk
       run_for_desk(desk, desk_request)
     }
+    :move(is_all) => {
+      :desk(desk) = @role else fail Refusal.not_a_desk
+      var draft = Draft.new(desk, is_all)
+      @read_move(edit connection, edit draft)
+      run_move(draft)
+    }
   }
+}
+
+// Reads up to `end`. Nothing is shared yet, so a move is forgotten if this fails.
+fn Session.read_move(edit self, edit connection: listener.Connection, edit draft: Draft) {
+  loop {
+    line = @next_line(edit connection)
+    if request.ends_move(line) { return }
+    draft.add(line)
+  }
+}
+
+fn run_move(draft: Draft) -> Text {
+  move = draft.finish() catch fault { return reply.faulty_move(fault) }
+  outcomes = state.apply(move) catch quota { fail request.quota_refusal(quota) }
+  reply.moved(outcomes)
 }
 
 fn sign_in(edit connection: listener.Connection, token: Str, tokens: Tokens) -> Text {
@@ -276,10 +305,7 @@ fn run_for_desk(desk: Str, asked: DeskRequest) -> Text {
   match asked {
     :quote(pair, prices, lifetime) => {
       admission = state.submit(Slot { desk, pair }, prices, lifetime) catch quota {
-        match quota {
-          :too_many_quotes => fail Refusal.too_many_quotes
-          :too_many_currencies => fail Refusal.too_many_currencies
-        }
+        fail request.quota_refusal(quota)
       }
 
       reply.admission(admission)
