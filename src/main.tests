@@ -589,9 +589,9 @@ fn move_of(body: [Text], opening: Str = "move") -> Text {
   "{opening}\n{body.map(line => "{line}\n").join("")}end"
 }
 
-fn quote_triangle() {
+fn quote_triangle(lifetime: Int = 60_000) {
   terms = ["EUR/USD 1.0850 1.0851", "USD/JPY 150.10 150.11", "EUR/JPY 162.86 162.88"]
-  expect send("london", terms.map(each_one => "quote {each_one} 60000").join("\n"))
+  expect send("london", terms.map(each_one => "quote {each_one} {lifetime}").join("\n"))
     == lines(["live 1", "live 2", "live 3"])
 }
 
@@ -753,6 +753,52 @@ test "while a move is open, quotes expire and batches go out, to its own connect
   })
 }
 
+test "a move that's open for a minute has its connection closed, whatever is sent either way" {
+  with_server(() => {
+    quote_triangle(lifetime: 600_000)
+    _ = send("london", each("pace 10", "pace 10\nwatch GBP/USD", "pace 10\nack 0\nwatch GBP/USD"))
+    opened = Clock.monotonic()
+    _ = send("london", "move all")
+    wait(45s)
+    _ = send("tokyo", "quote GBP/USD 1 2 600000")
+    _ = write_bytes("london", each("", "pull EUR/USD\n", "pull EUR"), 1s)
+
+    dropped = write_bytes("london", "", 1m)
+    expect dropped.is_closed() and dropped.bytes().is_empty()
+    expect 60s <= Clock.monotonic() - opened < 60200ms
+    expect_triangle_untouched()
+  })
+}
+
+test "a move's minute runs out even while its connection has no room for a batch" {
+  with_server(() => {
+    quote_triangle(lifetime: 600_000)
+    _ = send("london", "pace 10\n{peg_to_dollar(100)}\nmove all")
+    wait(30s)
+    for bid in 2..=30 {
+      _ = send("york", "quote USD/JPY 150.10{bid.zero_pad(2)} 151 600000")
+    }
+
+    wait(30s)
+    late = write_bytes("london", "end\n", 1s)
+    expect late.is_closed() and not late.bytes().contains("moved")
+    expect not late.bytes().contains("150.103 ")  // It was blocked before the last price.
+    expect_triangle_untouched()
+  })
+}
+
+test "each move has its own minute, and a desk may be quiet again afterward" {
+  with_server(() => {
+    for _ in 0..2 {
+      expect not write_bytes("london", "move\n", 59800ms).is_closed()
+      expect send("london", "end") == lines(["moved", "end"])
+    }
+
+    wait(5m)
+    expect send("london", "quotes") == "quotes\nend\n"
+  })
+}
+
 // ## Explanations
 
 test "a screen is told the best chain for each side" {
@@ -816,9 +862,10 @@ test "a desk may stay quiet, but a client that has no role is dropped" {
   })
 }
 
-test "a shutdown doesn't wait for idle clients" {
+test "a shutdown doesn't wait for idle clients, or for an open move" {
   with_server(() => {
     _ = send("sales", "watch EUR/USD")
+    _ = send("london", "move\npull EUR/USD")
     since = checkpoint()
     send_sigterm()
     expect since.exit_codes() == [0]

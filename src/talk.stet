@@ -17,6 +17,7 @@ import ./turns
 const max_line_size = 4096
 const longest_wait = 30s  // A longer one is made in steps, to stay under the idle timeout.
 const max_ack_wait = 60s
+const max_move_time = 60s
 const never_woken = tasks.Notify.new()
 
 pub const options: listener.Options = listener.Options {
@@ -266,7 +267,8 @@ fn Session.run(
     :move(is_all) => {
       :desk(desk) = @role else fail Refusal.not_a_desk
       var draft = Draft.new(desk, is_all)
-      @read_move(edit connection, edit draft)
+      reading = tasks.within(max_move_time, () => @read_move(edit connection, edit draft))
+      if reading is :cut_short(_) { fail listener.EndReason.idle }
       run_move(draft)
     }
   }
