@@ -3,11 +3,12 @@
 //
 // Just one thing happens in each second: a request in the even ones, and at most one expiry in the
 // odd ones. So a screen gets one batch a second at most, and it's known which quotes made it.
+import random
 import tasks
 import time
 import server/scenarios
 import ./main { desks, send, with_server }
-import ./model { Dealer, Model, Offer, Place, Spread, Trade, pair_name, profits }
+import ./model { Dealer, Model, Offer, Place, Plan, Spread, Trade, pair_name, profits }
 
 with scenarios
 
@@ -82,6 +83,14 @@ fn World.change(edit self, added: [Offer], is_gone: fn(Offer) -> Bool) {
 
 fn World.offers(self) -> List<Offer> { @market.live + @market.held }
 
+// Draws an odd second in which nothing else expires.
+fn World.new_expiry(edit self, edit rng: random.Rng) -> Int {
+  var until = @now + 1 + 2 * rng.below(15)
+  while not @expiries.add(until) { until += 2 }
+
+  until
+}
+
 // Whether an offer has expired, or its desk has no live one in its place.
 fn World.has_lost(self, offer: Offer) -> Bool {
   offer.until <= @now or not @market.live.any(live => live.place == offer.place)
@@ -99,7 +108,8 @@ fn messages(received: Str) -> List<Text> {
   var found = List<Text>(), is_open = false
   for line in received.lines() {
     if is_open { found[found.size - 1].add("{line}\n") } else { found.push("{line}\n") }
-    is_open = line != "end" and (is_open or line.cut(' ').0 is "batch" | "held" | "quotes" | "why")
+    is_open = line != "end"
+      and (is_open or line.cut(' ').0 is "batch" | "held" | "moved" | "quotes" | "why")
   }
 
   found
@@ -107,16 +117,49 @@ fn messages(received: Str) -> List<Text> {
 
 // ## Desks
 
+fn World.quote_line(self, offer: Offer) -> Text {
+  "quote {offer.terms()} {(offer.until - @now) * 1000}"
+}
+
+// Lists the right ways to report a new offer, given the ones that were live when it was tried.
+fn World.reports(self, offer: Offer, live: [Offer]) -> List<Text> {
+  if @market.live.has(offer) { return ["live {offer.id}\n"] }
+  profits(live + [offer], offer.place.base)
+    .map(trip => "held {offer.id}\n{trade_lines("loop", trip.trades)}")
+}
+
 fn World.quote(edit self, offer: Offer) {
   @change([offer], other => other.place == offer.place)
-  allowed: List<Text> = if @market.live.has(offer) {
-    ["live {offer.id}\n"]
-  } else {
-    profits(@market.live + [offer], offer.place.base)
-      .map(trip => "held {offer.id}\n{trade_lines("loop", trip.trades)}end\n")
+  ending = if @market.live.has(offer) { "" } else { "end\n" }
+  allowed = @reports(offer, @market.live).map(report => report + ending)
+  expect allowed.has(@ask(offer.place, @quote_line(offer)))
+}
+
+// Sends a move, and then checks the price of the pair at `place`, which has to be that desk's.
+fn World.move(edit self, plan: Plan, place: Place) {
+  gone = @offers().filter(offer => plan.removes(offer)).sorted_by(offer => offer.id)
+  var live = @market.live.filter(offer => not plan.removes(offer))
+  @change(plan.offers(), offer => plan.removes(offer))
+
+  var request = if plan.is_all { "move all\n" } else { "move\n" }
+  var allowed: List<Text> = ["moved\n"]
+  for step in plan.steps {
+    reports: List<Text> = if step.offer is some(offer) {
+      request.add("{@quote_line(offer)}\n")
+      @reports(offer, live)
+    } else {
+      request.add("pull {step.place.pair()}\n")
+      had_offer = gone.any(offer => offer.place == step.place)
+      ["{if had_offer { "pulled" } else { "no_quote" }} {step.place.pair()}\n"]
+    }
+
+    allowed = allowed.flat_map(start => reports.map(report => start + report))
+    if step.offer is some(offer) and @market.live.has(offer) { live.push(offer) }
   }
 
-  expect allowed.has(@ask(offer.place, "quote {offer.terms()} {(offer.until - @now) * 1000}"))
+  unnamed = gone.filter(offer => not plan.names(offer.place))
+  ending = unnamed.map(offer => "pulled {offer.place.pair()}\n").join("") + "end\n"
+  expect allowed.map(start => start + ending).has(@ask(place, request + "end"))
 }
 
 fn World.pull(edit self, place: Place) {
@@ -274,12 +317,14 @@ fn take_step(edit dealer: Dealer, edit world: World, edit screen: Mirror) {
     2 => screen.unwatch(pairs)
     3 => screen.set_pace(paces[dealer.rng.below(paces.size)])
     4 => world.pull(place)
-    else => {
-      var until = world.now + 1 + 2 * dealer.rng.below(15)
-      while not world.expiries.add(until) { until += 2 }
-      world.quote(dealer.offer(place, until))
-    }
+    else => world.quote(dealer.offer(place, world.new_expiry(edit dealer.rng)))
   }
+}
+
+fn take_move(edit dealer: Dealer, edit world: World) {
+  var lifetimes = random.new(dealer.rng.below(1 << 30))
+  plan = dealer.plan(world.offers(), () => world.new_expiry(edit lifetimes))
+  world.move(plan, Place { ..dealer.place(), desk: plan.desk })
 }
 
 // Has a screen acknowledge its last batch, or now and then give some other number.
@@ -289,8 +334,8 @@ fn acknowledge(edit dealer: Dealer, edit screen: Mirror) {
 }
 
 // Screens acknowledge on `ack_percent` of the steps, and before they can be dropped for not doing
-// so.
-fn run_against_model(seed: u32, spread: Spread, ack_percent: Int) {
+// so. Desks send moves on `move_percent` of the rest.
+fn run_against_model(seed: u32, spread: Spread, ack_percent: Int, move_percent: Int = 0) {
   with_server(() => {
     var dealer = Dealer.new(seed, spread, currencies)
     var screens = [Mirror { name: "first" }, Mirror { name: "second" }]
@@ -307,6 +352,8 @@ fn run_against_model(seed: u32, spread: Spread, ack_percent: Int) {
           screens[at].acknowledge(screens[at].batch_count)
         } else if dealer.rng.below(100) < ack_percent {
           acknowledge(edit dealer, edit screens[chosen])
+        } else if dealer.rng.below(100) < move_percent {
+          take_move(edit dealer, edit world)
         } else {
           take_step(edit dealer, edit world, edit screens[chosen])
         }
@@ -324,4 +371,8 @@ test "what desks and screens are sent agrees with the model" (seed: u32, spread:
 
 test "so does what's sent to screens that acknowledge" (seed: u32, spread: Spread) {
   run_against_model(seed, spread, ack_percent: 25)
+}
+
+test "and so does what's sent when desks make moves" (seed: u32, spread: Spread, has_acks: Bool) {
+  run_against_model(seed, spread, ack_percent: if has_acks { 25 } else { 0 }, move_percent: 40)
 }
