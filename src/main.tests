@@ -799,6 +799,38 @@ test "each move has its own minute, and a desk may be quiet again afterward" {
   })
 }
 
+test "moves that are sent at once each happen whole, and nobody sees part of one" {
+  with_server(() => {
+    pairs = List.filled_by(3, nth_pair)
+    moves = List.filled_by(3, n => move_of(pairs.map(pair => "quote {pair} {n + 1} 9 60000")))
+    _ = send("london", moves[0])
+    _ = send("london again", "desk {token_of("london")}")
+    requests = [
+      ("london", moves[1]),
+      ("london again", "{moves[2]}\nquotes"),
+      ("sales", "pace 10\nwatch {pairs.map(pair => "{pair}").join(" ")}"),
+    ]
+    replies = simulate(only: [], () => tasks.map(requests, ((name, text)) => {
+      text.lines().map(line => send(name, line)).join("")
+    }))
+
+    second_went_last = replies[1].starts_with("moved\nlive 7\nlive 8\nlive 9\nend\n")
+    (first_id, bid) = if second_went_last { (4, 3) } else { (7, 2) }
+    expect replies[0]
+      == lines(["moved", "live {first_id}", "live {first_id + 1}", "live {first_id + 2}", "end"])
+    expect replies[1].count(" {bid} 9 live") == 3
+    expect common_prices(untimed(replies[2]) + listen("sales", 1s), 3).last() == "{bid} 9"
+  })
+}
+
+test "a move of all also pulls what its desk quoted on another connection while it was open" {
+  with_server(() => {
+    expect send("london", "move all") == ""
+    _ = send("london again", "desk {token_of("london")}\nquote EUR/USD 1 2 60000")
+    expect send("london", "end") == lines(["moved", "pulled EUR/USD", "end"])
+  })
+}
+
 // ## Explanations
 
 test "a screen is told the best chain for each side" {

@@ -24,7 +24,7 @@ class Client:
     def read(self):
         """Returns the next message, as a list of lines that are split into words."""
         lines = [self.input.readline().split()]
-        if lines[0][0] in ("batch", "held", "quotes", "why"):
+        if lines[0][0] in ("batch", "held", "moved", "quotes", "why"):
             while lines[-1][0] != "end":
                 lines.append(self.input.readline().split())
         return lines
@@ -32,6 +32,10 @@ class Client:
     def ask(self, line):
         self.send(line)
         return self.read()
+
+    def move(self, lines, opening="move"):
+        """Sends a move, and returns its reply."""
+        return self.ask("\n".join([opening, *lines, "end"]))
 
     def watch(self, pairs):
         """Adds pairs, and returns the lines of the batch that follows."""
