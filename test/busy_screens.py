@@ -31,10 +31,19 @@ def seconds_for(work):
     return time.monotonic() - started
 
 
-def burst(desk, limit=120):
+def singles(desk):
+    return [quote(desk.pair) for _ in range(BURST)]
+
+
+def moves(desk):
+    """Makes as many quotes as `singles`, by moves of the desk's whole book."""
+    return ["move", *map(quote, desk.book), "end"] * (BURST // QUOTES_PER_DESK)
+
+
+def burst(desk, limit=120, requests=singles):
     """Sends many quotes and then a pull, and returns whether they were carried out in time."""
     deadline = time.monotonic() + limit
-    desk.send("\n".join([quote(desk.pair) for _ in range(BURST)] + [f"pull {desk.pair}"]))
+    desk.send("\n".join(requests(desk) + [f"pull {desk.pair}"]))
     with contextlib.suppress(TimeoutError):
         while (left := deadline - time.monotonic()) > 0:
             desk.socket.settimeout(left)
@@ -47,7 +56,7 @@ def signed_in(desk):
     """Opens another connection for a desk."""
     client = Client()
     assert client.ask(f"desk {desk.token}")[0][0] == "ok"
-    client.pair = desk.pair
+    client.pair, client.book = desk.pair, desk.book
     return client
 
 
@@ -119,15 +128,15 @@ def holds_up_a_desk(load, desk, limit):
     client = watching(signed_in(desk), own_pairs) if own_pairs else signed_in(desk)
     with kept_busy(clients(), requests):
         time.sleep(1)  # The load takes a moment to get going.
-        was_in_time = burst(client, limit)
+        was_in_time = burst(client, limit) and burst(client, limit, moves)
     close(client)
     return not was_in_time
 
 
-def seconds_to_withdraw(desks):
+def seconds_to_withdraw(desks, requests):
     """Lets a quote expire while all the other desks send quotes as fast as they can."""
     screen = watching(Client(), 500)
-    with kept_busy([signed_in(desk) for desk in desks[1:]], requote):
+    with kept_busy([signed_in(desk) for desk in desks[1:]], requests):
         assert desks[0].ask(f"quote {SPARE_PAIR} 1 1 1000")[0][0] == "live"
         expires = time.monotonic() + 1
         screen.send(f"watch {SPARE_PAIR}")
@@ -138,7 +147,8 @@ def seconds_to_withdraw(desks):
 
 with server("desks and screens share the core") as desks:
     for desk in desks:
-        for desk.pair in rng.sample(every_pair, QUOTES_PER_DESK):
+        desk.book = rng.sample(every_pair, QUOTES_PER_DESK)
+        for desk.pair in desk.book:
             assert desk.ask(quote(desk.pair))[0][0] == "live"
 
     alone = seconds_for(lambda: burst(desks[0]))
@@ -149,4 +159,8 @@ with server("desks and screens share the core") as desks:
 
     too_slow = [name for name, load in LOADS.items() if holds_up_a_desk(load, desks[0], limit)]
     assert not too_slow, f"a pull waited over {limit:.1f} s for {too_slow}"
-    assert seconds_to_withdraw(desks) < 20 * one_batch
+    assert seconds_to_withdraw(desks, requote) < 20 * one_batch
+
+    # A move can't be interrupted, so a withdrawal may wait for a few from each desk.
+    one_each = len(desks) * alone * QUOTES_PER_DESK / BURST
+    assert seconds_to_withdraw(desks, moves) < 20 * one_batch + 4 * one_each

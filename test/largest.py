@@ -71,6 +71,36 @@ def full_market():
         assert next_id < DESKS * QUOTES_PER_DESK + 1000, "the answer waited for the quotes to stop"
 
 
+def largest_move():
+    """Each desk of a full market turns its 100 quotes around, in a move of 200 lines."""
+    rng = random.Random(1)
+    one_way = [(a, b) for a in range(CURRENCIES) for b in range(a)]
+
+    def quote(base, counter):
+        return f"quote {pair(base, counter)} 0.9{rng.randrange(10**9):09} 1.01 {HOUR}"
+
+    with server("the largest moves") as desks:
+        books = [rng.sample(one_way, QUOTES_PER_DESK) for _ in desks]
+        for desk, book in zip(desks, books):
+            assert len(desk.move([quote(*each) for each in book])) == QUOTES_PER_DESK + 2
+
+        last_id = DESKS * QUOTES_PER_DESK
+        for desk, book in zip(desks, books):
+            names = [pair(*each) for each in book]
+            lines = [quote(b, a) for a, b in book] + [f"pull {name}" for name in names]
+            assert desk.move(lines)[1:-1] == [
+                *(["live", str(last_id + 1 + n)] for n in range(QUOTES_PER_DESK)),
+                *(["pulled", name] for name in names),
+            ]
+            last_id += QUOTES_PER_DESK
+
+        assert desks[0].move([f"quote EUR/USD 1 2 {HOUR}"], "move all") == [
+            ["error", "too_many_currencies"]
+        ]
+        for desk in desks:
+            assert len(desk.move([], "move all")) == QUOTES_PER_DESK + 2
+
+
 def longest_loop():
     with server("a loop through every currency") as desks:
         for n in range(CURRENCIES - 1):
@@ -101,5 +131,6 @@ def many_screens():
 
 
 full_market()
+largest_move()
 longest_loop()
 many_screens()
