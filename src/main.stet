@@ -8,8 +8,10 @@ import net
 import tasks
 import server/config
 import server/listener
+import ./draft
 import ./market
 import ./reply
+import ./request
 import ./screen
 import ./seats { Seating, Seats }
 import ./snapshot
@@ -25,9 +27,19 @@ claim before state.pull(slot) inside talk.handle_connection {
   last talk.desk_with_token returned desk and slot.desk == desk
 }
 
+claim before state.apply(move) inside talk.handle_connection {
+  last talk.desk_with_token returned desk and move.desk == desk
+}
+
+// A move is only carried out once its `end` has come, and if no line was at fault.
+claim before state.apply(move) inside talk.Session.run {
+  last request.ends_move returned true and last draft.Draft.finish returned ready and ready == move
+}
+
 // Nothing else makes or pulls a quote, or takes a snapshot.
 claim never uses market.Market.submit except [state.submit]
 claim never uses market.Market.pull except [state.pull]
+claim never uses market.Market.apply except [state.apply]
 claim never uses snapshot.Snapshot.of except [state.State.snapshot]
 
 // No batch is written while the screen has one to acknowledge, unless a `watch` has added pairs.

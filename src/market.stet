@@ -1,7 +1,7 @@
 // The desks' quotes, and the rules for changing them.
 import ./arbitrage { allow_no_profit, gains }
 import ./chain { Leg }
-import ./move { Move }
+import ./move { Line, Move }
 import ./quote { Currency, Pair, Quote, Slot, TwoWay }
 
 const max_quotes_per_desk = 100
@@ -150,15 +150,117 @@ pub fn Market.pull(edit self, slot: Slot) -> Bool {
 // What a move did about one pair.
 pub type Outcome = quoted(Admission) | pulled(Pair) | no_quote(Pair)
 
+// Whether this is about what the line asked for, at that time.
+pub spec fn Outcome.answers(self, line: Line, desk: Str, now: MonotonicTime) -> Bool {
+  match line {
+    :quote(pair, prices, lifetime) => self is :quoted(admission)
+      and admission.quote().slot == Slot { desk, pair }
+      and admission.quote().prices == prices
+      and admission.quote().expires == now + lifetime
+    :pull(pair) => self is :pulled(named) | :no_quote(named) and named == pair
+  }
+}
+
+// Whether each line has its outcome, only pulls follow them, and each new quote's is true.
+pub spec fn Market.bears_out_all(
+  self,
+  outcomes: [Outcome],
+  move: Move,
+  now: MonotonicTime,
+) -> Bool {
+  move.lines.size <= outcomes.size
+    and (every n in 0..move.lines.size { outcomes[n].answers(move.lines[n], move.desk, now) })
+    and (every n in move.lines.size..outcomes.size { outcomes[n] is :pulled(_) })
+    and every outcome in outcomes {
+      if outcome is :quoted(admission) { @bears_out(admission) }
+    }
+}
+
+spec fn Market.has_quote_for(self, desk: Str, pair: Pair) -> Bool {
+  any quote: Quote { @has(quote) and quote.slot == Slot { desk, pair } }
+}
+
+spec fn Market.explains(self, outcome: Outcome, desk: Str) -> Bool {
+  match outcome {
+    :quoted(_) => true
+    :pulled(pair) => @has_quote_for(desk, pair)
+    :no_quote(pair) => not @has_quote_for(desk, pair)
+  }
+}
+
+pub spec fn is_new(quote: Quote, outcomes: [Outcome]) -> Bool {
+  any outcome in outcomes { outcome is :quoted(admission) and admission.quote() == quote }
+}
+
 // Returns an outcome for each line, and then one for each unnamed quote that went, oldest first.
 pub fn Market.apply(edit self, move: Move, now: MonotonicTime) -> List<Outcome> {
+  // This adds the new quotes, drops the ones that the move retires, and touches no others.
+  claim if succeeds {
+    every quote: Quote {
+      @has(quote)
+        == (is_new(quote, result) or ((old self).has(quote) and not move.retires(quote.slot)))
+    }
+  }
+
+  claim every quote in old @live {
+    if not move.retires(quote.slot) { @live.has(quote) }
+  }
+
+  claim if succeeds { @bears_out_all(result, move, now) }
+
+  // A desk is only told that it pulled a quote if it had one, and that it had none if it didn't.
+  claim if succeeds {
+    every outcome in result { (old self).explains(outcome, move.desk) }
+  }
+
+  // Afterward, nothing is held back by a quote that the move replaced or pulled.
+  claim if succeeds {
+    every held in @held {
+      every leg in held.profit {
+        if move.retires(leg.quote.slot) { leg.quote.id > old @last_id }
+      }
+    }
+  }
+
+  // A move is refused only if it would leave the market over a quota, and that changes nothing.
+  claim every listed: Currencies {
+    if (old self).would_fit(
+      move.desk,
+      move.quoted_pairs(),
+      quote => move.retires(quote.slot),
+      listed.known,
+    ) {
+      succeeds
+    }
+  }
+
+  claim if fails { identical(self, old self) }
+
   @check_quotas(move.desk, move.quoted_pairs(), quote => move.clears(quote.slot))
   cleared = @pairs_cleared_by(move)
 
   // The old quotes all go first, so that they can't hold back the new ones.
   unblocked = @remove_where(quote => move.clears(quote.slot))
   var outcomes = List<Outcome>()
-  for line in move.lines {
+  spec remaining = self
+  for done, line in move.lines {
+    invariant outcomes.size == done and @last_id >= old @last_id
+    invariant every n in 0..done { outcomes[n].answers(move.lines[n], move.desk, now) }
+    invariant every quote: Quote {
+      @has(quote) == (remaining.has(quote) or is_new(quote, outcomes))
+    }
+
+    invariant every outcome in outcomes { (old self).explains(outcome, move.desk) }
+    invariant every quote in remaining.live { @live.has(quote) }
+    invariant every outcome in outcomes {
+      if outcome is :quoted(admission) {
+        admission.quote().id > old @last_id and match admission {
+          :live(quote) => @live.has(quote)
+          :held(held) => @held.has(held)
+        }
+      }
+    }
+
     outcomes.push(match line {
       :quote(pair, prices, lifetime) => {
         @last_id += 1
@@ -170,16 +272,22 @@ pub fn Market.apply(edit self, move: Move, now: MonotonicTime) -> List<Outcome> 
   }
 
   @readmit(unblocked)
+  proof held_is_not_live(self)
   outcomes + cleared.filter(pair => not move.names(pair)).map(pair => Outcome.pulled(pair))
 }
 
 // The pairs of the quotes that a move replaces or pulls, in order of id.
 fn Market.pairs_cleared_by(self, move: Move) -> List<Pair> {
-  @quotes_of(move.desk)
-    .map(entry => entry.quote())
-    .filter(quote => move.clears(quote.slot))
-    .sorted_by(quote => quote.id)
-    .map(quote => quote.slot.pair)
+  claim every pair: Pair {
+    result.has(pair)
+      == (@has_quote_for(move.desk, pair) and move.retires(Slot { desk: move.desk, pair }))
+  }
+
+  own = @quotes_of(move.desk).map(entry => entry.quote())
+  cleared = own.filter(quote => move.clears(quote.slot)).sorted_by(quote => quote.id)
+  prove every quote in own { @has(quote) }
+  prove every quote in cleared { @has_quote_for(move.desk, quote.slot.pair) }
+  cleared.map(quote => quote.slot.pair)
 }
 
 // Whether this market has just those of the earlier one's quotes that are fresh, and the ones that

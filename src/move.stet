@@ -16,6 +16,14 @@ pub type Move {
   pub readonly lines: List<Line> = [],
 }
 
+// Whether a quote that's in this slot has to go.
+pub spec fn Move.retires(self, slot: Slot) -> Bool {
+  slot.desk == @desk
+    and (@is_all or any line in @lines {
+      line == :pull(slot.pair) or (line is :quote(pair, _, _) and pair == slot.pair)
+    })
+}
+
 pub fn Move.new(desk: Str, is_all: Bool) -> Move { Move { desk, is_all } }
 
 // Returns false, and adds nothing, if an earlier line names the same pair.
@@ -29,6 +37,8 @@ pub fn Move.names(self, pair: Pair) -> Bool { @lines.any(line => line.pair() == 
 
 // Whether the move replaces or pulls any quote that's in this slot.
 pub fn Move.clears(self, slot: Slot) -> Bool {
+  claim result == @retires(slot)
+
   slot.desk == @desk and (@is_all or @names(slot.pair))
 }
 

@@ -3,7 +3,7 @@
 import shared_state { SharedState, Tx }
 import tasks
 import ./board { Board }
-import ./market { Admission, Market, Outcome }
+import ./market { Admission, Market, Outcome, is_new }
 import ./move { Move }
 import ./quote { Pair, Quote, Slot, TwoWay }
 import ./screen { Screen }
@@ -145,6 +145,25 @@ pub fn apply(move: Move) -> List<Outcome> {
 }
 
 fn State.apply(edit self, edit tx: Tx, move: Move, now: MonotonicTime) -> List<Outcome> {
+  // The market that makes prices goes from having none of the move to having all of it.
+  claim if succeeds { @market.bears_out_all(result, move, now) }
+  claim if succeeds {
+    every quote: Quote {
+      @market.has(quote)
+        == (is_new(quote, result)
+          or ((old @market).has(quote) and now < quote.expires and not move.retires(quote.slot)))
+    }
+  }
+
+  claim if fails { @market.is_fresh_part_of((old @market).value, now) }
+
+  // Apart from any expiry, screens count one change, and no loss for a slot that's live again.
+  claim if not (old @market).has_stale(now) {
+    @version <= (old @version) + 1 and every slot, since in (old @live_since).value {
+      if @has_live(slot) { @has_kept(slot, since) }
+    }
+  }
+
   @expire(edit tx, now)
   var market = copy @market.value
   outcomes = market.apply(move, now)

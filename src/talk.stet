@@ -266,27 +266,35 @@ fn Session.run(
     }
     :move(is_all) => {
       :desk(desk) = @role else fail Refusal.not_a_desk
-      var draft = Draft.new(desk, is_all)
-      reading = tasks.within(max_move_time, () => @read_move(edit connection, edit draft))
-      if reading is :cut_short(_) { fail listener.EndReason.idle }
-      run_move(draft)
+      @run_move(Draft.new(desk, is_all), edit connection)
     }
   }
 }
 
-// Reads up to `end`. Nothing is shared yet, so a move is forgotten if this fails.
-fn Session.read_move(edit self, edit connection: listener.Connection, edit draft: Draft) {
+// Nothing is shared until `end` has come, so a move is forgotten if its connection ends sooner.
+fn Session.run_move(edit self, take draft: Draft, edit connection: listener.Connection) -> Text {
+  claim identical(@role, old @role)
+  claim before state.apply(move) {
+    move.desk == (old draft).desk() and not desk_with_token called
+  }
+
+  reading = tasks.within(max_move_time, () => @read_move(edit draft, edit connection))
+  if reading is :cut_short(_) { fail listener.EndReason.idle }
+
+  move = draft.finish() catch fault { return reply.faulty_move(fault) }
+  prove move.desk == (old draft).desk()
+  outcomes = state.apply(move) catch quota { fail request.quota_refusal(quota) }
+  reply.moved(outcomes)
+}
+
+fn Session.read_move(edit self, edit draft: Draft, edit connection: listener.Connection) {
+  claim draft.desk() == (old draft).desk()
+
   loop {
     line = @next_line(edit connection)
     if request.ends_move(line) { return }
     draft.add(line)
   }
-}
-
-fn run_move(draft: Draft) -> Text {
-  move = draft.finish() catch fault { return reply.faulty_move(fault) }
-  outcomes = state.apply(move) catch quota { fail request.quota_refusal(quota) }
-  reply.moved(outcomes)
 }
 
 fn sign_in(edit connection: listener.Connection, token: Str, tokens: Tokens) -> Text {
