@@ -282,7 +282,6 @@ fn Session.run_move(edit self, take draft: Draft, edit connection: listener.Conn
   if reading is :cut_short(_) { fail listener.EndReason.idle }
 
   move = draft.finish() catch fault { return reply.faulty_move(fault) }
-  prove move.desk == (old draft).desk()
   outcomes = state.apply(move) catch quota { fail request.quota_refusal(quota) }
   reply.moved(outcomes)
 }
