@@ -34,6 +34,7 @@ None.
 - A pair has no price if either side, once rounded, is outside the range of prices.
 - A screen also gets a batch at once if a quote behind its prices is pulled, or is replaced by one that's held back or has expired, even if its desk quotes again straight away. If it's replaced by a live one, the screen hears at its own pace, or when the old quote would have expired if that's sooner.
 - A move is one change to a screen, so one that only replaces live quotes with live ones waits for the screen's pace.
+- A move can't be interrupted once its `end` is read, so a withdrawal may wait behind a move from each busy desk (README.md, under Speed).
 - A move's quotas are judged on what it would leave, so a currency that only its old quotes had doesn't count. Quotes that have expired by its `end` don't count either, and `move all` doesn't list them as pulled.
 - Inside a move, a `quote` or `pull` with the wrong number of words, a blank line and an `ack` are each another kind of line, and get `error bad_command` even if an earlier line was at fault. Lines at fault count toward the 200. A line that's too long gets `error line_too_long`, as it does anywhere.
 - A move's minute counts from when the server reads `move`, and no later line or batch extends it. When it's up, the connection is closed with no message. A shutdown doesn't wait for an open move.

@@ -46,13 +46,14 @@ Then a screen connects. Its second batch comes when the EUR/USD quote expires.
     end
 
 ## The protocol
-A request is one line of up to 4,096 bytes. Replies come in order, and a batch may come between any two. A message that begins with `batch`, `held`, `quotes` or `why` goes on until `end`.
+A request is one line of up to 4,096 bytes, or several for a move. Replies come in order, and a batch may come between any two. A message that begins with `batch`, `held`, `moved`, `quotes` or `why` goes on until `end`.
 
 | Request | Reply |
 |-|-|
-| `desk TOKEN` | `ok NAME`. The next three need this first |
+| `desk TOKEN` | `ok NAME`. The next four need this first |
 | `quote PAIR BID ASK MS` | `live ID`, or `held ID` and the profitable loop. It replaces the desk's last quote for that pair, and lasts for MS milliseconds (1 to a day) |
 | `pull PAIR` | `ok`, once the desk's quote is removed |
+| `move` or `move all`, some lines, and `end` | `moved`, and what became of each line. See [Moves](#moves) |
 | `quotes` | The desk's own quotes, each as `quote ID PAIR BID ASK` and `live` or `held` |
 | `price PAIR` | `price PAIR BID ASK MS` or `no_price PAIR` |
 | `watch PAIR…` | `ok`, and then a batch with any pairs that are new |
@@ -65,7 +66,29 @@ A request is one line of up to 4,096 bytes. Replies come in order, and a batch m
 - **A batch** has a `price` or `no_price` line for each watched pair that has changed. Apply it as a whole, at `end`. Each price is good for MS milliseconds from the batch's time, so a screen that's behind or cut off can tell when to drop it.
 - **A `price` reply** has no time of its own, and may be sent along with later replies, so count its MS from when you asked.
 - **A trade** says whether the customer sells or buys the pair's first currency, and then gives the pair, the price, the desk and the quote's id.
-- **A refusal** is `error WORD`, and changes nothing. The words are `bad_pair`, `bad_price`, `bid_above_ask`, `bad_duration`, `not_a_desk`, `no_such_quote`, `not_watched`, `no_such_batch`, `too_many_quotes` (100 for a desk), `too_many_currencies` (250 in all) and `too_many_pairs` (1,000 for a screen). After `bad_command`, `bad_token`, `try_later`, `line_too_long` or `full`, the connection is closed.
+- **A refusal** is `error WORD`, and changes nothing. The words are `bad_pair`, `bad_price`, `bid_above_ask`, `bad_duration`, `repeated_pair`, `not_a_desk`, `no_such_quote`, `not_watched`, `no_such_batch`, `too_many_quotes` (100 for a desk), `too_many_currencies` (250 in all) and `too_many_pairs` (1,000 for a screen). After `bad_command`, `bad_token`, `try_later`, `line_too_long` or `full`, the connection is closed.
+
+## Moves
+A desk that changes several quotes one at a time can have its new ones held back by its own old ones. A move changes them all in one moment. It's `move`, up to 200 `quote` and `pull` lines, and `end`, and has one reply.
+
+    > move
+    > quote EUR/USD 1.0860 1.0861 60000
+    > quote EUR/JPY 163.01 163.03 60000
+    > pull GBP/USD
+    > end
+    moved
+    live 4
+    live 5
+    no_quote GBP/USD
+    end
+
+`move all` also pulls each of the desk's quotes that the move doesn't name, live or held. With no lines, it takes the desk out of the market.
+
+- **Until `end`,** nothing changes. Quotes still expire and batches still go out, to this connection too. A move is forgotten if its connection closes, and the connection is closed if a move is still open after a minute.
+- **At `end`,** the old quotes go. The new ones take the next ids in line order, and their lifetimes start. Each in turn goes live or is held, and then the quotes that were already held are tried again, oldest first. Screens treat all of that as one change.
+- **The reply** has `live ID`, or `held ID` and its `loop` lines, for each quote, and `pulled PAIR` or `no_quote PAIR` for each pull. For `move all`, a `pulled PAIR` follows for each unnamed quote that went, in order of id. There's just one `end`.
+- **A refused move** changes nothing and uses no ids. After `end`, it gets `error WORD N` for the first line at fault, counting from 1 after `move`. A good line that names a pair again is `repeated_pair`. If every line is good, the quotas are judged on what the move would leave, and their errors have no number.
+- **Any other kind of line,** or a 201st, gets `error bad_command` at once. So a desk that acknowledges batches on the same connection has to keep its `ack` until after `end`.
 
 ## A full server
 The number of connections depends on the limits on open files and memory. With 1,024 files it's 704. Two for each desk in `DESK_TOKENS` are kept as one pool for all the desks, though never more than half of the total. Once the others are taken, a newcomer whose first request isn't `desk` gets `error full` and is closed. No watching screen is dropped to make room.
@@ -96,6 +119,13 @@ A screen that watched 56 busy pairs at `pace 10`, and read 20 kB a second, staye
 - A desk's `live` or `held` is true of the quote that it made, and so is the loop that goes with `held`. The list behind `quotes` has just that desk's quotes, each truly marked.
 - A quote is only made or pulled for the desk that last signed in on that connection. Checking the token is only tested.
 
+**Moves**
+- In one step, a move adds its new quotes and removes the desk's quotes for the pairs that it names, or all of them for `move all`. Nothing else goes unless it has expired, and every other live quote stays live. No quote is left held back by one that the move removed.
+- Each line has its outcome, in order. Each `live`, `held` and loop is true, a pair is only `pulled` if the desk had a quote for it, and only `no_quote` if it hadn't. The ids, and that `move all` lists each unnamed quote once and in order, are only tested.
+- The market refuses a move only if it would be left over a quota, and that changes nothing.
+- A move is only carried out after a line that was read as `end`, and if no line was found at fault. Telling those lines apart is only tested.
+- Unless a quote expires in the same moment, the counts that make batches due take a move as one change at most, with no loss for a pair whose live quote it replaces with a live one.
+
 **Prices**
 - The prices that are taken for a batch or a `price` reply, and kept for `why`, all come from the quotes that were live at one moment, none of which had expired then.
 - Each side comes from a real chain of up to three of those quotes, and no other such chain is better. Each pair that was asked for has a price whenever its best chains' rates are in range.
@@ -117,19 +147,22 @@ A screen that watched 56 busy pairs at `pace 10`, and read 20 kB a second, staye
 The proofs are about calls that return, and don't rule out a panic. A number that overflows or a value that's outside its type is caught at run time, and ends that connection.
 
 ## What's only tested
-- **The way from a line to the market, and back:** parsing a request, passing on its pair, prices and lifetime, and writing out a reply or a batch, apart from the word `live` or `held`.
+- **The way from a line to the market, and back:** parsing a request, passing on its pair, prices and lifetime, collecting a move's lines and numbering its fault, and writing out a reply or a batch, apart from the word `live` or `held` for a single quote.
 - **Sending on time:** reading the clock, waking a connection when a quote changes, and sending the batch once it's due. Waits of over a minute are tested by slow/long_wait.py, which has to be run by hand.
 - **Getting into a full server:** counting each client in and out, the number of connections that there really are, and making room (test/full_server.py, test/crowds.py, and slow/slow_line.py by hand).
+- **An open move:** that others are served meanwhile, and that it's closed after a minute.
 - **Sharing the core** between desks and screens (test/busy_screens.py).
 - **`why`** answers with the price that the screen has. Its chains are proved, but not that the right one is looked up.
 - **Slow screens,** including the minute's wait for an `ack`, both on the simulated network and on real sockets (test/slow_screen.py).
-- Refusing what's over a quota, which of several held quotes goes live first, that the shorter of two equal chains wins, and that the search for a loop ends.
+- Refusing what's over a quota, which of several new or held quotes goes live first, that the shorter of two equal chains wins, and that the search for a loop ends.
 
-src/model.tests compares holding and pricing with a brute-force model, across the whole range of prices. src/mirror.tests runs the whole server on drawn mixes of quotes, pulls, expiries, `watch`, `unwatch`, `pace` and `ack`, one event at a time, and checks each reply, batch and `why` against that model. Events that coincide are tested in fixed scenes, in src/main.tests. test/largest.py runs the built server at its largest sizes, and compares its prices with Python's fractions.
+src/model.tests compares holding and pricing with a brute-force model, across the whole range of prices. src/mirror.tests runs the whole server on drawn mixes of quotes, pulls, moves, expiries, `watch`, `unwatch`, `pace` and `ack`, one event at a time, and checks each reply, batch and `why` against that model. Events that coincide are tested in fixed scenes, in src/main.tests. test/largest.py runs the built server at its largest sizes, and compares its prices with Python's fractions. test/follow_market.py has a desk make 200 moves, a line each millisecond, while screens watch.
 
 ## Speed
 It runs on one core. With 200 quotes in 40 currencies, and 200 screens that each watch 30 pairs four times a second, it took about 3,000 quotes a second. With 2,000 quotes in 250 currencies, a batch of 1,000 pairs takes about 0.3 s, and replacing a quote that blocks 1,000 others took 0.6 s. Other clients wait meanwhile, even for a withdrawal.
 
 When both are busy, desks and pricing get about half of the time each. With those 2,000 quotes, and 40 screens that each watched 500 pairs at `pace 10`, a desk that sent 50 quotes a second was never more than 0.6 s behind.
 
-Long chains are far slower. With 250 currencies quoted in one line, each against the next, a quote took up to 0.3 s, and pulling one that blocked 1,600 others took 8 s. A request that needs over 10 s changes nothing and has its connection reset, so in such a market **a `pull` can fail and leave the quote live.**
+A move takes about as long as its quotes would one by one, but nobody else is served once its `end` has been read. One of 100 quotes took 0.01 s among those 200, and 0.12 s among the 2,000. When 19 desks all sent such moves into the larger market at once, another client waited up to 2.4 s, as a withdrawal would.
+
+Long chains are far slower. With 250 currencies quoted in one line, each against the next, a quote took up to 0.3 s, and pulling one that blocked 1,600 others took 8 s. With each link quoted six times, a move of 100 quotes took 2 s. A request that needs over 10 s changes nothing and has its connection reset, so in such a market **a `pull` or a move can fail and leave the old quotes live.**
