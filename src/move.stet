@@ -43,5 +43,10 @@ pub fn Move.clears(self, slot: Slot) -> Bool {
 }
 
 pub fn Move.quoted_pairs(self) -> List<Pair> {
+  claim result.size == @lines.count(line => line is not :pull(_))
+  claim every pair in result {
+    any line in @lines { line is :quote(quoted, _, _) and quoted == pair }
+  }
+
   @lines.filter(line => line is :quote(_, _, _)).map(line => line.pair())
 }

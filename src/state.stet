@@ -155,6 +155,10 @@ fn State.apply(edit self, edit tx: Tx, move: Move, now: MonotonicTime) -> List<O
     }
   }
 
+  claim every quote in (old @market).live {
+    if now < quote.expires and not move.retires(quote.slot) { @market.live.has(quote) }
+  }
+
   claim if fails { @market.is_fresh_part_of((old @market).value, now) }
 
   // Apart from any expiry, screens count one change, and no loss for a slot that's live again.

@@ -274,6 +274,8 @@ fn Session.run(
 // Nothing is shared until `end` has come, so a move is forgotten if its connection ends sooner.
 fn Session.run_move(edit self, take draft: Draft, edit connection: listener.Connection) -> Text {
   claim identical(@role, old @role)
+
+  // This is why main.stet's claim about whose move it is holds.
   claim before state.apply(move) {
     move.desk == (old draft).desk() and not desk_with_token called
   }
