@@ -1,7 +1,10 @@
 # Notes
 
 ## Open questions
-None.
+- **Is it all right that `ignore` lets some small changes through?** The ticket says that a screen keeps its price when the change is small. In two cases that would break a rule below, so the rule wins:
+  - A batch that goes out for any reason has the small changes too. Otherwise the screen would mix prices from different moments, which can show part of a move, or a profitable loop (rules 1, 4, 11 and 12).
+  - When a quote behind a price on the screen expires, a batch goes out at once, even if its numbers are the same (rule 5). So desks that give short lifetimes still bring about one batch for each lifetime.
+- **Should `ignore` also hide a pull, when the next best price is close?** The ticket doesn't mention that case, and SPEC.md says to withdraw what rests on stale inputs. So for now, a quote behind a screen's price that's pulled, or is replaced by one that's held back or has expired, still brings a batch at once.
 
 ## Rules that must always hold
 1. Nobody can make a profit by trading around our prices, and a quote is held back only if somebody could.
@@ -18,6 +21,8 @@ None.
 12. Nobody ever sees part of a move. Every batch, price and list of quotes is from before all of it or after all of it.
 13. A move that's refused or never ended changes nothing.
 14. My new quotes are never held back by the ones that the same move replaces or pulls.
+15. However slowly a price drifts, I'm sent it, at my pace, once it's N basis points from the one that I was last sent, where N is from my last `ignore`.
+16. My `ignore` changes nothing for any other screen, or for any desk.
 
 ## Other rules
 - A profitable loop of any length holds a quote back, since a triangle of derived prices can be a loop of up to nine quotes.
@@ -41,9 +46,10 @@ None.
 - A move belongs to its connection. What the same desk does on another one meanwhile comes before the move, so `move all` pulls those quotes too.
 - While a screen is too far behind to be sent a batch, its requests are still carried out, and a `watch` still brings its batch at once. Any other batch follows within 50 ms of there being room.
 - A batch that fell due while it waited for an `ack` stays due, even if the screen then slows its pace. After the `ack` it still waits for room, and for busy desks.
-- The minute that a batch may wait for an `ack` only starts once one of the screen's own prices has changed, and the batch that a `watch` brings ends it. If the batch has become empty when the minute is up, the screen stays. Otherwise it's closed with no message.
+- The minute that a batch may wait for an `ack` only starts once one of the screen's own prices has had a change that it doesn't ignore, and the batch that a `watch` brings ends it. If the batch has become empty, or has only changes to ignore, when the minute is up, the screen stays. Otherwise it's closed with no message.
 - While desks have requests waiting, a batch or a `price` reply waits for them, for up to as long as the pricing before it took. That goes for a withdrawal too, and may stretch a screen's pace.
-- A price is sent again when its quotes change, even if its numbers don't. An empty batch is never sent.
+- A price is sent again when its quotes change, even if its numbers don't, though that's a small change for any `ignore` above 0. An empty batch is never sent.
+- A screen's pace counts from when its prices were last worked out, even if nothing was worth sending then. So a change that follows an ignored one may wait for up to a whole pace, and so may one that a lower `ignore` lets through.
 - A client that's neither a desk nor watching anything is dropped after a minute's silence. Any client is dropped if it stalls for a minute partway through a line, or if its machine accepts nothing for a minute while the server has a reply or a batch waiting for room. A machine only accepts more once much of its buffer has been read, so that can happen to a screen that's reading very slowly.
 - A client takes one of the connections that aren't kept as soon as it connects, if there's one free, or else if one is free by its first request. It gives that up when it signs in.
 - When only kept connections are left, any first line but `desk TOKEN` gets `error full`, even one that's malformed or too long. After that or a wrong token, the connection is closed without waiting for the client to stop sending.
