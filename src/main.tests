@@ -831,6 +831,110 @@ test "a move of all also pulls what its desk quoted on another connection while 
   })
 }
 
+// ## Ignoring small changes
+
+// Leaves the screen "sales" with batch 1, and ignoring changes of under two basis points.
+fn watch_with_threshold(lifetime: Int = 60_000) {
+  _ = send("london", "quote EUR/USD 1.2500 1.2505 {lifetime}")
+  expect untimed(send("sales", "pace 10\nignore 2\nwatch EUR/USD"))
+    == "ok\nok\nok\n" + euro_batch(1, "1.25 1.2505")
+}
+
+fn euro_batch(number: Int, prices: Str) -> Text { "batch {number}\nprice EUR/USD {prices}\nend\n" }
+
+// Has london quote EUR/USD, and returns what "sales" is sent in the next 200 ms.
+fn quote_euro(prices: Str) -> Text {
+  expect send("london", "quote EUR/USD {prices} 60000").starts_with("live")
+  listen("sales", 100ms)
+}
+
+test "a price that drifts is sent once it's far enough from the one that was last sent" {
+  with_server(() => {
+    watch_with_threshold()
+    expect quote_euro("1.2501 1.2506") == ""
+    expect quote_euro("1.2502 1.2507") == ""
+    expect quote_euro("1.2503 1.2508") == euro_batch(2, "1.2503 1.2508")
+    expect quote_euro("1.2504 1.2509") == ""
+  })
+}
+
+test "a change is sent when either side has moved by just the threshold" {
+  with_server(() => {
+    watch_with_threshold()
+    expect quote_euro("1.2497500001 1.2505") == ""
+    expect quote_euro("1.24975 1.2505") == euro_batch(2, "1.24975 1.2505")
+    expect quote_euro("1.24975 1.25075") == ""
+    expect quote_euro("1.24975 1.2507501") == euro_batch(3, "1.24975 1.2507501")
+  })
+}
+
+test "one screen's threshold doesn't affect another screen, or a request for a price" {
+  with_server(() => {
+    watch_with_threshold()
+    _ = send("second", "pace 10\nwatch EUR/USD")
+    expect quote_euro("1.2500 1.2505") == ""
+    expect quote_euro("1.2501 1.2506") == ""
+    expect listen("second", 10ms) == euro_batch(2, "1.25 1.2505") + euro_batch(3, "1.2501 1.2506")
+    expect untimed(send("sales", "price EUR/USD")) == "price EUR/USD 1.2501 1.2506\n"
+  })
+}
+
+test "a derived price is judged by its own change, and not by those of its quotes" {
+  with_server(() => {
+    watch_with_threshold()
+    _ = send("london", "quote USD/JPY 150.00 150.02 60000")
+    expect untimed(send("second", "pace 10\nignore 2\nwatch EUR/JPY"))
+      == lines(["ok", "ok", "ok", "batch 1", "price EUR/JPY 187.5 187.60001", "end"])
+
+    together = move_of(["quote EUR/USD 1.2502 1.2507 60000", "quote USD/JPY 150.02 150.04 60000"])
+    _ = send("london", together)
+    expect listen("second", 100ms)
+      == lines(["batch 2", "price EUR/JPY 187.555004 187.655028", "end"])
+    expect listen("sales", 10ms) == ""
+
+    opposed = move_of(["quote EUR/USD 1.2512 1.2517 60000", "quote USD/JPY 149.90 149.92 60000"])
+    _ = send("london", opposed)
+    expect listen("sales", 100ms) == euro_batch(2, "1.2512 1.2517")
+    expect listen("second", 10ms) == ""
+  })
+}
+
+test "losing or gaining a price is never a small change" {
+  with_server(() => {
+    watch_with_threshold()
+    expect send("sales", "ignore 100") == "ok\n"
+    _ = send("london", "pull EUR/USD")
+    expect listen("sales", 100ms) == lines(["batch 2", "no_price EUR/USD", "end"])
+    expect quote_euro("1.2500 1.2505") == euro_batch(3, "1.25 1.2505")
+  })
+}
+
+test "a lower threshold brings a change that was ignored, at the screen's pace" {
+  with_server(() => {
+    watch_with_threshold()
+    _ = send("sales", "pace 2000")
+    expect quote_euro("1.2503 1.2508") == ""
+    expect quote_euro("1.2502 1.2507") == ""
+    expect listen("sales", 3s) == ""
+    expect send("sales", "ignore 1") == "ok\n"
+    expect listen("sales", 1900ms) == euro_batch(2, "1.2502 1.2507")
+  })
+}
+
+test "a threshold that's refused changes nothing, and one of 0 lets everything through" {
+  with_server(() => {
+    watch_with_threshold()
+    for size in ["101", "-1", "0.5", "x"] {
+      expect send("sales", "ignore {size}") == "error bad_threshold\n"
+    }
+
+    expect quote_euro("1.2501 1.2506") == ""
+    expect untimed(send("sales", "ignore 0")) == "ok\n" + euro_batch(2, "1.2501 1.2506")
+    reply = write_bytes("sales", "ignore\n", 1s)
+    expect reply.bytes() == "error bad_command\n" and reply.is_closed()
+  })
+}
+
 // ## Explanations
 
 test "a screen is told the best chain for each side" {

@@ -2,6 +2,7 @@
 import ./market { OverQuota }
 import ./move { Line }
 import ./quote { Amount, Pair, Price, TwoWay }
+import ./threshold { Threshold }
 
 const max_lifetime = 24h
 const fastest_pace = 10ms
@@ -13,6 +14,7 @@ pub type Request =
   | watch(List<Pair>)
   | unwatch(List<Pair>)
   | pace(Duration)
+  | ignore(Threshold)
   | why(Pair)
   | ack(batch: Int)
   | desk(DeskRequest)
@@ -28,6 +30,7 @@ pub type Refusal =
   | bad_price
   | bid_above_ask
   | bad_duration
+  | bad_threshold
   | repeated_pair
   | bad_token
   | try_later
@@ -57,6 +60,7 @@ pub fn parse(line: [u8]) -> Request fails Refusal {
     ["watch", _, ..] => :watch(words[1..].map(word => parse_pair(word)))
     ["unwatch", _, ..] => :unwatch(words[1..].map(word => parse_pair(word)))
     ["pace", gap] => :pace(parse_duration(gap, fastest_pace, slowest_pace))
+    ["ignore", size] => :ignore(parse_threshold(size))
     ["why", pair] => :why(parse_pair(pair))
     ["ack", number] => :ack(number.to_int() else fail Refusal.no_such_batch)
     ["quote", pair, bid, ask, lifetime] =>
@@ -96,6 +100,11 @@ fn parse_two_way(bid_word: Str, ask_word: Str) -> TwoWay {
   ask = parse_price(ask_word)
   if bid > ask { fail Refusal.bid_above_ask }
   TwoWay { bid, ask }
+}
+
+fn parse_threshold(word: Str) -> Threshold {
+  basis_points = word.to_int() else fail Refusal.bad_threshold
+  Threshold.of(basis_points) else fail Refusal.bad_threshold
 }
 
 fn parse_lifetime(word: Str) -> Duration { parse_duration(word, 1ms, max_lifetime) }

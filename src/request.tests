@@ -23,6 +23,9 @@ expect parse("quote EUR/EUR 1 1 1000") fails :bad_pair
 expect parse("quote EUR/USD 1 2") fails :bad_command
 expect parse("pace 10") == :pace(10ms)
 expect parse("pace 9") fails :bad_duration
+expect parse("ignore 0") == :ignore(0) and parse("ignore 100") == :ignore(100)
+expect parse("ignore {each("101", "-1", "2.0", "99999999999999999999")}") fails :bad_threshold
+expect parse(each("ignore", "ignore 1 2")) fails :bad_command
 expect parse("watch EUR/USD EUR") fails :bad_pair
 expect parse("ack 0") == :ack(0)
 expect parse("ack {each("1.0", "x", "99999999999999999999")}") fails :no_such_batch

@@ -5,17 +5,23 @@
 import ./board { Cross }
 import ./quote { Pair, Quote }
 import ./snapshot { Snapshot }
+import ./threshold { Threshold, is_small_change }
 
 pub const max_watched = 1000
 const default_pace = 1s
 
 pub type Screen {
   pub pace: Duration = default_pace,
+  pub readonly threshold: Threshold = 0,
   pub readonly watched: List<Pair> = [],
   pub readonly shown: Snapshot,
   pub readonly batch_count: Int = 0,
   pub readonly has_new_pairs: Bool = false,
   pub readonly acknowledged: Int? = none,  // none until the client turns acknowledging on
+
+  // The version and time of the last snapshot that was shown or ignored.
+  pub readonly checked_version: Int = 0,
+  pub readonly checked_at: MonotonicTime = MonotonicTime.distant_past(),
 
   // When a batch that's still to be sent first had to wait for an ack.
   pub readonly overdue_since: MonotonicTime? = none,
@@ -47,7 +53,7 @@ pub spec fn Screen.lasts_until(self, time: MonotonicTime) -> Bool {
 // Whether a batch at this time would keep to the screen's pace, or else be for a new pair or an
 // expiry.
 pub spec fn Screen.allows_batch_at(self, time: MonotonicTime) -> Bool {
-  @shown.time + @pace <= time
+  @checked_at + @pace <= time
     or @has_new_pairs
     or any quote: Quote { @rests_on(quote) and quote.expires <= time }
 }
@@ -73,6 +79,12 @@ pub fn Screen.unwatch(edit self, pairs: [Pair]) {
   @shown.forget(dropped)
 }
 
+pub fn Screen.set_threshold(edit self, threshold: Threshold) {
+  // Changes that were ignored may no longer be small, so they count as news again.
+  if threshold < @threshold { @checked_version = @shown.version }
+  @threshold = threshold
+}
+
 // Returns false, and changes nothing, if no such batch has been sent.
 pub fn Screen.acknowledge(edit self, number: Int) -> Bool {
   claim result == (0 <= number <= @batch_count)
@@ -95,13 +107,13 @@ pub fn Screen.is_behind(self) -> Bool {
 pub fn Screen.due(self, version: Int) -> MonotonicTime {
   claim @lasts_until(result) and @allows_batch_at(result)
   claim if @has_new_pairs { result == MonotonicTime.distant_past() }
-  claim if version != @shown.version { result <= @shown.time + @pace }
+  claim if version != @checked_version { result <= @checked_at + @pace }
 
   if @has_new_pairs { return MonotonicTime.distant_past() }
-  var due = if version == @shown.version {
+  var due = if version == @checked_version {
     MonotonicTime.distant_future()
   } else {
-    @shown.time + @pace
+    @checked_at + @pace
   }
 
   for _, shown in @shown.crosses {
@@ -115,6 +127,18 @@ pub fn Screen.rests_on_any(self, matches: pure fn(Quote) -> Bool) -> Bool {
   claim result == any quote: Quote { @rests_on(quote) and matches(quote) }
 
   @shown.crosses.any((_, shown) => shown is some(cross) and cross.rests_on(quote => matches(quote)))
+}
+
+// Returns true if the screen can keep what it shows, and false if the snapshot has to be sent. It's
+// all or nothing, since prices from different moments could show a profitable loop.
+pub fn Screen.ignore_if_small(edit self, snapshot: Snapshot) -> Bool {
+  proved require every pair: Pair { snapshot.crosses.has(pair) == @watched.has(pair) }
+
+  if @threshold == 0 or @has_new_pairs { return false }
+  if @rests_on_any(quote => not quote.is_fresh(snapshot.time)) { return false }
+  if not @watched.all(pair => @nearly_shows(pair, snapshot.crosses[pair])) { return false }
+  @mark_checked(snapshot)
+  true
 }
 
 // Takes a snapshot of the watched pairs as the screen's new contents, and returns the pairs that
@@ -133,9 +157,9 @@ pub fn Screen.show(edit self, take snapshot: Snapshot) -> List<Pair> {
   claim @acknowledged == old @acknowledged and not @has_new_pairs
 
   changed = @watched.filter(pair => not @shows(pair, snapshot.crosses[pair]))
+  @mark_checked(snapshot)
   @shown = snapshot
   @has_new_pairs = false
-  @overdue_since = none
   if not changed.is_empty() { @batch_count += 1 }
   changed
 }
@@ -151,13 +175,24 @@ pub fn Screen.hold_back(edit self, take snapshot: Snapshot) {
     == every pair in @watched { @shown.crosses.get(pair) == (old snapshot).crosses.get(pair) }
 
   if @watched.all(pair => @shows(pair, snapshot.crosses[pair])) {
+    @mark_checked(snapshot)
     @shown = snapshot
-    @overdue_since = none
   } else if @overdue_since is none {
     @overdue_since = snapshot.time
   }
 }
 
+fn Screen.mark_checked(edit self, snapshot: Snapshot) {
+  @checked_version = snapshot.version
+  @checked_at = snapshot.time
+  @overdue_since = none
+}
+
 fn Screen.shows(self, pair: Pair, cross: Cross?) -> Bool {
   @shown.crosses.has(pair) and @shown.crosses[pair] == cross
+}
+
+fn Screen.nearly_shows(self, pair: Pair, cross: Cross?) -> Bool {
+  sent = @shown.crosses[pair] else return cross is none
+  cross is some(current) and is_small_change(sent.prices, current.prices, @threshold)
 }

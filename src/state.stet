@@ -256,15 +256,22 @@ fn State.next_batch_due(self, screen: Screen) -> MonotonicTime {
     result <= screen.shown.time + screen.pace
   }
 
-  is_urgent = @last_loss > screen.shown.version
+  if @has_lost_quote_behind(screen) { MonotonicTime.distant_past() } else { screen.due(@version) }
+}
+
+pub fn has_lost_quote_behind(screen: Screen) -> Bool {
+  shared_state.read(Shared, state => state.has_lost_quote_behind(screen))
+}
+
+fn State.has_lost_quote_behind(self, screen: Screen) -> Bool {
+  @last_loss > screen.shown.version
     and screen.rests_on_any(quote => not @has_kept(quote.slot, screen.shown.version))
-  if is_urgent { MonotonicTime.distant_past() } else { screen.due(@version) }
 }
 
 // Says what could bring a screen's next batch forward. One that has news waiting for its pace
 // already needn't be woken by each new quote.
 pub fn news_for(screen: Screen) -> tasks.Notify {
-  is_up_to_date = shared_state.read(Shared, state => state.version == screen.shown.version)
+  is_up_to_date = shared_state.read(Shared, state => state.version == screen.checked_version)
   if is_up_to_date { quotes_changed } else { quote_lost }
 }
 

@@ -11,8 +11,9 @@ import ./reply
 import ./request { DeskRequest, Refusal, Request }
 import ./screen { Screen }
 import ./seats { Seat }
+import ./snapshot { Snapshot }
 import ./state
-import ./turns
+import ./turns { Turn }
 
 const max_line_size = 4096
 const longest_wait = 30s  // A longer one is made in steps, to stay under the idle timeout.
@@ -158,7 +159,8 @@ fn update_screen(
 fn hold_batch(edit screen: Screen) -> Duration? {
   if ack_time_left(screen) is some(left) and left > 0s { return left }
 
-  screen.hold_back(state.snapshot(screen.watched, turns.wait_for_turn()))
+  snapshot = try check_prices(edit screen, turns.wait_for_turn())
+  screen.hold_back(snapshot)
   left = try ack_time_left(screen)
   if left <= 0s { fail listener.EndReason.idle }
   left
@@ -175,12 +177,20 @@ fn send_batch(edit connection: listener.Connection, edit screen: Screen) {
   connection.mark_idle()
 }
 
-// Returns none if nothing on the screen has changed.
+// Returns none if nothing on the screen has changed enough to be sent.
 fn take_batch(edit screen: Screen) -> Text? {
   turn = turns.wait_for_turn()
   date = Clock.now()
-  changed = screen.show(state.snapshot(screen.watched, turn))
+  snapshot = try check_prices(edit screen, turn)
+  changed = screen.show(snapshot)
   if changed.is_empty() { none } else { reply.batch(screen, changed, date) }
+}
+
+// Prices the watched pairs, and returns none if the screen ignores what has changed.
+fn check_prices(edit screen: Screen, turn: Turn) -> Snapshot? {
+  snapshot = state.snapshot(screen.watched, turn)
+  is_ignored = not state.has_lost_quote_behind(screen) and screen.ignore_if_small(snapshot)
+  if is_ignored { none } else { snapshot }
 }
 
 fn wait_for_line_or_batch(edit connection: listener.Connection, screen: Screen) -> Bool {
@@ -251,6 +261,10 @@ fn Session.run(
     }
     :pace(pace) => {
       @screen.pace = pace
+      "ok\n"
+    }
+    :ignore(threshold) => {
+      @screen.set_threshold(threshold)
       "ok\n"
     }
     :why(pair) => {
