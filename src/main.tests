@@ -935,6 +935,97 @@ test "a threshold that's refused changes nothing, and one of 0 lets everything t
   })
 }
 
+test "a screen that has ignored a change is told why of the price that it kept" {
+  with_server(() => {
+    watch_with_threshold()
+    expect quote_euro("1.2501 1.2506") == ""
+    expect send("sales", "why EUR/USD") == lines([
+      "why EUR/USD 1.25 1.2505",
+      "bid sell EUR/USD 1.25 london 1",
+      "ask buy EUR/USD 1.2505 london 1",
+      "end",
+    ])
+  })
+}
+
+test "a batch has the small changes too, or the screen could show a profitable triangle" {
+  with_server(() => {
+    quote_triangle()
+    _ = send("sales", "pace 10\nignore 5\n{watch_triangle}")
+
+    // Only EUR/JPY moves by 5 basis points. The other two's old prices would buy it for 162.89.
+    terms = ["EUR/USD 1.0854 1.0855", "USD/JPY 150.16 150.17", "EUR/JPY 162.99 163"]
+    _ = send("london", move_of(terms.map(each_one => "quote {each_one} 60000")))
+    expect listen("sales", 100ms)
+      == "batch 2\n{terms.map(each_one => "price {each_one}\n").join("")}end\n"
+  })
+}
+
+test "a new pair's batch has the changes that were ignored, and the threshold covers that pair" {
+  with_server(() => {
+    watch_with_threshold()
+    _ = send("london", "quote USD/JPY 150 150.02 60000")
+    expect quote_euro("1.2501 1.2506") == ""
+    expect send("sales", "watch EUR/USD") == "ok\n"
+    expect untimed(send("sales", "watch USD/JPY"))
+      == lines(["ok", "batch 2", "price EUR/USD 1.2501 1.2506", "price USD/JPY 150 150.02", "end"])
+    _ = send("london", "quote USD/JPY 150.01 150.03 60000")
+    expect listen("sales", 1s) == ""
+  })
+}
+
+test "a price that was kept is replaced when its quote expires, even by the same numbers" {
+  prices = each("1.25 1.2505", "1.2501 1.2506")
+  with_server(() => {
+    watch_with_threshold(lifetime: 5000)
+    expect quote_euro(prices) == ""
+    _ = send("sales", "pace 3600000")
+    expect listen("sales", 4400ms) == ""
+    expect listen("sales", 100ms) == euro_batch(2, prices)
+  })
+}
+
+test "a price whose desk is left with no live quote goes at once, however near the next best is" {
+  with_server(() => {
+    watch_with_threshold()
+    _ = send("tokyo", "quote EUR/USD 1.2499 1.2506 60000")
+    expect quote_euro("1.2501 1.2505") == ""
+    _ = send("sales", "pace 3600000")
+    _ = send("london", each("pull EUR/USD", "quote EUR/USD 4 5 60000", "quote EUR/USD 1 2 50"))
+    expect listen("sales", 10ms) == euro_batch(2, "1.2499 1.2506")
+  })
+}
+
+test "a screen that owes an ack isn't dropped for a small change, or for one that has become small" {
+  with_server(() => {
+    watch_with_threshold(lifetime: 600_000)
+    expect send("sales", "ack 0") == "ok\n"
+    _ = send("london", "quote EUR/USD 1.2501 1.2506 600000")
+    wait(2m)
+    expect quote_euro("1.26 1.27") == ""
+    _ = send("london", "quote EUR/USD 1.2502 1.2507 600000")
+    wait(2m)
+    expect send("sales", "ignore 1") == "ok\n"
+    expect untimed(send("sales", "ack 1")) == "ok\n" + euro_batch(2, "1.2502 1.2507")
+  })
+}
+
+test "a lower threshold that coincides with a quote brings it, and only to that screen" {
+  with_server(() => {
+    watch_with_threshold()
+    _ = send("second", "pace 10\nignore 2\nwatch EUR/USD")
+    requests = [
+      ("sales", "ignore 1"),
+      ("second", "ignore 100"),
+      ("london", "quote EUR/USD 1.2502 1.2507 60000"),
+    ]
+    replies = simulate(only: [], () => tasks.map(requests, ((name, text)) => send(name, text)))
+    expect untimed(replies[0]) + listen("sales", 100ms) == "ok\n" + euro_batch(2, "1.2502 1.2507")
+    expect replies[1] + listen("second", 100ms) == "ok\n"
+    expect replies[2] == "live 2\n"
+  })
+}
+
 // ## Explanations
 
 test "a screen is told the best chain for each side" {
