@@ -204,8 +204,9 @@ type Mirror {
   may_have_missed_one: Bool = false,
 }
 
-fn Mirror.request(edit self, line: Str) {
-  @unread = send(@name, line).strip_prefix("ok\n") else panic("{line} was refused")
+// A batch may follow any reply, and is left for `check`.
+fn Mirror.request(edit self, line: Str, reply: Str = "ok") {
+  @unread = send(@name, line).strip_prefix("{reply}\n") else panic("{line} didn't get {reply}")
 }
 
 // The extra milliseconds put a batch that waited for its pace after that second's event.
@@ -230,7 +231,7 @@ fn Mirror.acknowledge(edit self, number: Int) {
     @acknowledged = max(number, @acknowledged else 0)
     @request("ack {number}")
   } else {
-    expect send(@name, "ack {number}") == "error no_such_batch\n"
+    @request("ack {number}", reply: "error no_such_batch")
   }
 }
 
