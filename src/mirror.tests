@@ -13,7 +13,8 @@ import ./model { Dealer, Model, Offer, Place, Plan, Spread, Trade, pair_name, pr
 with scenarios
 
 const currencies = 4
-const paces = [0, 2, 5, 3600]  // in seconds
+const paces = [0, 2, 5, 3600]           // in seconds
+const thresholds = [0, 1, 10, 20, 100]  // in basis points
 
 // A request takes 1 ms to about 2 ms to cross the simulated network, so that's how far the server's
 // times are from the whole seconds. A sleep may add another.
@@ -43,9 +44,20 @@ fn trade_lines(label: Str, trades: [Trade]) -> Text {
   text
 }
 
-// A pair as a screen shows it: its line in a batch, without the time left, the reply to `why`, and
-// the offers behind it.
-data View { line: Text, why: Text, offers: List<Offer> }
+// A pair as a screen shows it: its line in a batch, without the time left, the reply to `why`, the
+// offers behind it, and its bid and ask if it has them.
+data View { line: Text, why: Text, offers: List<Offer>, sides: List<Int> = [] }
+
+fn View.is_near(self, later: View, basis_points: Int) -> Bool {
+  if @sides.size != later.sides.size { return false }
+  for n, sent in @sides {
+    low = i128(sent) * (10_000 - basis_points)
+    high = i128(sent) * (10_000 + basis_points)
+    if not low < i128(later.sides[n]) * 10_000 < high { return false }
+  }
+
+  true
+}
 
 // Lists the right ways to show a pair. There are several if chains tie.
 fn views(market: Model, base: Int, counter: Int) -> List<View> {
@@ -57,6 +69,7 @@ fn views(market: Model, base: Int, counter: Int) -> List<View> {
     line: "price {terms}",
     why: "why {terms}\n{trade_lines("bid", sale.trades)}{trade_lines("ask", purchase.trades)}end\n",
     offers: (sale.trades + purchase.trades).map(trade => trade.offer),
+    sides: [pricing.bid, pricing.ask],
   }))
 }
 
@@ -191,12 +204,13 @@ fn World.ask(self, place: Place, request: Str) -> Text {
 type Mirror {
   name: Text,
   pace: Int = 0,
+  threshold: Int = 0,
   watched: Set<Text> = Set(),
   shown: Map<Text, View> = Map(),
   unread: Text = "",
   batch_count: Int = 0,
   last_batch: Int = 0,
-  last_current: Int = 0,  // when all that it showed was last up to date
+  last_current: Int = 0,  // when all that it showed was last up to date, or near enough
   acknowledged: Int? = none,
 
   // Whether a batch must have fallen due while the last one was unacknowledged, or may have.
@@ -213,6 +227,11 @@ fn Mirror.request(edit self, line: Str, reply: Str = "ok") {
 fn Mirror.set_pace(edit self, seconds: Int) {
   @pace = seconds
   @request("pace {max(seconds * 1000 + 3, 10)}")
+}
+
+fn Mirror.ignore(edit self, basis_points: Int) {
+  @threshold = basis_points
+  @request("ignore {basis_points}")
 }
 
 fn Mirror.watch(edit self, pairs: [Text]) {
@@ -246,6 +265,12 @@ fn Mirror.is_owed_a_batch(self, world: World) -> Bool {
     or @shown.any((_, view) => view.offers.any(offer => world.has_lost(offer)))
 }
 
+// Whether all that has happened to the screen's prices is too small for a batch.
+fn Mirror.ignores(self, world: World) -> Bool {
+  not @is_owed_a_batch(world)
+    and @shown.all((pair, view) => view.is_near(world.views[pair][0], @threshold))
+}
+
 // Reads this second's batch, if there is one, and asks why of every pair.
 fn Mirror.check(edit self, world: World) {
   pairs = world.views.keys()
@@ -256,6 +281,7 @@ fn Mirror.check(edit self, world: World) {
   is_allowed = is_owed or world.now - @last_batch >= @pace
   if replies[0].starts_with("batch ") {
     expect not is_behind and (is_allowed or @may_have_missed_one)
+    expect not @ignores(world)
     batch = replies.remove(0)
     @apply(batch, Map.of_pairs(List.filled_by(pairs.size, n => (pairs[n], replies[n]))), world)
   } else {
@@ -264,7 +290,7 @@ fn Mirror.check(edit self, world: World) {
 
   expect replies.join("")
     == pairs.map(pair => @shown.get(pair)?.why else "error not_watched\n").join("")
-  is_current = @shown.all((pair, view) => world.views[pair].has(view))
+  is_current = @ignores(world) or @shown.all((pair, view) => world.views[pair].has(view))
   if is_current { @last_current = world.now }
   is_late = not is_current and (@has_missed_one or is_owed or world.now - @last_current >= @pace)
   expect is_behind or not is_late
@@ -328,6 +354,20 @@ fn take_move(edit dealer: Dealer, edit world: World) {
   world.move(plan, Place { ..dealer.place(), desk: plan.desk })
 }
 
+// Has a desk shift a quote that's behind the screen's prices by up to 10 basis points, or now and
+// then has the screen change its threshold.
+fn take_small_step(edit dealer: Dealer, edit world: World, edit screen: Mirror) {
+  places = screen.shown.values().flat_map(view => view.offers.map(offer => offer.place))
+  offers = world.market.live.filter(offer => places.has(offer.place))
+  if offers.is_empty() { return take_step(edit dealer, edit world, edit screen) }
+  if dealer.rng.below(4) == 0 {
+    return screen.ignore(thresholds[dealer.rng.below(thresholds.size)])
+  }
+
+  offer = offers[dealer.rng.below(offers.size)]
+  world.quote(dealer.nudge(offer, world.new_expiry(edit dealer.rng)))
+}
+
 // Has a screen acknowledge its last batch, or now and then give some other number.
 fn acknowledge(edit dealer: Dealer, edit screen: Mirror) {
   is_last = dealer.rng.below(2) == 0
@@ -335,12 +375,22 @@ fn acknowledge(edit dealer: Dealer, edit screen: Mirror) {
 }
 
 // Screens acknowledge on `ack_percent` of the steps, and before they can be dropped for not doing
-// so. Desks send moves on `move_percent` of the rest.
-fn run_against_model(seed: u32, spread: Spread, ack_percent: Int, move_percent: Int = 0) {
+// so. Desks send moves on `move_percent` of the rest, and `ignore_percent` of what's left are small
+// changes or new thresholds.
+fn run_against_model(
+  seed: u32,
+  spread: Spread,
+  ack_percent: Int,
+  move_percent: Int = 0,
+  ignore_percent: Int = 0,
+) {
   with_server(() => {
     var dealer = Dealer.new(seed, spread, currencies)
     var screens = [Mirror { name: "first" }, Mirror { name: "second" }]
-    for edit screen in screens { screen.set_pace(paces[dealer.rng.below(paces.size)]) }
+    for edit screen in screens {
+      screen.set_pace(paces[dealer.rng.below(paces.size)])
+      if ignore_percent > 0 { screen.ignore(thresholds[dealer.rng.below(thresholds.size)]) }
+    }
 
     var world = World { start: Clock.now(), market: Model {} }
     for now in 0..80 {
@@ -355,6 +405,8 @@ fn run_against_model(seed: u32, spread: Spread, ack_percent: Int, move_percent: 
           acknowledge(edit dealer, edit screens[chosen])
         } else if dealer.rng.below(100) < move_percent {
           take_move(edit dealer, edit world)
+        } else if dealer.rng.below(100) < ignore_percent {
+          take_small_step(edit dealer, edit world, edit screens[chosen])
         } else {
           take_step(edit dealer, edit world, edit screens[chosen])
         }
@@ -376,4 +428,13 @@ test "so does what's sent to screens that acknowledge" (seed: u32, spread: Sprea
 
 test "and so does what's sent when desks make moves" (seed: u32, spread: Spread, has_acks: Bool) {
   run_against_model(seed, spread, ack_percent: if has_acks { 25 } else { 0 }, move_percent: 40)
+}
+
+test "and what's sent to screens that ignore small changes" (
+  seed: u32,
+  spread: Spread,
+  has_acks: Bool,
+) {
+  ack_percent = if has_acks { 25 } else { 0 }
+  run_against_model(seed, spread, ack_percent, move_percent: 20, ignore_percent: 70)
 }

@@ -164,6 +164,15 @@ pub fn Dealer.offer(edit self, place: Place, until: Int) -> Offer {
   Offer { id: @last_id, place, bid, ask, until }
 }
 
+// Draws a new offer for the same place, whose prices are up to 10 basis points from this one's.
+pub fn Dealer.nudge(edit self, offer: Offer, until: Int) -> Offer {
+  shift = offer.bid / 10_000 * (@rng.below(21) - 10)
+  bid = (offer.bid + shift).clamp(1, highest_price)
+  ask = (offer.ask + shift).clamp(1, highest_price)
+  @last_id += 1
+  Offer { id: @last_id, place: offer.place, bid, ask, until }
+}
+
 // Draws a move of up to five lines. About half of them are for places that have offers already.
 pub fn Dealer.plan(edit self, offers: [Offer], until: fn() -> Int) -> Plan {
   var plan = Plan { desk: @rng.below(2), is_all: @rng.below(4) == 0, steps: [] }
