@@ -71,6 +71,40 @@ def full_market():
         assert next_id < DESKS * QUOTES_PER_DESK + 1000, "the answer waited for the quotes to stop"
 
 
+def full_screen_that_ignores():
+    """In a full market, a desk narrows its quotes under a screen of 1,000 pairs."""
+    rng = random.Random(1)
+    every_pair = [pair(a, b) for a in range(CURRENCIES) for b in range(a)]
+
+    def quotes(names, bid):
+        return [f"quote {name} {bid} 1.01 {HOUR}" for name in names]
+
+    def next_prices(screen):
+        return {name: (bid, ask) for _, name, bid, ask, _ in screen.read()[1:-1]}
+
+    with server("a full screen ignores small changes") as desks:
+        books = [rng.sample(every_pair, QUOTES_PER_DESK) for _ in desks]
+        for desk, book in zip(desks, books):
+            assert len(desk.move(quotes(book, "0.99"))) == QUOTES_PER_DESK + 2
+
+        names = list(dict.fromkeys(sum(books, [])))[:WATCHED]
+        plain, quiet = Client(), Client()
+        assert quiet.ask("ignore 100") == [["ok"]]
+        for screen in (plain, quiet):
+            assert screen.ask("pace 10") == [["ok"]]
+            assert len(screen.watch(names[:500]) + screen.watch(names[500:])) == WATCHED
+
+        desks[0].move(quotes(books[0], "0.9998999999"))
+        changes = next_prices(plain)
+        assert all(changes[name][0] == "0.9998999999" for name in books[0])
+        time.sleep(0.1)  # The other screen's pace is up too, so any batch would precede this reply.
+        assert quiet.ask(f"why {names[0]}")[0] == ["why", names[0], "0.99", "1.01"]
+
+        desks[0].move(quotes(names[:1], "0.9999"))
+        changes.update(next_prices(plain))
+        assert changes[names[0]][0] == "0.9999" and next_prices(quiet) == changes
+
+
 def largest_move():
     """Each desk of a full market turns its 100 quotes around, in a move of 200 lines."""
     rng = random.Random(1)
@@ -131,6 +165,7 @@ def many_screens():
 
 
 full_market()
+full_screen_that_ignores()
 largest_move()
 longest_loop()
 many_screens()
