@@ -53,6 +53,11 @@ claim before screen.Screen.show(earlier, _) {
     or earlier.acknowledged == earlier.batch_count
 }
 
+// Nothing is ignored once a quote behind the screen's prices has been lost.
+claim before screen.Screen.ignore_if_small(_, _) inside talk.check_prices {
+  last state.has_lost_quote_behind returned false
+}
+
 // The listener may extend a wait that's as long as its idle timeout, and a batch would be late.
 claim before listener.Connection.wait_for_more_input_or(
   _, _, timeout, _,

@@ -5,7 +5,7 @@
 import ./board { Cross }
 import ./quote { Pair, Quote }
 import ./snapshot { Snapshot }
-import ./threshold { Threshold, is_small_change }
+import ./threshold { Threshold, is_small_change, moved_less_than }
 
 pub const max_watched = 1000
 const default_pace = 1s
@@ -19,7 +19,8 @@ pub type Screen {
   pub readonly has_new_pairs: Bool = false,
   pub readonly acknowledged: Int? = none,  // none until the client turns acknowledging on
 
-  // The version and time of the last snapshot that was shown or ignored.
+  // The last snapshot that was shown or ignored. Only its version and time are really kept.
+  pub readonly checked: ProofOnly<Snapshot>,
   pub readonly checked_version: Int = 0,
   pub readonly checked_at: MonotonicTime = MonotonicTime.distant_past(),
 
@@ -30,11 +31,25 @@ pub type Screen {
   claim every pair, _ in @shown.crosses { @watched.has(pair) }
   claim every pair in @watched { @has_new_pairs or @shown.crosses.has(pair) }
 
+  // However many changes it has ignored, its prices are near those that it last checked.
+  claim @checked.version == @checked_version
+  claim every pair, sent in @shown.crosses {
+    @checked.crosses.get(pair) is some(current) and can_stand_for(sent, current, @threshold)
+  }
+
   // Only a batch that has been sent can be acknowledged, and an ack is never taken back.
   claim if @acknowledged is some(number) { 0 <= number <= @batch_count }
   claim every method {
     if old @acknowledged is some(earlier) { @acknowledged is some(later) and earlier <= later }
   }
+
+// Whether a pair's price is just as it was sent, or has only had a small change.
+pub spec fn can_stand_for(sent: Cross?, current: Cross?, basis_points: Int) -> Bool {
+  sent == current
+    or (sent is some(earlier)
+      and current is some(later)
+      and moved_less_than(earlier.prices, later.prices, basis_points))
+}
 
 // Whether this quote is behind a price on the screen.
 pub spec fn Screen.rests_on(self, quote: Quote) -> Bool {
@@ -58,7 +73,10 @@ pub spec fn Screen.allows_batch_at(self, time: MonotonicTime) -> Bool {
     or any quote: Quote { @rests_on(quote) and quote.expires <= time }
 }
 
-pub fn Screen.new() -> Screen { Screen { shown: Snapshot.empty() } }
+pub fn Screen.new() -> Screen {
+  shown = Snapshot.empty()
+  Screen { checked: proof_only(shown), shown }
+}
 
 // Returns false, and adds none of them, if that would be too many pairs.
 pub fn Screen.watch(edit self, pairs: [Pair]) -> Bool {
@@ -80,8 +98,14 @@ pub fn Screen.unwatch(edit self, pairs: [Pair]) {
 }
 
 pub fn Screen.set_threshold(edit self, threshold: Threshold) {
+  claim @threshold == threshold and identical(@shown, old @shown) and @checked_at == old @checked_at
+
   // Changes that were ignored may no longer be small, so they count as news again.
-  if threshold < @threshold { @checked_version = @shown.version }
+  if threshold < @threshold {
+    @checked = proof_only(@shown)
+    @checked_version = @shown.version
+  }
+
   @threshold = threshold
 }
 
@@ -134,10 +158,33 @@ pub fn Screen.rests_on_any(self, matches: pure fn(Quote) -> Bool) -> Bool {
 pub fn Screen.ignore_if_small(edit self, snapshot: Snapshot) -> Bool {
   proved require every pair: Pair { snapshot.crosses.has(pair) == @watched.has(pair) }
 
+  // A snapshot is ignored just when every change is small, and no price has outlived a quote.
+  claim result
+    == (@threshold > 0
+      and not @has_new_pairs
+      and (every quote: Quote {
+        if @rests_on(quote) { snapshot.time < quote.expires }
+      })
+      and every pair, sent in @shown.crosses {
+        can_stand_for(sent, snapshot.crosses[pair], @threshold)
+      })
+
+  // Later changes are still measured from what the client has.
+  claim identical(@shown, old @shown) and @batch_count == old @batch_count
+  claim if result {
+    identical(@checked, snapshot) and @checked_at == snapshot.time and @overdue_since is none
+  } else {
+    identical(self, old self)
+  }
+
   if @threshold == 0 or @has_new_pairs { return false }
   if @rests_on_any(quote => not quote.is_fresh(snapshot.time)) { return false }
   if not @watched.all(pair => @nearly_shows(pair, snapshot.crosses[pair])) { return false }
-  @mark_checked(snapshot)
+
+  @checked = proof_only(snapshot)
+  @checked_version = snapshot.version
+  @checked_at = snapshot.time
+  @overdue_since = none
   true
 }
 
@@ -152,13 +199,15 @@ pub fn Screen.show(edit self, take snapshot: Snapshot) -> List<Pair> {
     result.has(pair) or (old @shown).crosses.get(pair) == @shown.crosses.get(pair)
   }
 
+  // Its pace counts from this batch.
+  claim identical(@checked, @shown) and @checked_at == @shown.time
+
   // Each batch has the next number, and so has yet to be acknowledged.
   claim @batch_count == (old @batch_count) + if result.is_empty() { 0 } else { 1 }
   claim @acknowledged == old @acknowledged and not @has_new_pairs
 
   changed = @watched.filter(pair => not @shows(pair, snapshot.crosses[pair]))
-  @mark_checked(snapshot)
-  @shown = snapshot
+  @replace_shown(snapshot)
   @has_new_pairs = false
   if not changed.is_empty() { @batch_count += 1 }
   changed
@@ -175,16 +224,19 @@ pub fn Screen.hold_back(edit self, take snapshot: Snapshot) {
     == every pair in @watched { @shown.crosses.get(pair) == (old snapshot).crosses.get(pair) }
 
   if @watched.all(pair => @shows(pair, snapshot.crosses[pair])) {
-    @mark_checked(snapshot)
-    @shown = snapshot
+    @replace_shown(snapshot)
   } else if @overdue_since is none {
     @overdue_since = snapshot.time
   }
 }
 
-fn Screen.mark_checked(edit self, snapshot: Snapshot) {
+fn Screen.replace_shown(edit self, take snapshot: Snapshot) {
+  proved require every pair: Pair { snapshot.crosses.has(pair) == @watched.has(pair) }
+
+  @checked = proof_only(snapshot)
   @checked_version = snapshot.version
   @checked_at = snapshot.time
+  @shown = snapshot
   @overdue_since = none
 }
 

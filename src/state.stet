@@ -252,8 +252,8 @@ fn State.next_batch_due(self, screen: Screen) -> MonotonicTime {
 
   // Any other change waits for the screen's pace, and no longer.
   claim screen.allows_batch_at(result) or @has_let_down(screen)
-  claim if @has_counted_since(screen.shown) and screen.shown.quotes != @market.live {
-    result <= screen.shown.time + screen.pace
+  claim if @has_counted_since(screen.checked) and screen.checked.quotes != @market.live {
+    result <= screen.checked_at + screen.pace
   }
 
   if @has_lost_quote_behind(screen) { MonotonicTime.distant_past() } else { screen.due(@version) }
@@ -264,6 +264,8 @@ pub fn has_lost_quote_behind(screen: Screen) -> Bool {
 }
 
 fn State.has_lost_quote_behind(self, screen: Screen) -> Bool {
+  claim if @has_counted_since(screen.shown) { result == @has_let_down(screen) }
+
   @last_loss > screen.shown.version
     and screen.rests_on_any(quote => not @has_kept(quote.slot, screen.shown.version))
 }
