@@ -37,6 +37,11 @@ pub type Screen {
     @checked.crosses.get(pair) is some(current) and can_stand_for(sent, current, @threshold)
   }
 
+  // Only a check starts its pace again.
+  claim every method {
+    @checked_at == old @checked_at or @checked_at == @checked.time
+  }
+
   // Only a batch that has been sent can be acknowledged, and an ack is never taken back.
   claim if @acknowledged is some(number) { 0 <= number <= @batch_count }
   claim every method {
@@ -99,6 +104,7 @@ pub fn Screen.unwatch(edit self, pairs: [Pair]) {
 
 pub fn Screen.set_threshold(edit self, threshold: Threshold) {
   claim @threshold == threshold and identical(@shown, old @shown) and @checked_at == old @checked_at
+  claim if threshold < old @threshold { identical(@checked, @shown) }
 
   // Changes that were ignored may no longer be small, so they count as news again.
   if threshold < @threshold {
