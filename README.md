@@ -59,6 +59,7 @@ A request is one line of up to 4,096 bytes, or several for a move. Replies come 
 | `watch PAIR…` | `ok`, and then a batch with any pairs that are new |
 | `unwatch PAIR…` | `ok` |
 | `pace MS` | `ok`. It's the least time between ordinary batches, from 10 ms to a day, and starts as a second |
+| `ignore N` | `ok`. A change of under N basis points, from 0 to 100, no longer brings a batch. See [Small changes](#small-changes) |
 | `ack N` | `ok`. It says that the screen has applied batch N and all before it. See [Slow screens](#slow-screens) |
 | `why PAIR` | The price that this screen was last sent, and the trades behind its bid and its ask |
 
@@ -66,7 +67,7 @@ A request is one line of up to 4,096 bytes, or several for a move. Replies come 
 - **A batch** has a `price` or `no_price` line for each watched pair that has changed. Apply it as a whole, at `end`. Each price is good for MS milliseconds from the batch's time, so a screen that's behind or cut off can tell when to drop it.
 - **A `price` reply** has no time of its own, and may be sent along with later replies, so count its MS from when you asked.
 - **A trade** says whether the customer sells or buys the pair's first currency, and then gives the pair, the price, the desk and the quote's id.
-- **A refusal** is `error WORD`, and changes nothing. The words are `bad_pair`, `bad_price`, `bid_above_ask`, `bad_duration`, `repeated_pair`, `not_a_desk`, `no_such_quote`, `not_watched`, `no_such_batch`, `too_many_quotes` (100 for a desk), `too_many_currencies` (250 in all) and `too_many_pairs` (1,000 for a screen). After `bad_command`, `bad_token`, `try_later`, `line_too_long` or `full`, the connection is closed.
+- **A refusal** is `error WORD`, and changes nothing. The words are `bad_pair`, `bad_price`, `bid_above_ask`, `bad_duration`, `bad_threshold`, `repeated_pair`, `not_a_desk`, `no_such_quote`, `not_watched`, `no_such_batch`, `too_many_quotes` (100 for a desk), `too_many_currencies` (250 in all) and `too_many_pairs` (1,000 for a screen). After `bad_command`, `bad_token`, `try_later`, `line_too_long` or `full`, the connection is closed.
 
 ## Moves
 A desk that changes several quotes one at a time can have its new ones held back by its own old ones. A move changes them all in one moment. It's `move`, up to 200 `quote` and `pull` lines, and `end`, and has one reply.
@@ -89,6 +90,15 @@ A desk that changes several quotes one at a time can have its new ones held back
 - **The reply** has `live ID`, or `held ID` and its `loop` lines, for each quote, and `pulled PAIR` or `no_quote PAIR` for each pull. For `move all`, a `pulled PAIR` follows for each unnamed quote that went, in order of id. There's just one `end`.
 - **A refused move** changes nothing and uses no ids. After `end`, it gets `error WORD N` for the first line at fault, counting from 1 after `move`. A good line that names a pair again is `repeated_pair`. If every line is good, the quotas are judged on what the move would leave, and their errors have no number.
 - **Any other kind of line,** or a 201st, gets `error bad_command` at once. So a desk that acknowledges batches on the same connection has to keep its `ack` until after `end`.
+
+## Small changes
+After `ignore N`, a screen isn't sent a batch that would have only small changes. A change is small if the pair's bid and ask have each moved by less than N basis points (0.01% each) of those that this screen was last sent, so a slow drift adds up. A change of just N isn't small, and nor is gaining or losing a price.
+
+N covers all of the connection's pairs, and starts as 0, which ignores nothing. Lowering it brings any ignored change that's no longer small, at the screen's pace. `price` still gives the current price, and `why` explains the one that the screen kept.
+
+A small change is still sent in two cases:
+- **A batch is going out anyway,** for a larger change or a new pair. It has every pair that has changed, so that the whole screen comes from one moment's quotes.
+- **A quote behind one of the screen's prices expires,** even if it has been replaced, or its desk is left with no live quote for that pair, as after a `pull`. That brings a batch at once. So if the quotes last for 5 s, expect a batch at least every 5 s, as the MS of a price runs out.
 
 ## A full server
 The number of connections depends on the limits on open files and memory. With 1,024 files it's 704. Two for each desk in `DESK_TOKENS` are kept as one pool for all the desks, though never more than half of the total. Once the others are taken, a newcomer whose first request isn't `desk` gets `error full` and is closed. No watching screen is dropped to make room.
@@ -134,7 +144,12 @@ A screen that watched 56 busy pairs at `pace 10`, and read 20 kB a second, staye
 
 **When a batch is due**
 - It's due by the first expiry of a quote behind the screen's prices, and unless the screen owes an `ack`, the connection never asks to wait past that for it to come due. Once it's due, it may still wait for a screen that's [behind with its reading or its acks](#slow-screens), or for [busy desks](#speed).
-- It's due at once if a pair is new, or if a desk whose quote is behind a price has since been left with no live one for that pair, even if it has quoted again. Any other change makes it due within the screen's pace, and nothing else makes it due sooner than that. The parts about lost and changed quotes take it that the screen's prices came from this server's own market.
+- It's due at once if a pair is new, or if a desk whose quote is behind a price has since been left with no live one for that pair, even if it has quoted again. Any other change makes it due within the screen's pace of when its prices were last checked, and nothing else makes it due sooner than that. The parts about lost and changed quotes take it that the screen's prices came from this server's own market.
+
+**Ignoring**
+- However many changes a screen has ignored, each of its prices is the same as at its last check, or less than N basis points from that on both sides, compared exactly. It has a price just where there was one at that check. Lowering N discards the checks that were ignored, so their changes make a batch due again.
+- Ignoring leaves the record of the screen's prices as it was, so they still come from one moment's quotes.
+- Nothing is ignored if a pair is new, or if a quote behind the screen's prices has expired, or has been found to be lost.
 
 **Acknowledging**
 - Once a screen acknowledges, no batch is made for it while its last one is unacknowledged, unless a `watch` has added a pair.
@@ -151,15 +166,18 @@ The proofs are about calls that return, and don't rule out a panic. A number tha
 - **Sending on time:** reading the clock, waking a connection when a quote changes, and sending the batch once it's due. Waits of over a minute are tested by slow/long_wait.py, which has to be run by hand.
 - **Getting into a full server:** counting each client in and out, the number of connections that there really are, and making room (test/full_server.py, test/crowds.py, and slow/slow_line.py by hand).
 - **An open move:** that others are served meanwhile, and that it's closed after a minute.
+- **`ignore`:** that no batch is sent when every change is small, and that other screens and desks aren't affected.
 - **Sharing the core** between desks and screens (test/busy_screens.py).
 - **`why`** answers with the price that the screen has. Its chains are proved, but not that the right one is looked up.
 - **Slow screens,** including the minute's wait for an `ack`, both on the simulated network and on real sockets (test/slow_screen.py).
 - Refusing what's over a quota, which of several new or held quotes goes live first, that the shorter of two equal chains wins, and that the search for a loop ends.
 
-src/model.tests compares holding and pricing with a brute-force model, across the whole range of prices. src/mirror.tests runs the whole server on drawn mixes of quotes, pulls, moves, expiries, `watch`, `unwatch`, `pace` and `ack`, one event at a time, and checks each reply, batch and `why` against that model. Events that coincide are tested in fixed scenes, in src/main.tests. test/largest.py runs the built server at its largest sizes, and compares its prices with Python's fractions. test/follow_market.py has a desk make 200 moves, a line each millisecond, while screens watch.
+src/model.tests compares holding and pricing with a brute-force model, across the whole range of prices. src/mirror.tests runs the whole server on drawn mixes of quotes, pulls, moves, expiries, `watch`, `unwatch`, `pace`, `ignore` and `ack`, one event at a time, and checks each reply, batch and `why` against that model. Events that coincide are tested in fixed scenes, in src/main.tests. test/largest.py runs the built server at its largest sizes, and compares its prices with Python's fractions. test/follow_market.py has a desk make 200 moves, a line each millisecond, while screens watch.
 
 ## Speed
 It runs on one core. With 200 quotes in 40 currencies, and 200 screens that each watch 30 pairs four times a second, it took about 3,000 quotes a second. With 2,000 quotes in 250 currencies, a batch of 1,000 pairs takes about 0.3 s, and replacing a quote that blocks 1,000 others took 0.6 s. Other clients wait meanwhile, even for a withdrawal.
+
+`ignore` saves sending prices, but not working them out.
 
 When both are busy, desks and pricing get about half of the time each. With those 2,000 quotes, and 40 screens that each watched 500 pairs at `pace 10`, a desk that sent 50 quotes a second was never more than 0.6 s behind.
 
