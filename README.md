@@ -122,8 +122,11 @@ A screen that doesn't acknowledge, and reads more slowly than its batches come i
 A screen that watched 56 busy pairs at `pace 10`, and read 20 kB a second, stayed within 0.2 s if it acknowledged. If it didn't, it stayed about 7 s behind with Linux's usual 128 KB buffer, and 0.7 s behind with `SO_RCVBUF` set to 4,096. With the usual buffer, one that read 1 kB a second was two minutes behind, and one that read half of that was dropped. Linux may grow a buffer to megabytes if it isn't set. Whether or not you acknowledge, drop each price when its MS is up. The 8 KB limit needs a system that reports unacknowledged bytes, as Linux and macOS do.
 
 ## What's proved
+The proofs are about the server's own record of the quotes, and of what each screen has. Reading a request, and sending the right text on time, are [only tested](#whats-only-tested).
+
 **Quotes**
-- No loop of trades through the live quotes makes a profit, however long it is. Nor does any loop through the derived, rounded prices that a screen has after a batch. A quote is only held back while it would make a profitable loop.
+- No loop of trades through the live quotes makes a profit, however long it is. A quote is only held back while it would make such a loop.
+- No loop through the rounded prices that one screen has after a batch makes a profit either. That doesn't cover two screens, or a screen and a `price` reply. Those can be from different moments, and so can show a profit between them.
 - Making or pulling a quote adds no other quote, and removes only that desk's last one for the pair and those that have expired. Every other live quote stays live.
 - The market refuses a quote only if it's over a quota, and that changes nothing.
 - A desk's `live` or `held` is true of the quote that it made, and so is the loop that goes with `held`. The list behind `quotes` has just that desk's quotes, each truly marked.
@@ -134,7 +137,7 @@ A screen that watched 56 busy pairs at `pace 10`, and read 20 kB a second, staye
 - Each line has its outcome, in order. Each `live`, `held` and loop is true, a pair is only `pulled` if the desk had a quote for it, and only `no_quote` if it hadn't. The ids, and that `move all` lists each unnamed quote once and in order, are only tested.
 - The market refuses a move only if it would be left over a quota, and that changes nothing.
 - A move is only carried out after a line that was read as `end`, and if no line was found at fault. Telling those lines apart is only tested.
-- Unless a quote expires in the same moment, the counts that make batches due take a move as one change at most, with no loss for a pair whose live quote it replaces with a live one.
+- To a screen, a move is one change, and a live quote that it replaces with a live one doesn't count as pulled. That leaves out a move that comes just as a quote expires.
 
 **Prices**
 - The prices that are taken for a batch or a `price` reply, and kept for `why`, all come from the quotes that were live at one moment, none of which had expired then.
@@ -143,31 +146,37 @@ A screen that watched 56 busy pairs at `pace 10`, and read 20 kB a second, staye
 - A watched pair is only left out of a batch if the screen has that same price, from the same quotes.
 
 **When a batch is due**
-- It's due by the first expiry of a quote behind the screen's prices, and unless the screen owes an `ack`, the connection never asks to wait past that for it to come due. Once it's due, it may still wait for a screen that's [behind with its reading or its acks](#slow-screens), or for [busy desks](#speed).
-- It's due at once if a pair is new, or if a desk whose quote is behind a price has since been left with no live one for that pair, even if it has quoted again. Any other change makes it due within the screen's pace of when its prices were last checked, and nothing else makes it due sooner than that. The parts about lost and changed quotes take it that the screen's prices came from this server's own market.
+
+A *check* is when the server works out a screen's prices, whether or not it sends them. A quote is *lost* once its desk has been left with no live one for that pair, as after a `pull`, even if it has quoted again since.
+- A batch is due by the time that any quote behind the screen's prices expires.
+- It's due at once if a pair is newly watched, or a quote behind a price is lost.
+- After any other change to the live quotes, it's due within one pace of the last check. Only the two rules above make it due sooner than the pace.
+
+What's proved is how that time is worked out, given that the screen's prices came from this server's quotes. That the batch then goes out is only tested, and it may wait for a screen that's [behind with its reading or its acks](#slow-screens), or for [busy desks](#speed).
 
 **Ignoring**
-- However many changes a screen has ignored, each of its prices is the same as at its last check, or less than N basis points from that on both sides, compared exactly. It has a price just where there was one at that check. Lowering N discards the checks that were ignored, so their changes make a batch due again.
-- Ignoring leaves the record of the screen's prices as it was, so they still come from one moment's quotes.
-- Nothing is ignored if a pair is new, or if a quote behind the screen's prices has expired, or has been found to be lost.
+- However many changes a screen has ignored, each bid and ask at its last check was the same as the one that it has, or less than N basis points from it, compared exactly. Gaining or losing a price is never ignored.
+- When a screen lowers N, the changes that it ignored make a batch due again.
+- Ignoring a change leaves all of the screen's prices as they were, so they still come from one moment's quotes.
+- Nothing is ignored if a pair is newly watched, or a quote behind the screen's prices has expired. The server also looks for a lost quote first, and ignores nothing if it finds one.
 
 **Acknowledging**
 - Once a screen acknowledges, no batch is made for it while its last one is unacknowledged, unless a `watch` has added a pair.
 - An `ack` is accepted just when its number is from 0 to that of the last batch, and is never taken back.
-- Holding a batch back leaves the record of the screen's prices as it was, so the next batch has all that changed meanwhile. Sending that batch after the `ack` is only tested.
+- The batch that follows an `ack` has all that changed while it was held back.
 
 **Connections**
-- The count of clients that haven't signed in leaves two connections for each desk, or else half of them, and it only refuses a client when the rest are kept.
+- By the server's count, clients that haven't signed in always leave two connections for each desk, or half of all the connections if that's fewer. The count only refuses such a client when just those are left.
 
-The proofs are about calls that return, and don't rule out a panic. A number that overflows or a value that's outside its type is caught at run time, and ends that connection.
+The proofs don't say that a request finishes, or how soon. One that [takes too long](#speed), or in which a number overflows or is out of range, ends its connection.
 
 ## What's only tested
-- **The way from a line to the market, and back:** parsing a request, passing on its pair, prices and lifetime, collecting a move's lines and numbering its fault, and writing out a reply or a batch, apart from the word `live` or `held` for a single quote.
-- **Sending on time:** reading the clock, waking a connection when a quote changes, and sending the batch once it's due. Waits of over a minute are tested by slow/long_wait.py, which has to be run by hand.
+- **The way from a line to the market, and back:** parsing a request, passing on its pairs and numbers (prices, a lifetime, a pace, or the N of `ignore` or `ack`), collecting a move's lines and numbering its fault, and writing out a reply or a batch, apart from the word `live` or `held` for a single quote.
+- **Sending on time:** reading the clock, waking a connection when a quote changes or expires, and sending the batch once it's due or its `ack` has come. Waits of over a minute are tested by slow/long_wait.py, which has to be run by hand.
 - **Getting into a full server:** counting each client in and out, the number of connections that there really are, and making room (test/full_server.py, test/crowds.py, and slow/slow_line.py by hand).
 - **An open move:** that others are served meanwhile, and that it's closed after a minute.
 - **`ignore`:** that no batch is sent when every change is small, and that other screens and desks aren't affected.
-- **Sharing the core** between desks and screens (test/busy_screens.py).
+- **Sharing the core** between desks and screens (test/busy_screens.py), but only for a desk that sends ahead without waiting for replies, and not against screens that ask `why`.
 - **`why`** answers with the price that the screen has. Its chains are proved, but not that the right one is looked up.
 - **Slow screens,** including the minute's wait for an `ack`, both on the simulated network and on real sockets (test/slow_screen.py).
 - Refusing what's over a quota, which of several new or held quotes goes live first, that the shorter of two equal chains wins, and that the search for a loop ends.
