@@ -1,0 +1,104 @@
+"""Markets and crowds of clients, for the scripts that time a busy server."""
+import contextlib
+import multiprocessing
+import selectors
+import time
+
+from harness import Client, pair
+
+HOUR = 3_600_000
+
+
+class Market:
+    """Gives each desk a `book` of random pairs, and quotes them so that all go live."""
+
+    def __init__(self, rng, desks, currencies, quotes_each):
+        self.rng = rng
+        self.pairs = [pair(a, b) for a in range(currencies) for b in range(currencies) if a != b]
+        for desk in desks:
+            desk.book = self.sample(quotes_each)
+            self.requote(desk, [HOUR] * quotes_each)
+
+    def sample(self, count):
+        return self.rng.sample(self.pairs, count)
+
+    def quote(self, name, lifetime=HOUR):
+        bid, ask = self.rng.randrange(100), self.rng.randrange(100)
+        return f"quote {name} 0.99{bid:02} 1.00{ask:02} {lifetime}"
+
+    def requote(self, desk, lifetimes):
+        reply = desk.move(map(self.quote, desk.book, lifetimes))
+        assert all(line[0] == "live" for line in reply[1:-1])
+
+
+def screen(pairs, *settings):
+    """Connects a screen, and reads its first prices."""
+    client = Client()
+    for line in settings:
+        assert client.ask(line) == [["ok"]]
+    for start in range(0, len(pairs), 500):
+        client.watch(pairs[start : start + 500])
+    client.pairs = pairs
+    return client
+
+
+def sleep_until(moment):
+    time.sleep(max(moment - time.monotonic(), 0))
+
+
+class Crowd(contextlib.AbstractContextManager):
+    """Has clients read all that they're sent, in a process of their own so as not to slow a desk.
+
+    Each sends `requests(client)` in one write, reads the replies, and does it again. For each one,
+    `counts` has how often it has read `marker`, and `first_seen` has when it first did.
+    """
+
+    LAST_REQUEST, LAST_REPLY = "why ZZY/ZZZ", b"error not_watched\n"
+
+    def __init__(self, clients, marker, requests=lambda client: []):
+        self.clients, self.marker = clients, marker.encode()
+        self.rounds = [requests(client) for client in clients]
+        self.counts = multiprocessing.RawArray("q", len(clients))
+        self.first_seen = multiprocessing.RawArray("d", len(clients))
+        self.process = multiprocessing.get_context("fork").Process(target=self.run, daemon=True)
+        self.process.start()
+
+    def __exit__(self, *_):
+        was_reading = self.process.is_alive()
+        self.process.kill()
+        self.process.join()
+        for client in self.clients:
+            client.input.close()
+            client.socket.close()
+        assert was_reading, "a client was dropped"
+
+    def send_round(self, n):
+        if self.rounds[n]:
+            self.clients[n].send("\n".join([*self.rounds[n], self.LAST_REQUEST]))
+
+    def run(self):
+        selector = selectors.DefaultSelector()
+        partial_lines = [b""] * len(self.clients)
+        for n, client in enumerate(self.clients):
+            selector.register(client.socket, selectors.EVENT_READ, n)
+            self.send_round(n)
+
+        while True:
+            for key, _ in selector.select():
+                n, received = key.data, key.fileobj.recv(1 << 20)
+                assert received
+                lines, newline, partial_lines[n] = (partial_lines[n] + received).rpartition(b"\n")
+                lines += newline
+                if not self.counts[n]:
+                    self.first_seen[n] = time.monotonic()
+                self.counts[n] += lines.count(self.marker)
+                if self.LAST_REPLY in lines:
+                    self.send_round(n)
+
+    def last_to_see(self, timeout=60):
+        """Waits for every client to read the marker, and returns when the last one did."""
+        deadline = time.monotonic() + timeout
+        while not all(self.counts):
+            assert time.monotonic() < deadline, f"a client never read {self.marker}"
+            time.sleep(0.01)
+        return max(self.first_seen)
