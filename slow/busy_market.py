@@ -3,8 +3,10 @@
 
     stet build && PROGRAM=tmp/main PORT=9000 slow/busy_market.py [CHECK...]
 """
+import contextlib
 import random
 import sys
+import threading
 import time
 from pathlib import Path
 
@@ -49,9 +51,47 @@ def expiries_under_small_screens():
     run_of_expiries(watched=30, gap=17)
 
 
+def small_market(desks):
+    return Market(rng, desks[:4], currencies=40, quotes_each=50)
+
+
+def send_steadily(desk, lines):
+    """Sends 50 lines a second from another thread, and returns a list of when each was sent."""
+    times = []
+
+    def send():
+        start = time.monotonic()
+        with contextlib.suppress(OSError):
+            for n, line in enumerate(lines):
+                sleep_until(start + n / 50)
+                times.append(time.monotonic())
+                desk.send(line)
+
+    threading.Thread(target=send, daemon=True).start()
+    return times
+
+
+def screens_that_ask_why():
+    with server("200 screens ask why of 1,000 pairs each") as desks:
+        market, desk = small_market(desks), desks[0]
+        screens = [screen(market.sample(1000)) for _ in range(200)]
+        with Crowd(screens, "why ", lambda each: [f"why {name}" for name in each.pairs]) as crowd:
+            time.sleep(1)
+            answered = list(crowd.counts)
+            lines = [*market.quotes(desk, 250), f"pull {desk.book[0]}"]
+            sent, delays = send_steadily(desk, lines), []
+            for n in range(len(lines)):
+                assert desk.read()[0][0] == ("live" if n < 250 else "ok")
+                delays.append(time.monotonic() - sent[n])
+
+            expect_within(2, max(delays), "the latest reply")
+            assert all(now > earlier for now, earlier in zip(crowd.counts, answered))
+
+
 CHECKS = [
     expiries_under_large_screens,
     expiries_under_small_screens,
+    screens_that_ask_why,
 ]
 
 for check in [globals()[name] for name in sys.argv[1:]] or CHECKS:

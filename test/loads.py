@@ -26,6 +26,9 @@ class Market:
         bid, ask = self.rng.randrange(100), self.rng.randrange(100)
         return f"quote {name} 0.99{bid:02} 1.00{ask:02} {lifetime}"
 
+    def quotes(self, desk, count):
+        return [self.quote(self.rng.choice(desk.book)) for _ in range(count)]
+
     def requote(self, desk, lifetimes):
         reply = desk.move(map(self.quote, desk.book, lifetimes))
         assert all(line[0] == "live" for line in reply[1:-1])
