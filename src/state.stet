@@ -270,11 +270,21 @@ fn State.has_lost_quote_behind(self, screen: Screen) -> Bool {
     and screen.rests_on_any(quote => not @has_kept(quote.slot, screen.shown.version))
 }
 
+pub fn version() -> Int { shared_state.read(Shared, state => state.version) }
+
 // Says what could bring a screen's next batch forward. One that has news waiting for its pace
 // already needn't be woken by each new quote.
 pub fn news_for(screen: Screen) -> tasks.Notify {
-  is_up_to_date = shared_state.read(Shared, state => state.version == screen.checked_version)
-  if is_up_to_date { quotes_changed } else { quote_lost }
+  if version() == screen.checked_version { quotes_changed } else { quote_lost }
+}
+
+// Whether that has happened since the version `seen`. Every screen asks this out of turn, so it
+// mustn't look at the screen's prices.
+pub fn has_news_for(screen: Screen, seen: Int) -> Bool {
+  shared_state.read(
+    Shared,
+    state => seen < if seen == screen.checked_version { state.version } else { state.last_loss },
+  )
 }
 
 // Expires each quote on time even if no request comes, since that can release a held quote.

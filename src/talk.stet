@@ -13,7 +13,7 @@ import ./screen { Screen }
 import ./seats { Seat }
 import ./snapshot { Snapshot }
 import ./state
-import ./turns { Turn }
+import ./turns { Pass, Side, Turn }
 
 const max_line_size = 4096
 const longest_wait = 30s  // A longer one is made in steps, to stay under the idle timeout.
@@ -39,21 +39,14 @@ pub const options: listener.Options = listener.Options {
 type Role = guest(Seat) | desk(Text)
 
 // What the server knows about one client.
-type Session {
-  role: Role,
-  screen: Screen,
-  backlog: Backlog,
-
-  // Until then, a desk's waiting requests go ahead of its own batches too.
-  owed_until: MonotonicTime = MonotonicTime.distant_past(),
-}
+type Session { role: Role, screen: Screen, backlog: Backlog, pass: Pass }
 
 pub fn handle_connection(edit connection: listener.Connection, tokens: Tokens) {
   role = admit(edit connection, tokens) catch Refusal(reason) {
     return turn_away(edit connection, reason)
   }
 
-  var session = Session { role, screen: Screen.new(), backlog: Backlog.new() }
+  var session = Session { role, screen: Screen.new(), backlog: Backlog.new(), pass: Pass.new() }
   loop {
     // This is why main.stet's claims about who may change a quote hold.
     invariant if session.role is :desk(desk) {
@@ -61,7 +54,10 @@ pub fn handle_connection(edit connection: listener.Connection, tokens: Tokens) {
     }
 
     line = session.next_line(edit connection)
-    answer = session.run(request.parse(line), edit connection, tokens) catch Refusal(reason) {
+    answer = {
+      turn = session.wait_for_turn(session.side())
+      session.run(request.parse(line), turn, edit connection, tokens)
+    } catch Refusal(reason) {
       if reason.ends_connection() { return connection.send(reply.refusal(reason)) }
       reply.refusal(reason)
     }
@@ -94,6 +90,15 @@ fn turn_away(edit connection: listener.Connection, reason: Refusal) {
   Net.close(connection.socket)
 }
 
+// All of a desk's requests count toward the desks' share of the core.
+fn Session.side(self) -> Side {
+  if @role is :desk(_) { :desks } else { :screens }
+}
+
+fn Session.wait_for_turn(edit self, side: Side) -> Turn {
+  @pass.wait_for_turn(side) else fail listener.EndReason.draining
+}
+
 // Sends any batches that fall due while it waits.
 fn Session.next_line(edit self, edit connection: listener.Connection) -> List<u8> {
   claim identical(@role, old @role)
@@ -104,62 +109,67 @@ fn Session.next_line(edit self, edit connection: listener.Connection) -> List<u8
   }
 }
 
-// Gives the other connections their turn, and then this one's screen. Returns false if a batch may
-// be due, and true if it's time to read a line.
+// Gives the screen its turn, and then waits for a line or for the next batch. Returns false if a
+// batch may be due, and true if it's time to read a line.
 fn Session.prepare_to_read(edit self, edit connection: listener.Connection) -> Bool {
   claim identical(@role, old @role)
 
-  // Otherwise a client whose lines are always waiting would keep the screens from their batches.
-  is_waiting_desk = @role is :desk(_) and has_line(connection)
-  can_go_on = if is_waiting_desk { turns.yield_as_desk() } else { tasks.yield_now() }
-  if not can_go_on { fail listener.EndReason.draining }
-
-  if @screen.watched.is_empty() { return true }
-  if is_waiting_desk and Clock.monotonic() < @owed_until and not @screen.has_new_pairs {
+  delay = @serve_screen(edit connection)
+  if has_line(connection) {
+    _turn = @wait_for_turn(@side())  // Or the read could yield while this client isn't in line.
     return true
   }
 
-  can_read = update_screen(edit connection, edit @screen, edit @backlog)
-  @owed_until = turns.owed_until()
-  can_read
+  @pass.give_up()
+  if @screen.watched.is_empty() { return true }
+  match delay {
+    some(time_left) => wait_for_line(edit connection, time_left)
+    none => wait_for_line_or_batch(edit connection, @screen)
+  }
 }
 
-// Sends a batch if one is due, and then waits. Returns true if a line can be read without waiting,
-// and false if a batch may be due.
+// Returns how long to leave the screen alone, or none to look again when a batch may be due.
+fn Session.serve_screen(edit self, edit connection: listener.Connection) -> Duration? {
+  claim identical(@role, old @role)
+
+  if @screen.watched.is_empty() { return forever }
+  is_waiting_desk = @role is :desk(_) and has_line(connection)
+  turn = if is_waiting_desk and not @screen.has_new_pairs {
+    desk_turn = @wait_for_turn(:desks)
+    @pass.turn_for_own_screen(desk_turn) else return 0s
+  } else {
+    @wait_for_turn(:screens)
+  }
+
+  update_screen(edit connection, edit @screen, edit @backlog, turn)
+}
+
+// Sends a batch if one is due. If one is held up, it returns how long to wait before trying again.
 fn update_screen(
   edit connection: listener.Connection,
   edit screen: Screen,
   edit backlog: Backlog,
-) -> Bool {
+  take turn: Turn,
+) -> Duration? {
   is_due = screen.overdue_since is not none or Clock.monotonic() >= state.next_batch_due(screen)
-  if is_due and screen.is_behind() {
-    if hold_batch(edit screen) is some(time_left) {
-      return wait_for_line(edit connection, time_left)
-    }
-  } else if is_due {
-    // The batch for a `watch` is part of its reply, and the next request may be a `why` about it.
-    if not screen.has_new_pairs and backlog.delay(connection.socket) is some(delay) {
-      return wait_for_line(edit connection, delay)
-    }
+  if not is_due { return none }
+  if screen.is_behind() { return hold_batch(edit screen, turn) }
 
-    send_batch(edit connection, edit screen)
+  // The batch for a `watch` is part of its reply, and the next request may be a `why` about it.
+  if not screen.has_new_pairs and backlog.delay(connection.socket) is some(delay) { return delay }
+  send_batch(edit connection, edit screen, turn)
 
-    // A large screen may be due again already. Its ack may well come sooner than we could price it
-    // again, and then `hold_batch` needn't.
-    if screen.is_behind() {
-      return wait_for_line(edit connection, Clock.monotonic() - screen.shown.time)
-    }
-  }
-
-  wait_for_line_or_batch(edit connection, screen)
+  // A large screen may be due again already. Its ack may well come sooner than we could price it
+  // again, and then `hold_batch` needn't.
+  if screen.is_behind() { Clock.monotonic() - screen.shown.time } else { none }
 }
 
 // Returns how much longer a batch may wait for the screen's ack, or none if there's nothing to
 // send. It looks again before it drops the screen, in case the batch has become empty.
-fn hold_batch(edit screen: Screen) -> Duration? {
+fn hold_batch(edit screen: Screen, turn: Turn) -> Duration? {
   if ack_time_left(screen) is some(left) and left > 0s { return left }
 
-  snapshot = try check_prices(edit screen, turns.wait_for_turn())
+  snapshot = try check_prices(edit screen, turn)
   screen.hold_back(snapshot)
   left = try ack_time_left(screen)
   if left <= 0s { fail listener.EndReason.idle }
@@ -170,16 +180,15 @@ fn ack_time_left(screen: Screen) -> Duration? {
   (try screen.overdue_since) + max_ack_wait - Clock.monotonic()
 }
 
-fn send_batch(edit connection: listener.Connection, edit screen: Screen) {
-  batch = take_batch(edit screen) else return
+fn send_batch(edit connection: listener.Connection, edit screen: Screen, take turn: Turn) {
+  batch = take_batch(edit screen, turn) else return
   connection.send(batch)
   connection.flush()
   connection.mark_idle()
 }
 
 // Returns none if nothing on the screen has changed enough to be sent.
-fn take_batch(edit screen: Screen) -> Text? {
-  turn = turns.wait_for_turn()
+fn take_batch(edit screen: Screen, take turn: Turn) -> Text? {
   date = Clock.now()
   snapshot = try check_prices(edit screen, turn)
   changed = screen.show(snapshot)
@@ -203,11 +212,12 @@ fn wait_for_line_or_batch(edit connection: listener.Connection, screen: Screen) 
     timeout <= longest_wait
   }
 
+  seen = state.version()
   due = state.next_batch_due(screen)
   event = connection.wait_for_more_input_or(
     state.news_for(screen),
     min(due - Clock.monotonic(), longest_wait),
-    () => state.next_batch_due(screen) < due,
+    () => state.has_news_for(screen, seen),
   )
 
   event is :input and has_line(connection)
@@ -226,6 +236,7 @@ fn has_line(connection: listener.Connection) -> Bool {
 fn Session.run(
   edit self,
   asked: Request,
+  take turn: Turn,
   edit connection: listener.Connection,
   tokens: Tokens,
 ) -> Text {
@@ -247,7 +258,7 @@ fn Session.run(
       reply.welcome(desk)
     }
     :price(pair) => {
-      snapshot = state.snapshot([pair], turns.wait_for_turn())
+      snapshot = state.snapshot([pair], turn)
       reply.price(pair, snapshot.crosses[pair], snapshot.time)
     }
     :watch(pairs) => {
@@ -280,6 +291,7 @@ fn Session.run(
     }
     :move(is_all) => {
       :desk(desk) = @role else fail Refusal.not_a_desk
+      _ = take turn
       @run_move(Draft.new(desk, is_all), edit connection)
     }
   }
@@ -297,6 +309,7 @@ fn Session.run_move(edit self, take draft: Draft, edit connection: listener.Conn
   reading = tasks.within(max_move_time, () => @read_move(edit draft, edit connection))
   if reading is :cut_short(_) { fail listener.EndReason.idle }
 
+  _turn = @wait_for_turn(:desks)
   move = draft.finish() catch fault { return reply.faulty_move(fault) }
   outcomes = state.apply(move) catch quota { fail request.quota_refusal(quota) }
   reply.moved(outcomes)

@@ -1,58 +1,177 @@
-// Shares the core between pricing and the desks. A batch can take hundreds of milliseconds, while a
-// desk's connection only runs for one at a time, so its quotes would queue up behind busy screens.
-// Instead, desks that have requests waiting get as much time between them as pricing has had.
+// Shares the core between the desks and the screens. All work is done in turns, and turns come in
+// rounds: everyone who's waiting on one side has a turn, and nobody else runs until they all have.
+// So the screens in a round share one board, whose routes cost far more than any one batch. When
+// both sides are waiting, the next round goes to the one that has had less time.
 import tasks
 
-pub shared port Turns = Ledger { add_desk, remove_desk, has_desks, charge, owed_until }
+// How long a client may go on starting work, once its turn has come. It's under the millisecond
+// after which a read lets other tasks run, since the client wouldn't be in line meanwhile.
+const slice = 500us
+
+const desks_called = tasks.Notify.new()
+const screens_called = tasks.Notify.new()
+
+pub type Side = desks | screens
+
+fn Side.called(self) -> tasks.Notify {
+  if self is :desks { desks_called } else { screens_called }
+}
+
+pub shared port Turns = Ledger {
+  join,
+  leave,
+  next_side,
+  begin_round,
+  start_of_round,
+  charge,
+  admit_own_screen,
+}
 
 default Turns = Ledger {}
 
-// Each desk that has a request waiting holds a ticket. They'll have had their share by `even_at`.
+// Each client that's waiting holds a ticket, which is in one of these sets.
 pub type Ledger {
-  tickets: Set<Int> = Set(),
+  desks: Set<Int> = Set(),
+  screens: Set<Int> = Set(),
+  admitted: Set<Int> = Set(),  // those in this round whose turns are still to come
   last_ticket: Int = 0,
-  even_at: MonotonicTime = MonotonicTime.distant_past(),
+  round_began: MonotonicTime = MonotonicTime.distant_past(),
+  screen_rounds: Int = 0,
+
+  // How much more time the screens had had than the desks, as of `charged_until`.
+  lead: Duration = 0s,
+  charged_until: MonotonicTime = MonotonicTime.distant_past(),
 }
 
-fn Ledger.add_desk(edit self) -> Int {
+fn Ledger.join(edit self, side: Side) -> Int {
   @last_ticket += 1
-  @tickets.add(@last_ticket)
+  if side is :desks { @desks.add(@last_ticket) } else { @screens.add(@last_ticket) }
   @last_ticket
 }
 
-fn Ledger.remove_desk(edit self, ticket: Int) { @tickets.swap_remove(ticket) }
+fn Ledger.leave(edit self, ticket: Int) {
+  @desks.swap_remove(ticket)
+  @screens.swap_remove(ticket)
+  @admitted.swap_remove(ticket)
 
-fn Ledger.has_desks(self) -> Bool { not @tickets.is_empty() }
-
-fn Ledger.owed_until(self) -> MonotonicTime { @even_at }
-
-// Desks can't save up time while they have nothing to do. The last turn always counts, since their
-// requests may have arrived during it.
-fn Ledger.charge(edit self, started: MonotonicTime, ended: MonotonicTime) {
-  from = if @has_desks() { max(@even_at, started) } else { started }
-  @even_at = from + (ended - started) * 2
+  // Any one client that's waiting can begin the next round.
+  if @admitted.is_empty() {
+    desks_called.wake_one()
+    screens_called.wake_one()
+  }
 }
 
-// Pricing needs one of these, and is charged for as long as it's kept. So drop it before a wait.
-pub unique type Turn { started: MonotonicTime } cleanup end_turn(started)
-
-fn end_turn(started: MonotonicTime) { Turns.charge(started, Clock.monotonic()) }
-
-// Waits until the desks have caught up, or have had what they're owed. Turns that are taken during
-// the wait don't add to it, so no screen can be kept waiting forever.
-pub fn wait_for_turn() -> Turn {
-  until = Turns.owed_until()
-  while Turns.has_desks() and Clock.monotonic() < until and tasks.sleep(1ms) is :woke {}
-
-  Turn { started: Clock.monotonic() }
+// Time in which nobody has a turn goes to the side that's behind. So nobody can save any up
+// for later.
+fn Ledger.lead_at(self, now: MonotonicTime) -> Duration {
+  idle = now - @charged_until
+  if @lead > 0s { max(@lead - idle, 0s) } else { min(@lead + idle, 0s) }
 }
 
-pub fn owed_until() -> MonotonicTime { Turns.owed_until() }
+// Returns none if no round can begin yet.
+fn Ledger.next_side(self, now: MonotonicTime) -> Side? {
+  // A side that has had more time never goes ahead of one that's waiting.
+  claim if result == :desks { @screens.is_empty() or @lead_at(now) >= 0s }
+  claim if result == :screens { @desks.is_empty() or @lead_at(now) < 0s }
 
-unique type WaitingDesk { ticket: Int } cleanup Turns.remove_desk(ticket)
+  // Nobody breaks into a round, and the core isn't left idle.
+  claim (result is none)
+    == (not @admitted.is_empty() or (@desks.is_empty() and @screens.is_empty()))
 
-// A desk that has another request waiting calls this in place of `tasks.yield_now`.
-pub fn yield_as_desk() -> Bool {
-  _waiting = WaitingDesk { ticket: Turns.add_desk() }
-  tasks.yield_now()
+  if not @admitted.is_empty() { return none }
+  lead = @lead_at(now)
+  if not @desks.is_empty() and (@screens.is_empty() or lead >= 0s) { return :desks }
+  if @screens.is_empty() { none } else { :screens }
+}
+
+// A side isn't owed for the rounds that it wasn't waiting through. The last one always counts,
+// since its requests may have arrived during it.
+fn Ledger.begin_round(edit self, now: MonotonicTime) {
+  side = @next_side(now) else return
+  @lead = @lead_at(now)
+  if @desks.is_empty() { @lead = min(@lead, 0s) }
+  if @screens.is_empty() { @lead = max(@lead, 0s) }
+  @charged_until = now
+  @round_began = now
+  if side is :desks {
+    swap(edit @admitted, edit @desks)
+  } else {
+    swap(edit @admitted, edit @screens)
+    @screen_rounds += 1
+  }
+
+  side.called().wake_all()
+}
+
+// Returns none until the ticket's round has begun.
+fn Ledger.start_of_round(self, ticket: Int) -> MonotonicTime? {
+  if @admitted.has(ticket) { @round_began } else { none }
+}
+
+// This counts all the time since the last charge, so a round's reads and writes are paid for too.
+fn Ledger.charge(edit self, side: Side, now: MonotonicTime) {
+  spent = now - @charged_until
+  @lead += if side is :screens { spent } else { -spent }
+  @charged_until = now
+}
+
+// A busy desk's own screen has one turn for each of the screens' rounds. If nobody's waiting for a
+// round, it counts as one whenever the screens could have had it.
+fn Ledger.admit_own_screen(edit self, last_round: Int, now: MonotonicTime) -> Int? {
+  if @screens.is_empty() and @lead_at(now) <= 0s { @screen_rounds += 1 }
+  if @screen_rounds > last_round { @screen_rounds } else { none }
+}
+
+unique type Ticket { number: Int } cleanup Turns.leave(number)
+
+// Its side is charged until this is dropped, so drop it before a wait.
+pub unique type Turn { side: Side, pub readonly round_began: MonotonicTime } cleanup end_turn(side)
+
+fn end_turn(side: Side) { Turns.charge(side, Clock.monotonic()) }
+
+// One client's place in the latest round that it was in.
+pub type Pass {
+  side: Side = :screens,
+  round_began: MonotonicTime = MonotonicTime.distant_past(),
+  ends: MonotonicTime = MonotonicTime.distant_past(),
+  last_screen_round: Int = 0,
+}
+
+pub fn Pass.new() -> Pass { Pass {} }
+
+// Returns none if the task is canceled first.
+pub fn Pass.wait_for_turn(edit self, side: Side) -> Turn? {
+  if side != @side or Clock.monotonic() >= @ends {
+    @round_began = try wait_for_round(side)
+    @side = side
+    @ends = Clock.monotonic() + slice
+  }
+
+  Turn { side, round_began: @round_began }
+}
+
+// A request that arrives later has to be in a later round, so call this before waiting for input.
+pub fn Pass.give_up(edit self) { @ends = MonotonicTime.distant_past() }
+
+// Lets a desk update its own screen without leaving its place in line. Returns none if the desks
+// go first.
+pub fn Pass.turn_for_own_screen(edit self, take turn: Turn) -> Turn? {
+  _ = take turn
+  @last_screen_round = try Turns.admit_own_screen(@last_screen_round, Clock.monotonic())
+  Turn { side: :screens, round_began: @round_began }
+}
+
+// Returns when the round began, or none if the task is canceled.
+fn wait_for_round(side: Side) -> MonotonicTime? {
+  ticket = Ticket { number: Turns.join(side) }
+  loop {
+    if Turns.next_side(Clock.monotonic()) is not none {
+      // Everyone else who's ready gets in line first.
+      if tasks.sleep(0s) is not :woke { return none }
+      Turns.begin_round(Clock.monotonic())
+    }
+
+    if Turns.start_of_round(ticket.number) is some(began) { return began }
+    if side.called().wait() is not :woke { return none }
+  }
 }

@@ -1,17 +1,35 @@
+import sim
 import tasks
 import ./helpers { at }
 
-// Takes a turn that lasts this long.
-fn price_for(period: Duration) {
-  _turn = wait_for_turn()
-  _ = tasks.sleep(period)
+// Takes a turn that holds the core for this long.
+fn work(edit pass: Pass, side: Side, period: Duration) {
+  _turn = pass.wait_for_turn(side) else return
+  sim.block_core(period)
 }
 
-// Returns how long the next turn has to wait, in tenths of a second, since a sleep may run over.
+fn price_for(period: Duration) {
+  var pass = Pass.new()
+  work(edit pass, :screens, period)
+}
+
+// Returns how long the screens' next turn has to wait, in tenths of a second.
 fn tenths_to_wait() -> Int {
   asked = Clock.monotonic()
-  turn = wait_for_turn()
-  (turn.started - asked).ms() / 100
+  price_for(0s)
+  (Clock.monotonic() - asked).ms() / 100
+}
+
+// Has a client always have another request waiting, and returns the time that it was given.
+fn keep_busy(side: Side, period: Duration, request: Duration = 10ms) -> Duration {
+  ends = Clock.monotonic() + period
+  var pass = Pass.new(), given = 0s
+  while Clock.monotonic() < ends {
+    work(edit pass, side, request)
+    given += request
+  }
+
+  given
 }
 
 test "pricing doesn't wait if no desk is waiting" {
@@ -19,31 +37,50 @@ test "pricing doesn't wait if no desk is waiting" {
   expect tenths_to_wait() == 0
 }
 
-test "a waiting desk gets as long as the last turn took, but can't save up earlier ones" {
+test "a waiting desk gets as long as the last round took, but can't save up earlier ones" {
   price_for(5s)
   price_for(1050ms)
-  _ = Turns.add_desk()
-  expect tenths_to_wait() == 10
-  expect tenths_to_wait() == 0
+  _ = tasks.all(
+    () => keep_busy(:desks, 3s),
+    () => {
+      expect tenths_to_wait() == 10
+      expect tenths_to_wait() == 0
+    },
+  )
 }
 
 test "pricing goes on as soon as the last desk has caught up" {
   price_for(5s)
-  tickets = [Turns.add_desk(), Turns.add_desk()]
-  (waited, _) = tasks.all(tenths_to_wait, () => {
-    for ticket in tickets {
-      _ = tasks.sleep(1s)
-      Turns.remove_desk(ticket)
-    }
-  })
-
+  (_, _, waited) =
+    tasks.all(() => keep_busy(:desks, 1s), () => keep_busy(:desks, 2s), tenths_to_wait)
   expect waited == 20
 }
 
 test "the turns of several screens add up while a desk is waiting" {
   var ledger = Ledger {}
-  _ = ledger.add_desk()
-  ledger.charge(at(0), at(1))
-  ledger.charge(at(1), at(3))
-  expect ledger.owed_until() == at(6)
+  ledger.begin_round(at(0))
+  _ = ledger.join(:desks)
+  ledger.charge(:screens, at(1))
+  ledger.charge(:screens, at(3))
+  expect ledger.lead_at(at(5)) == 1s and ledger.lead_at(at(6)) == 0s
+}
+
+// A client, and how many milliseconds each of its requests takes.
+type Load { request: Int } where 1 <= request <= 50
+
+test "each side gets about half of the core, however many it has and whatever they ask" (
+  desk: Load,
+  screen: Load,
+  desks: u8,
+  screens: u8,
+) {
+  sim.set_max_delay(0ms)
+  (for_desks, for_screens) = tasks.all(
+    () => tasks.map_index(1 + desks % 8, _ => keep_busy(:desks, 10s, desk.request * 1ms).ms()),
+    () => tasks.map_index(
+      1 + screens % 8,
+      _ => keep_busy(:screens, 10s, screen.request * 1ms).ms(),
+    ),
+  )
+  expect 4500 <= for_desks.sum() <= 5900 and 4500 <= for_screens.sum() <= 5900
 }
