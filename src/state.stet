@@ -8,7 +8,7 @@ import ./move { Move }
 import ./quote { Pair, Quote, Slot, TwoWay }
 import ./screen { Screen }
 import ./snapshot { Snapshot }
-import ./turns { Turn }
+import ./turns { Pass, Turn }
 
 const quotes_changed = tasks.Notify.new()
 
@@ -23,6 +23,9 @@ pub type State {
   board: Board,
   version: Int = 0,    // how many times they've changed
   last_loss: Int = 0,  // the last version in which a quote was lost
+
+  // The time of the last change or snapshot.
+  as_of: MonotonicTime = MonotonicTime.distant_past(),
 
   // The version since which each slot has had a live quote without a break.
   live_since: Frozen<Map<Slot, Int>> = Frozen.of(Map()),
@@ -121,7 +124,7 @@ fn State.submit(
   @expire(edit tx, now)
   var market = copy @market.value
   admission = market.submit(slot, prices, now + lifetime)
-  @publish(edit tx, market)
+  @publish(edit tx, market, now)
   admission
 }
 
@@ -136,7 +139,7 @@ fn State.pull(edit self, edit tx: Tx, slot: Slot, now: MonotonicTime) -> Bool {
   @expire(edit tx, now)
   var market = copy @market.value
   had_quote = market.pull(slot)
-  @publish(edit tx, market)
+  @publish(edit tx, market, now)
   had_quote
 }
 
@@ -171,7 +174,7 @@ fn State.apply(edit self, edit tx: Tx, move: Move, now: MonotonicTime) -> List<O
   @expire(edit tx, now)
   var market = copy @market.value
   outcomes = market.apply(move, now)
-  @publish(edit tx, market)
+  @publish(edit tx, market, now)
   outcomes
 }
 
@@ -182,20 +185,45 @@ pub fn quotes_of(desk: Str) -> List<Admission> {
   })
 }
 
-pub fn snapshot(pairs: [Pair], _turn: Turn) -> Snapshot {
+// An expiry throws away the board's routes, and finding them again can take longer than the next
+// quote has left. So once a quote has expired during a round, the rest of it keeps to the moment
+// when it began.
+pub fn snapshot(pairs: [Pair], turn: Turn) -> Snapshot {
   claim every pair: Pair { result.crosses.has(pair) == pairs.has(pair) }
 
-  shared_state.change(Shared, (state, tx) => state.snapshot(edit tx, pairs, Clock.monotonic()))
+  shared_state.change(
+    Shared,
+    (state, tx) => state.snapshot(edit tx, pairs, turn.round_began, Clock.monotonic()),
+  )
 }
 
-fn State.snapshot(edit self, edit tx: Tx, pairs: [Pair], now: MonotonicTime) -> Snapshot {
-  // It prices the pairs that were asked for, from all of the quotes that are live now.
+fn State.snapshot(
+  edit self,
+  edit tx: Tx,
+  pairs: [Pair],
+  asked: MonotonicTime,
+  now: MonotonicTime,
+) -> Snapshot {
+  // It prices the pairs that were asked for, from all of the quotes that were live at its time.
   claim every pair: Pair { result.crosses.has(pair) == pairs.has(pair) }
-  claim result.time == now and result.quotes == @market.live and @has_counted_since(result)
-  claim @market.is_fresh_part_of((old @market).value, now)
+  claim result.quotes == @market.live and @has_counted_since(result)
+  claim @market.is_fresh_part_of((old @market).value, result.time)
 
-  @expire(edit tx, now)
-  Snapshot.of(edit @board, pairs, @version, now)
+  // That's now, or else no earlier than it was asked for, or than any other change or snapshot.
+  spec earliest = max(asked, old @as_of)
+  claim @as_of == result.time and (result.time == now or result.time == earliest)
+
+  // A quote that has only expired since then doesn't make it start on a new board.
+  claim if not (old @market).has_stale(earliest) { @version == old @version }
+
+  @as_of = max(asked, @as_of)
+  if not @market.has_stale(now) {
+    @as_of = now
+  } else if @market.has_stale(@as_of) {
+    @expire(edit tx, now)
+  }
+
+  Snapshot.of(edit @board, pairs, @version, @as_of)
 }
 
 fn State.expire(edit self, edit tx: Tx, now: MonotonicTime) {
@@ -205,12 +233,13 @@ fn State.expire(edit self, edit tx: Tx, now: MonotonicTime) {
   if not @market.has_stale(now) { return }
   var market = copy @market.value
   market.expire(now)
-  @publish(edit tx, market)
+  @publish(edit tx, market, now)
 }
 
 // Replaces the market, and wakes the screens if its live quotes are different.
-fn State.publish(edit self, edit tx: Tx, take market: Market) {
+fn State.publish(edit self, edit tx: Tx, take market: Market, now: MonotonicTime) {
   claim identical(@market.value, old market)
+  claim @as_of == now
 
   // One live quote in place of another isn't a loss.
   claim every slot, since in (old @live_since).value {
@@ -218,6 +247,7 @@ fn State.publish(edit self, edit tx: Tx, take market: Market) {
   }
 
   @market = Frozen.of(market)
+  @as_of = now
   if @market.live == @board.quotes.value { return }
   @board = Board.new(copy @market.live)
   @version += 1
@@ -292,13 +322,18 @@ pub fn expire_on_time() {
   while not tasks.is_canceled() {
     due = next_expiry()
     _ = quotes_changed.wait_until(due - Clock.monotonic(), () => next_expiry() < due)
-    tasks.isolated(
-      () => shared_state.change(Shared, (state, tx) => state.expire(edit tx, Clock.monotonic()))
-    ) catch why {
+    tasks.isolated(expire_in_turn) catch why {
       Log.line("couldn't expire quotes: {why}")
       _ = tasks.sleep(1s)
     }
   }
+}
+
+// It waits for its turn as a pull would, so as not to break into a round of the screens'.
+fn expire_in_turn() {
+  var pass = Pass.new()
+  _turn = pass.wait_for_turn(:desks) else return
+  shared_state.change(Shared, (state, tx) => state.expire(edit tx, Clock.monotonic()))
 }
 
 fn next_expiry() -> MonotonicTime {

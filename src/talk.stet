@@ -151,7 +151,7 @@ fn update_screen(
   edit backlog: Backlog,
   take turn: Turn,
 ) -> Duration? {
-  is_due = screen.overdue_since is not none or Clock.monotonic() >= state.next_batch_due(screen)
+  is_due = screen.overdue_since is not none or turn.round_began >= state.next_batch_due(screen)
   if not is_due { return none }
   if screen.is_behind() { return hold_batch(edit screen, turn) }
 
@@ -189,8 +189,8 @@ fn send_batch(edit connection: listener.Connection, edit screen: Screen, take tu
 
 // Returns none if nothing on the screen has changed enough to be sent.
 fn take_batch(edit screen: Screen, take turn: Turn) -> Text? {
-  date = Clock.now()
   snapshot = try check_prices(edit screen, turn)
+  date = Clock.now() - (Clock.monotonic() - snapshot.time)
   changed = screen.show(snapshot)
   if changed.is_empty() { none } else { reply.batch(screen, changed, date) }
 }
