@@ -12,7 +12,7 @@ from pathlib import Path
 
 sys.path.insert(0, str(Path(__file__).parent.parent / "test"))
 from harness import server
-from loads import Crowd, Market, screen, sleep_until
+from loads import Crowd, Market, screen, seconds_for, sleep_until
 
 rng = random.Random(1)
 
@@ -55,6 +55,10 @@ def small_market(desks):
     return Market(rng, desks[:4], currencies=40, quotes_each=50)
 
 
+def large_market(desks):
+    return Market(rng, desks, currencies=250, quotes_each=100)
+
+
 def send_steadily(desk, lines):
     """Sends 50 lines a second from another thread, and returns a list of when each was sent."""
     times = []
@@ -88,10 +92,48 @@ def screens_that_ask_why():
             assert all(now > earlier for now, earlier in zip(crowd.counts, answered))
 
 
+def desk_that_waits(make_market, quotes, screens, watched):
+    with server(f"a desk waits for each reply, beside {screens} x {watched} pairs") as desks:
+        market, desk = make_market(desks), desks[0]
+
+        def ask_each(count=quotes):
+            for line in market.quotes(desk, count):
+                assert desk.ask(line)[0][0] == "live"
+
+        alone = seconds_for(ask_each)
+        assert desks[1].ask(f"pull {desks[1].book[0]}") == [["ok"]]
+        expiring = desks[1].book[0]
+        clients = [screen(market.sample(watched), "pace 10") for _ in range(screens)]
+        with Crowd(clients, "batch ") as crowd:
+            expect_within(3 * alone + 1, seconds_for(ask_each), f"{quotes} quotes")
+            batches = list(crowd.counts)
+            ask_each(10 * quotes)
+            assert all(now > earlier for now, earlier in zip(crowd.counts, batches))
+
+            # The market's currencies may be all that are allowed, so this is just the best price.
+            assert desks[1].ask(f"quote {expiring} 1 1 1000")[0][0] == "live"
+            expires = time.monotonic() + 1
+            witness = screen([expiring], "pace 3600000")
+            with Crowd([witness], "batch ") as told:
+                while not told.counts[0] and time.monotonic() < expires + 2:
+                    ask_each(1)
+                expect_within(2, told.last_to_see() - expires, "the withdrawal")
+
+
+def waiting_desk_beside_a_large_screen():
+    desk_that_waits(large_market, quotes=100, screens=1, watched=500)
+
+
+def waiting_desk_beside_many_screens():
+    desk_that_waits(small_market, quotes=1000, screens=200, watched=30)
+
+
 CHECKS = [
     expiries_under_large_screens,
     expiries_under_small_screens,
     screens_that_ask_why,
+    waiting_desk_beside_a_large_screen,
+    waiting_desk_beside_many_screens,
 ]
 
 for check in [globals()[name] for name in sys.argv[1:]] or CHECKS:

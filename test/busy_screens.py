@@ -12,6 +12,7 @@ import threading
 import time
 
 from harness import Client, pair, server
+from loads import seconds_for
 
 CURRENCIES, QUOTES_PER_DESK, BURST = 249, 50, 500
 HOUR = 3_600_000
@@ -23,12 +24,6 @@ every_pair = [pair(a, b) for a in range(CURRENCIES) for b in range(CURRENCIES) i
 
 def quote(name):
     return f"quote {name} 0.99{rng.randrange(100):02} 1.00{rng.randrange(100):02} {HOUR}"
-
-
-def seconds_for(work):
-    started = time.monotonic()
-    work()
-    return time.monotonic() - started
 
 
 def singles(desk):

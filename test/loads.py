@@ -45,6 +45,12 @@ def screen(pairs, *settings):
     return client
 
 
+def seconds_for(work):
+    started = time.monotonic()
+    work()
+    return time.monotonic() - started
+
+
 def sleep_until(moment):
     time.sleep(max(moment - time.monotonic(), 0))
 
