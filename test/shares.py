@@ -32,6 +32,11 @@ def send_ahead(desk, lines):
         assert desk.read()[0][0] in ("live", "ok")
 
 
+def wait_for_each(desk, lines):
+    for line in lines:
+        send_ahead(desk, [line])
+
+
 def rate(send, desk, lines, seconds):
     """Returns how many times a second the desk gets through these lines."""
     started, count = time.monotonic(), 0
@@ -50,7 +55,7 @@ def shares(market, desk, kind):
 
     # No screen's price depends on the pair that's pulled, but each has to find that out.
     lines = market.quotes(desk, 100) + [market.quote("EUR/USD"), "pull EUR/USD"] * 50
-    for send in [send_ahead]:
+    for send in (send_ahead, wait_for_each):
         alone = rate(send, desk, lines, 0.2)
         with Crowd([screen(market.sample(500)) for _ in range(count)], "\n", requests) as crowd:
             busy = rate(send, desk, lines, 1)
