@@ -103,40 +103,53 @@ fn Session.wait_for_turn(edit self, side: Side) -> Turn {
 fn Session.next_line(edit self, edit connection: listener.Connection) -> List<u8> {
   claim identical(@role, old @role)
 
+  grace_ends = Clock.monotonic() + if @role is :desk(_) { turns.grace } else { 0s }
   loop {
     connection.mark_idle()  // A shutdown doesn't wait for a connection that is between lines.
-    if @prepare_to_read(edit connection) { return connection.read_line(max_line_size) }
+    if @prepare_to_read(edit connection, grace_ends) { return connection.read_line(max_line_size) }
   }
 }
 
 // Gives the screen its turn, and then waits for a line or for the next batch. Returns false if a
 // batch may be due, and true if it's time to read a line.
-fn Session.prepare_to_read(edit self, edit connection: listener.Connection) -> Bool {
+fn Session.prepare_to_read(
+  edit self,
+  edit connection: listener.Connection,
+  grace_ends: MonotonicTime,
+) -> Bool {
   claim identical(@role, old @role)
 
-  delay = @serve_screen(edit connection)
+  delay = @serve_screen(edit connection, grace_ends)
   if has_line(connection) {
     _turn = @wait_for_turn(@side())  // Or the read could yield while this client isn't in line.
     return true
   }
 
   @pass.give_up()
-  if @screen.watched.is_empty() { return true }
-  match delay {
-    some(time_left) => wait_for_line(edit connection, time_left)
-    none => wait_for_line_or_batch(edit connection, @screen)
+  connection.flush()  // This may wait for the client, so it has to come before the ticket.
+  grace_left = grace_ends - Clock.monotonic()
+  if grace_left <= 0s {
+    return @screen.watched.is_empty()
+      or wait_for_work(edit connection, @screen, delay, longest_wait)
   }
+
+  _ticket = turns.expect_desk()
+  wait_for_work(edit connection, @screen, delay, grace_left)
 }
 
 // Returns how long to leave the screen alone, or none to look again when a batch may be due.
-fn Session.serve_screen(edit self, edit connection: listener.Connection) -> Duration? {
+fn Session.serve_screen(
+  edit self,
+  edit connection: listener.Connection,
+  grace_ends: MonotonicTime,
+) -> Duration? {
   claim identical(@role, old @role)
 
   if @screen.watched.is_empty() { return forever }
-  is_waiting_desk = @role is :desk(_) and has_line(connection)
+  is_waiting_desk = @role is :desk(_) and (has_line(connection) or Clock.monotonic() < grace_ends)
   turn = if is_waiting_desk and not @screen.has_new_pairs {
     desk_turn = @wait_for_turn(:desks)
-    @pass.turn_for_own_screen(desk_turn) else return 0s
+    @pass.turn_for_own_screen(desk_turn) else return grace_ends - Clock.monotonic()
   } else {
     @wait_for_turn(:screens)
   }
@@ -202,7 +215,23 @@ fn check_prices(edit screen: Screen, turn: Turn) -> Snapshot? {
   if is_ignored { none } else { snapshot }
 }
 
-fn wait_for_line_or_batch(edit connection: listener.Connection, screen: Screen) -> Bool {
+fn wait_for_work(
+  edit connection: listener.Connection,
+  screen: Screen,
+  delay: Duration?,
+  limit: Duration,
+) -> Bool {
+  match delay {
+    some(time_left) => wait_for_line(edit connection, min(time_left, limit))
+    none => wait_for_line_or_batch(edit connection, screen, limit)
+  }
+}
+
+fn wait_for_line_or_batch(
+  edit connection: listener.Connection,
+  screen: Screen,
+  limit: Duration,
+) -> Bool {
   // It never asks to wait past the expiry of a quote that's behind a price on the screen.
   claim before listener.Connection.wait_for_more_input_or(_, _, timeout, _) {
     last Clock.monotonic returned now and screen.lasts_until(now + timeout)
@@ -216,7 +245,7 @@ fn wait_for_line_or_batch(edit connection: listener.Connection, screen: Screen) 
   due = state.next_batch_due(screen)
   event = connection.wait_for_more_input_or(
     state.news_for(screen),
-    min(due - Clock.monotonic(), longest_wait),
+    min(due - Clock.monotonic(), min(limit, longest_wait)),
     () => state.has_news_for(screen, seen),
   )
 

@@ -8,6 +8,9 @@ import tasks
 // after which a read lets other tasks run, since the client wouldn't be in line meanwhile.
 const slice = 500us
 
+// A desk that has been answered counts as waiting for this long, as it may be about to ask again.
+pub const grace = 5ms
+
 const desks_called = tasks.Notify.new()
 const screens_called = tasks.Notify.new()
 
@@ -19,6 +22,7 @@ fn Side.called(self) -> tasks.Notify {
 
 pub shared port Turns = Ledger {
   join,
+  expect_desk,
   leave,
   next_side,
   begin_round,
@@ -33,6 +37,7 @@ default Turns = Ledger {}
 pub type Ledger {
   desks: Set<Int> = Set(),
   screens: Set<Int> = Set(),
+  expected: Set<Int> = Set(),  // desks that are within their grace
   admitted: Set<Int> = Set(),  // those in this round whose turns are still to come
   last_ticket: Int = 0,
   round_began: MonotonicTime = MonotonicTime.distant_past(),
@@ -49,9 +54,16 @@ fn Ledger.join(edit self, side: Side) -> Int {
   @last_ticket
 }
 
+fn Ledger.expect_desk(edit self) -> Int {
+  @last_ticket += 1
+  @expected.add(@last_ticket)
+  @last_ticket
+}
+
 fn Ledger.leave(edit self, ticket: Int) {
   @desks.swap_remove(ticket)
   @screens.swap_remove(ticket)
+  @expected.swap_remove(ticket)
   @admitted.swap_remove(ticket)
 
   // Any one client that's waiting can begin the next round.
@@ -61,8 +73,8 @@ fn Ledger.leave(edit self, ticket: Int) {
   }
 }
 
-// Time in which nobody has a turn goes to the side that's behind. So nobody can save any up
-// for later.
+// Time in which nobody has a turn goes to the side that's behind. That's how a desk that waits for
+// each reply uses up its share, and why nobody can save any up for later.
 fn Ledger.lead_at(self, now: MonotonicTime) -> Duration {
   idle = now - @charged_until
   if @lead > 0s { max(@lead - idle, 0s) } else { min(@lead + idle, 0s) }
@@ -73,15 +85,21 @@ fn Ledger.next_side(self, now: MonotonicTime) -> Side? {
   // A side that has had more time never goes ahead of one that's waiting.
   claim if result == :desks { @screens.is_empty() or @lead_at(now) >= 0s }
   claim if result == :screens { @desks.is_empty() or @lead_at(now) < 0s }
+  claim if result == :screens { @expected.is_empty() or @lead_at(now) <= grace }
 
-  // Nobody breaks into a round, and the core isn't left idle.
-  claim (result is none)
-    == (not @admitted.is_empty() or (@desks.is_empty() and @screens.is_empty()))
+  // Nobody breaks into a round, and the core is only left idle for a desk that's in its grace.
+  claim if not @admitted.is_empty() { result is none }
+  claim if @admitted.is_empty() and result is none {
+    @desks.is_empty()
+      and (@screens.is_empty() or (not @expected.is_empty() and @lead_at(now) > grace))
+  }
 
   if not @admitted.is_empty() { return none }
   lead = @lead_at(now)
   if not @desks.is_empty() and (@screens.is_empty() or lead >= 0s) { return :desks }
-  if @screens.is_empty() { none } else { :screens }
+
+  // One quote on a quiet server shouldn't leave the core idle while its batches wait.
+  if @screens.is_empty() or (not @expected.is_empty() and lead > grace) { none } else { :screens }
 }
 
 // A side isn't owed for the rounds that it wasn't waiting through. The last one always counts,
@@ -89,7 +107,7 @@ fn Ledger.next_side(self, now: MonotonicTime) -> Side? {
 fn Ledger.begin_round(edit self, now: MonotonicTime) {
   side = @next_side(now) else return
   @lead = @lead_at(now)
-  if @desks.is_empty() { @lead = min(@lead, 0s) }
+  if @desks.is_empty() and @expected.is_empty() { @lead = min(@lead, 0s) }
   if @screens.is_empty() { @lead = max(@lead, 0s) }
   @charged_until = now
   @round_began = now
@@ -118,11 +136,14 @@ fn Ledger.charge(edit self, side: Side, now: MonotonicTime) {
 // A busy desk's own screen has one turn for each of the screens' rounds. If nobody's waiting for a
 // round, it counts as one whenever the screens could have had it.
 fn Ledger.admit_own_screen(edit self, last_round: Int, now: MonotonicTime) -> Int? {
-  if @screens.is_empty() and @lead_at(now) <= 0s { @screen_rounds += 1 }
+  if @screens.is_empty() and @lead_at(now) <= grace { @screen_rounds += 1 }
   if @screen_rounds > last_round { @screen_rounds } else { none }
 }
 
-unique type Ticket { number: Int } cleanup Turns.leave(number)
+pub unique type Ticket { number: Int } cleanup Turns.leave(number)
+
+// Counts a desk as waiting until the ticket is dropped, which has to be within its grace.
+pub fn expect_desk() -> Ticket { Ticket { number: Turns.expect_desk() } }
 
 // Its side is charged until this is dropped, so drop it before a wait.
 pub unique type Turn { side: Side, pub readonly round_began: MonotonicTime } cleanup end_turn(side)

@@ -32,6 +32,21 @@ fn keep_busy(side: Side, period: Duration, request: Duration = 10ms) -> Duration
   given
 }
 
+// The same for a desk that takes `pause` to send each request after the last reply.
+fn keep_asking(period: Duration, request: Duration, pause: Duration) -> Duration {
+  ends = Clock.monotonic() + period
+  var pass = Pass.new(), given = 0s
+  while Clock.monotonic() < ends {
+    work(edit pass, :desks, request)
+    given += request + pause
+    pass.give_up()
+    _ticket = expect_desk()
+    _ = tasks.sleep(pause)
+  }
+
+  given
+}
+
 test "pricing doesn't wait if no desk is waiting" {
   price_for(1s)
   expect tenths_to_wait() == 0
@@ -83,4 +98,17 @@ test "each side gets about half of the core, however many it has and whatever th
     ),
   )
   expect 4500 <= for_desks.sum() <= 5900 and 4500 <= for_screens.sum() <= 5900
+}
+
+test "so does a desk that waits for each reply" (desk: Load, screen: Load, screens: u8) {
+  sim.set_max_delay(0ms)
+  pause = each(1ms, 4ms)
+  (for_desk, for_screens) = tasks.all(
+    () => keep_asking(10s, desk.request * 1ms, pause).ms(),
+    () => tasks.map_index(
+      1 + screens % 8,
+      _ => keep_busy(:screens, 10s, screen.request * 1ms).ms(),
+    ),
+  )
+  expect for_desk >= 4500 and for_screens.sum() >= 4500
 }
