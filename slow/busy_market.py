@@ -128,12 +128,31 @@ def waiting_desk_beside_many_screens():
     desk_that_waits(small_market, quotes=1000, screens=200, watched=30)
 
 
+def one_watch_for_each_pair():
+    with server("a screen sends 1,000 watch lines") as desks:
+        market = large_market(desks)
+        send_steadily(desks[0], market.quotes(desks[0], 10_000))
+        client, names = screen([]), market.sample(1000)
+        start, replies, priced = time.monotonic(), 0, set()
+        client.send("\n".join(f"watch {name}" for name in names))
+        while replies < 1000 or priced != set(names):
+            message = client.read()
+            if message[0][0] == "batch":
+                priced.update(line[1] for line in message[1:-1])
+            else:
+                assert message == [["ok"]]
+                replies += 1
+
+        expect_within(5, time.monotonic() - start, "all the prices")
+
+
 CHECKS = [
     expiries_under_large_screens,
     expiries_under_small_screens,
     screens_that_ask_why,
     waiting_desk_beside_a_large_screen,
     waiting_desk_beside_many_screens,
+    one_watch_for_each_pair,
 ]
 
 for check in [globals()[name] for name in sys.argv[1:]] or CHECKS:

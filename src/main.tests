@@ -195,6 +195,23 @@ test "a screen is sent each pair that it adds at once, and then only what change
   })
 }
 
+test "watch lines that arrive together share a batch, which comes before any other reply" {
+  with_server(() => {
+    _ = send("london", "quote EUR/USD 1.25 1.2505 60000\nquote USD/JPY 150 150.02 60000")
+    received = untimed(send("sales", "watch EUR/USD\nwatch EUR/EUR\nwatch EUR/JPY\nwhy EUR/JPY"))
+    expect received.starts_with(lines([
+      "ok",
+      "error bad_pair",
+      "ok",
+      "batch 1",
+      "price EUR/USD 1.25 1.2505",
+      "price EUR/JPY 187.5 187.60001",
+      "end",
+      "why EUR/JPY 187.5 187.60001",
+    ]))
+  })
+}
+
 test "each screen keeps its own pace, and skips the prices in between" {
   with_server(() => {
     _ = send("york", "quote EUR/USD 1 9 60000")
