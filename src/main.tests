@@ -212,6 +212,40 @@ test "watch lines that arrive together share a batch, which comes before any oth
   })
 }
 
+type Step = watch(u8) | watch_badly | why(u8) | unwatch(u8)
+
+// A batch prices the whole screen, so the number of them is what a screen's requests cost.
+test "requests that arrive together bring one batch for each run of watch lines" (
+  steps: List<Step>,
+  is_desk: Bool,
+) {
+  var sent = "", expected = "", watched = Set<Text>(), owed = "", batches = 0
+  for step in steps.first_items(100) + [Step.why(0)] {
+    if step is :why(_) | :unwatch(_) and not owed.is_empty() {
+      batches += 1
+      expected.add("batch {batches}\n{replace(edit owed, "")}end\n")
+    }
+
+    pair = "{nth_pair(if step is :watch(n) | :why(n) | :unwatch(n) { n % 8 } else { 0 })}"
+    (line, answer) = match step {
+      :watch(_) => ("watch {pair}", "ok")
+      :watch_badly => ("watch {pair} EUR", "error bad_pair")
+      :why(_) =>
+        ("why {pair}", if watched.has(pair) { "why {pair}\nend" } else { "error not_watched" })
+      :unwatch(_) => ("unwatch {pair}", "ok")
+    }
+
+    sent.add("{line}\n")
+    expected.add("{answer}\n")
+    if step is :watch(_) and watched.add(pair) { owed.add("no_price {pair}\n") }
+    if step is :unwatch(_) { watched.swap_remove(pair) }
+  }
+
+  with_server(() => {
+    expect untimed(send(if is_desk { "london" } else { "sales" }, sent.trim())) == expected
+  })
+}
+
 test "each screen keeps its own pace, and skips the prices in between" {
   with_server(() => {
     _ = send("york", "quote EUR/USD 1 9 60000")
