@@ -246,6 +246,19 @@ test "requests that arrive together bring one batch for each run of watch lines"
   })
 }
 
+test "a watch's batch doesn't wait for part of a line, or get lost to one that ends the connection" {
+  (next, ending) = each(
+    ("watch EUR/J", ""),
+    ("watch\n", "error bad_command\n"),
+    ("watch{" EUR/JPY".repeat(512)}\n", "error line_too_long\n"),
+  )
+  with_server(() => {
+    received = write_bytes("sales", "watch EUR/USD\r\nwatch USD/JPY\r\n{next}", 1s)
+    expect untimed(received.bytes().utf8_lossy())
+      == lines(["ok", "ok", "batch 1", "no_price EUR/USD", "no_price USD/JPY", "end"]) + ending
+  })
+}
+
 test "each screen keeps its own pace, and skips the prices in between" {
   with_server(() => {
     _ = send("york", "quote EUR/USD 1 9 60000")

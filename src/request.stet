@@ -73,6 +73,12 @@ pub fn parse(line: [u8]) -> Request fails Refusal {
   }
 }
 
+// Returns none for a line of any other kind, even a bad one.
+pub fn parse_if_watch(line: [u8]) -> List<Pair>? fails Refusal {
+  words = (try line.utf8()).words().list()
+  if words is ["watch", _, ..] { words[1..].map(word => parse_pair(word)) } else { none }
+}
+
 pub fn ends_move(line: [u8]) -> Bool { line.trim() == "end" }
 
 // Parses a line that comes between `move` and `end`.

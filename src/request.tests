@@ -38,4 +38,5 @@ expect parse([0xff]) fails :bad_command
 test "no line makes the parser panic" (line: List<u8>) {
   _ = parse(line) catch _ {}
   _ = parse_move_line(line) catch _ {}
+  _ = parse_if_watch(line) catch _ {}
 }

@@ -89,10 +89,10 @@ pub fn Screen.watch(edit self, pairs: [Pair]) -> Bool {
     (old @has_new_pairs) or any pair in pairs { not (old @watched).has(pair) }
   }
 
-  together = Set.of(@watched + pairs)
-  if together.size > max_watched { return false }
-  if pairs.any(pair => not @shown.crosses.has(pair)) { @has_new_pairs = true }
-  @watched = together.keys()
+  added = Set.of(pairs).filter(pair => not @shown.crosses.has(pair) and not @watched.has(pair))
+  if @watched.size + added.size > max_watched { return false }
+  if not added.is_empty() { @has_new_pairs = true }
+  @watched.extend(added.keys())
   true
 }
 

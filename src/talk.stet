@@ -6,7 +6,7 @@ import server/config { Tokens }
 import server/listener
 import ./backlog { Backlog, max_stall }
 import ./draft { Draft }
-import ./quote { Slot }
+import ./quote { Pair, Slot }
 import ./reply
 import ./request { DeskRequest, Refusal, Request }
 import ./screen { Screen }
@@ -291,9 +291,9 @@ fn Session.run(
       reply.price(pair, snapshot.crosses[pair], snapshot.time)
     }
     :watch(pairs) => {
-      if not @screen.watch(pairs) { fail Refusal.too_many_pairs }
+      first = watch(edit @screen, pairs)
       connection.evict_when_full = :never  // Not even if it's slow to finish a line.
-      "ok\n"
+      first + watch_more(edit @screen, edit connection)
     }
     :unwatch(pairs) => {
       @screen.unwatch(pairs)
@@ -323,6 +323,30 @@ fn Session.run(
       _ = take turn
       @run_move(Draft.new(desk, is_all), edit connection)
     }
+  }
+}
+
+fn watch(edit screen: Screen, pairs: [Pair]) -> Text {
+  if not screen.watch(pairs) { fail Refusal.too_many_pairs }
+  "ok\n"
+}
+
+// Carries out the `watch` lines that are next in the buffer, and returns their replies. Each batch
+// prices the whole screen, so they share one. It doesn't wait, so that batch isn't put off.
+fn watch_more(edit screen: Screen, edit connection: listener.Connection) -> Text {
+  var replies = ""
+  loop {
+    (line, rest) = connection.buffered().cut('\n')
+    if rest is none or line.size > max_line_size { return replies }
+    answer = {
+      pairs = request.parse_if_watch(line) else return replies
+      watch(edit screen, pairs)
+    } catch reason {
+      reply.refusal(reason)
+    }
+
+    replies.add(answer)
+    connection.skip(line.size + 1)
   }
 }
 
