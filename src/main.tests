@@ -23,6 +23,15 @@ pub fn with_server(scenario: fn()) {
   })
 }
 
+// Starts the server for london alone, which has yet to sign in.
+fn with_token(token: Str, scenario: fn()) {
+  scenarios.run(
+    main,
+    settings: ["--listen", "127.0.0.1:8090", "DESK_TOKENS=london:{token}"],
+    () => scenario(),
+  )
+}
+
 // Sends a line on the named connection, which stays open, and returns the reply. That takes about
 // 100 ms.
 pub fn send(connection: Str, line: Str) -> Text {
@@ -114,6 +123,23 @@ test "a desk's commands need its token" {
     reply = write_bytes("stranger", "desk london\nquotes\n", 1s)
     expect reply.bytes() == "error bad_token\n" and reply.is_closed()
   })
+}
+
+test "a token may have spaces in it, and has to match apart from those around it" {
+  token = "abcdefgh 0123456789abcdef"
+  (line, answer) = each(
+    ("desk {token}", "ok london\n"),
+    (" desk {token} ", "ok london\n"),
+    ("desk abcdefgh", "error bad_token\n"),
+    ("desk abcdefgh  0123456789abcdef", "error bad_token\n"),
+    ("desk", "error bad_command\n"),
+  )
+  with_token(token, () => { expect send("london", line) == answer })
+}
+
+test "a token may fill a line" {
+  token = "a {"b".repeat(4089)}"
+  with_token(token, () => { expect send("london", "desk {token}") == "ok london\n" })
 }
 
 test "a desk is shown the loop that holds its quote back, and can see when that ends" {
