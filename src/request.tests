@@ -35,6 +35,14 @@ expect parse("watch") fails :bad_command
 expect parse("") fails :bad_command
 expect parse([0xff]) fails :bad_command
 
+test "any token that the server can be started with is read as it was sent" (words: List<Text>) {
+  token = words.join(each(" ", "  ", "\t")).replace("\n", "").trim()
+  margin = each("", " ", "\t ")
+  if not token.is_empty() {
+    expect parse("{margin}desk {margin}{token}{margin}") == :sign_in(token)
+  }
+}
+
 test "no line makes the parser panic" (line: List<u8>) {
   _ = parse(line) catch _ {}
   _ = parse_move_line(line) catch _ {}
