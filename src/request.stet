@@ -55,7 +55,7 @@ pub fn parse(line: [u8]) -> Request fails Refusal {
   text = line.utf8() else fail Refusal.bad_command
   words = text.words().list()
   match words {
-    ["desk", token] => :sign_in(token)
+    ["desk", _, ..] => :sign_in(text.trim().trim_prefix("desk").trim())
     ["price", pair] => :price(parse_pair(pair))
     ["watch", _, ..] => :watch(words[1..].map(word => parse_pair(word)))
     ["unwatch", _, ..] => :unwatch(words[1..].map(word => parse_pair(word)))
