@@ -5,6 +5,7 @@ Each kind is run with a drawn number of screens. The share should be a half, but
 beside this one, so it only has to be a sixth. slow/busy_market.py has closer limits.
 """
 import random
+import statistics
 import time
 
 from harness import server
@@ -46,28 +47,27 @@ def rate(send, desk, lines, seconds):
     return count / (time.monotonic() - started)
 
 
-def shares(market, desk, kind):
-    """Yields a description of each load of this kind, and the share that the desk gets under it."""
-    count, at_once = rng.choice([40, 200]), rng.choice([1, 500])
+def rates(send, kind, count, at_once):
+    """Returns the desk's rate on a new server, first alone and then beside the screens."""
 
     def requests(client):
         return [line for name in client.pairs[:at_once] for line in KINDS[kind](name)]
 
-    # No screen's price depends on the pair that's pulled, but each has to find that out.
-    lines = market.quotes(desk, 100) + [market.quote("EUR/USD"), "pull EUR/USD"] * 50
-    for send in (send_ahead, wait_for_each):
-        alone = rate(send, desk, lines, 0.2)
+    with server(f"{send.__name__} beside {count} screens that send {kind} x {at_once}") as desks:
+        market, desk = Market(rng, desks[:4], currencies=40, quotes_each=50), desks[0]
+
+        # No screen's price depends on the pair that's pulled, but each has to find that out.
+        lines = market.quotes(desk, 100) + [market.quote("EUR/USD"), "pull EUR/USD"] * 50
+        alone = rate(send, desk, lines, 0.3)
         with Crowd([screen(market.sample(500)) for _ in range(count)], "\n", requests) as crowd:
             busy = rate(send, desk, lines, 1)
-            crowd.last_to_see()
-        time.sleep(0.3)  # The server is still answering the screens that have gone.
-        alone = min(alone, rate(send, desk, lines, 0.2))
-        yield f"{send.__name__} beside {count} screens that send {kind} x {at_once}", busy / alone
+            crowd.last_to_see()  # Every screen is served too.
+        return alone, busy
 
 
-with server("a desk gets its share") as desks:
-    market = Market(rng, desks[:4], currencies=40, quotes_each=50)
-    found = dict(each for kind in KINDS for each in shares(market, desks[0], kind))
-    for load, share in found.items():
-        print(f"{share:.2f} for {load}")
-    assert min(found.values()) > 1 / 6
+for send in (send_ahead, wait_for_each):
+    found = [rates(send, kind, rng.choice([40, 200]), rng.choice([1, 500])) for kind in KINDS]
+    typical = statistics.median(alone for alone, _ in found)
+    shares = [round(busy / min(alone, typical), 2) for alone, busy in found]
+    print(dict(zip(KINDS, shares)))
+    assert min(shares) > 1 / 6
