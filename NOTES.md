@@ -1,20 +1,17 @@
 # Notes
 
 ## Open questions
-- **Is it all right that `ignore` lets some small changes through?** The ticket says that a screen keeps its price when the change is small. In two cases that would break a rule below, so the rule wins:
-  - A batch that goes out for any reason has the small changes too. Otherwise the screen would mix prices from different moments, which can show part of a move, or a profitable loop (rules 1, 4, 11 and 12).
-  - When a quote behind a price on the screen expires, a batch goes out at once, even if its numbers are the same (rule 5). So desks that give short lifetimes still bring about one batch for each lifetime.
-- **Should `ignore` also hide a pull, when the next best price is close?** The ticket doesn't mention that case, and SPEC.md says to withdraw what rests on stale inputs. So for now, a quote behind a screen's price that's pulled, or is replaced by one that's held back or has expired, still brings a batch at once.
+None.
 
 ## Rules that must always hold
-1. Nobody can make a profit by trading around our prices, and a quote is held back only if somebody could.
+1. Nobody can make a profit by trading around the live quotes, or the prices on any one screen, and a quote is held back only if somebody could.
 2. Each side of a price comes from the best chain of fresh quotes.
 3. Rounding never works against the bank: a bid is rounded down and an ask up, once, from the exact rate.
-4. After each batch, all that's on my screen comes from one moment's quotes, however slowly I read.
+4. After each batch, all that's on my screen comes from one moment's quotes, none of which had expired then, however slowly I read.
 5. When a quote behind a price on my screen expires, I'm sent a new price or a withdrawal at once, whatever my pace. If I'm behind with my reading, it's in the next batch that there's room for, and old batches don't pile up ahead of it. If I owe an `ack`, it follows that. On a busy server it also waits its turn (rule 8).
 6. When I ask why, I'm told the quotes that made the price on my screen.
 7. Only a desk can change its own quotes.
-8. However much the screens ask for, desks that have requests waiting get about half of the server's time between them.
+8. Whatever the screens ask for, busy desks get about half of the server's time between them, whether or not they send ahead, and the screens get the rest.
 9. However many screens are connected, a desk can sign in and pull its quotes. No watching screen is dropped to make room. During a flood a desk may have to try again, and the limits in README.md, under A full server, stand. There's no separate port for desks.
 10. If I acknowledge my batches, I'm never sent one while another is unacknowledged, unless I asked for it with `watch`.
 11. Acknowledging loses me nothing: whatever expired, was pulled or changed while I was behind is put right in the next batch that's due.
@@ -23,12 +20,13 @@
 14. My new quotes are never held back by the ones that the same move replaces or pulls.
 15. However slowly a price drifts, I'm sent it, at my pace, once it's N basis points from the one that I was last sent, where N is from my last `ignore`.
 16. My `ignore` changes nothing for any other screen, or for any desk.
+17. However many quotes are expiring, my withdrawal or my `pull` comes about as soon as if they were being pulled.
 
 ## Other rules
 - A profitable loop of any length holds a quote back, since a triangle of derived prices can be a loop of up to nine quotes.
 - A held quote is kept. It prices nothing, and goes live by itself if the conflict ends before it expires.
 - A chain has three quotes at most, and a better chain beats a direct quote.
-- An expiry overrides a screen's pace, and brings a whole batch early. A withdrawal may wait its turn behind busy desks or a large batch.
+- An expiry overrides a screen's pace, and brings a whole batch early. A withdrawal may wait its turn behind busy desks or other screens' batches.
 - A lifetime counts from when the server takes the quote, so one that was delayed on its way goes live as if it were new. A move's quotes are all taken at its `end`.
 - A market whose best chains run through hundreds of currencies may be slow, and a request there may fail (README.md, under Speed).
 - A loop that only breaks even is allowed, and so is a quote whose bid equals its ask.
@@ -47,7 +45,11 @@
 - While a screen is too far behind to be sent a batch, its requests are still carried out, and a `watch` still brings its batch at once. Any other batch follows within 50 ms of there being room.
 - A batch that fell due while it waited for an `ack` stays due, even if the screen then slows its pace. After the `ack` it still waits for room, and for busy desks.
 - The minute that a batch may wait for an `ack` only starts once one of the screen's own prices has had a change that it doesn't ignore, and the batch that a `watch` brings ends it. If the batch has become empty, or has only changes to ignore, when the minute is up, the screen stays. Otherwise it's closed with no message.
-- While desks have requests waiting, a batch or a `price` reply waits for them, for up to as long as the pricing before it took. That goes for a withdrawal too, and may stretch a screen's pace.
+- While desks are busy, a screen's batch or request waits for them, for about as long as the screens' last round took. That goes for a withdrawal too, and may stretch a screen's pace. Desks wait for busy screens in the same way.
+- Every request on a connection that has signed in counts as a desk's, even `price` or `why`, and its batches count as a screen's. Signing in counts as a screen's request. An expiry counts as a desk's.
+- A desk's 5 ms also start again after each line of a move. The server can't tell whether another request is coming, so while the desks are owed time it waits out the 5 ms even if none does.
+- `watch` lines only share a batch if they're next to each other, and the server reads them together. One that gets `bad_pair` or `too_many_pairs` doesn't break the run.
+- A first line that looks like an HTTP request is closed with no message, so a token can't end in a word such as `HTTP/1.1`.
 - A price is sent again when its quotes change, even if its numbers don't, though that's a small change for any `ignore` above 0. An empty batch is never sent.
 - A screen's pace counts from when its prices were last worked out, even if nothing was worth sending then. So a change that follows an ignored one may wait for up to a whole pace, and so may one that a lower `ignore` lets through.
 - A client that's neither a desk nor watching anything is dropped after a minute's silence. Any client is dropped if it stalls for a minute partway through a line, or if its machine accepts nothing for a minute while the server has a reply or a batch waiting for room. A machine only accepts more once much of its buffer has been read, so that can happen to a screen that's reading very slowly.

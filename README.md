@@ -5,7 +5,7 @@ A TCP server that takes several desks' currency quotes, and derives a price for 
     stet build
     DESK_TOKENS=london:london-0123456789abcdef tmp/main --listen 127.0.0.1:9000
 
-`DESK_TOKENS` lists a `name:token` for each desk, separated by commas. Use random tokens of 16 bytes or more. Screens don't sign in, they can see every desk's quotes, and nothing is encrypted, so listen only on a trusted network. Nothing is saved, so desks quote again after a restart.
+`DESK_TOKENS` lists a `name:token` for each desk, separated by commas. Use random tokens of 16 bytes or more. A token has to fit in a line, which allows 4,091 bytes, and may have spaces inside it. Screens don't sign in, they can see every desk's quotes, and nothing is encrypted, so listen only on a trusted network. Nothing is saved, so desks quote again after a restart.
 
 ## An example
 A desk connects, and sends the lines that are marked `>`.
@@ -50,13 +50,13 @@ A request is one line of up to 4,096 bytes, or several for a move. Replies come 
 
 | Request | Reply |
 |-|-|
-| `desk TOKEN` | `ok NAME`. The next four need this first |
+| `desk TOKEN` | `ok NAME`. The token is the rest of the line, less any white space around it. The next four need this first |
 | `quote PAIR BID ASK MS` | `live ID`, or `held ID` and the profitable loop. It replaces the desk's last quote for that pair, and lasts for MS milliseconds (1 to a day) |
 | `pull PAIR` | `ok`, once the desk's quote is removed |
 | `move` or `move all`, some lines, and `end` | `moved`, and what became of each line. See [Moves](#moves) |
 | `quotes` | The desk's own quotes, each as `quote ID PAIR BID ASK` and `live` or `held` |
 | `price PAIR` | `price PAIR BID ASK MS` or `no_price PAIR` |
-| `watch PAIR…` | `ok`, and then a batch with any pairs that are new |
+| `watch PAIR…` | `ok`, and then a batch with any pairs that are new. `watch` lines that arrive together may share one batch, which comes before the reply to any later request of another kind |
 | `unwatch PAIR…` | `ok` |
 | `pace MS` | `ok`. It's the least time between ordinary batches, from 10 ms to a day, and starts as a second |
 | `ignore N` | `ok`. A change of under N basis points, from 0 to 100, no longer brings a batch. See [Small changes](#small-changes) |
@@ -64,7 +64,9 @@ A request is one line of up to 4,096 bytes, or several for a move. Replies come 
 | `why PAIR` | The price that this screen was last sent, and the trades behind its bid and its ask |
 
 - **A pair** is two codes of three capital letters. **A price** has up to ten decimal places, and is above 0 and at most 100,000,000.
-- **A batch** has a `price` or `no_price` line for each watched pair that has changed. Apply it as a whole, at `end`. Each price is good for MS milliseconds from the batch's time, so a screen that's behind or cut off can tell when to drop it.
+- **A batch** has a `price` or `no_price` line for each watched pair that has changed. Apply it as a whole, at `end`. Each price is good for MS milliseconds from the batch's time, so a screen that's behind can tell when to drop it. That time is the moment whose quotes made the batch, which on a [busy server](#speed) may be a little before it's sent.
+- **A screen that's cut off should drop all of its prices.** A shutdown withdraws nothing, and the quotes behind them may be gone.
+- **A desk should pull a held quote that it didn't mean.** The server can't tell which of two conflicting quotes is the mistake. A held quote goes live by itself once the conflict ends, without its desk being told, and a quote outlives its desk's connection.
 - **A `price` reply** has no time of its own, and may be sent along with later replies, so count its MS from when you asked.
 - **A trade** says whether the customer sells or buys the pair's first currency, and then gives the pair, the price, the desk and the quote's id.
 - **A refusal** is `error WORD`, and changes nothing. The words are `bad_pair`, `bad_price`, `bid_above_ask`, `bad_duration`, `bad_threshold`, `repeated_pair`, `not_a_desk`, `no_such_quote`, `not_watched`, `no_such_batch`, `too_many_quotes` (100 for a desk), `too_many_currencies` (250 in all) and `too_many_pairs` (1,000 for a screen). After `bad_command`, `bad_token`, `try_later`, `line_too_long` or `full`, the connection is closed.
@@ -140,7 +142,7 @@ The proofs are about the server's own record of the quotes, and of what each scr
 - To a screen, a move is one change, and a live quote that it replaces with a live one doesn't count as pulled. That leaves out a move that comes just as a quote expires.
 
 **Prices**
-- The prices that are taken for a batch or a `price` reply, and kept for `why`, all come from the quotes that were live at one moment, none of which had expired then.
+- The prices that are taken for a batch or a `price` reply, and kept for `why`, all come from the quotes that were live at one moment, none of which had expired then. That moment is the present, or else is no earlier than the start of the [round](#speed) that they're taken in.
 - Each side comes from a real chain of up to three of those quotes, and no other such chain is better. Each pair that was asked for has a price whenever its best chains' rates are in range.
 - A bid is its chain's exact rate rounded down to ten places, and an ask is rounded up. A bid is never above its ask.
 - A watched pair is only left out of a batch if the screen has that same price, from the same quotes.
@@ -168,6 +170,10 @@ What's proved is how that time is worked out, given that the screen's prices cam
 **Connections**
 - By the server's count, clients that haven't signed in always leave two connections for each desk, or half of all the connections if that's fewer. The count only refuses such a client when just those are left.
 
+**Sharing the core**
+- By the server's count of the time that each has had, the desks aren't picked for a round ahead of waiting screens that have had less, nor the screens ahead of such desks. A desk that was just answered holds the screens back too, if they're over 5 ms ahead. Counting the time is only tested.
+- Taking prices never starts over for a quote that has only expired since the round began, and since the last prices were taken or the quotes last changed.
+
 The proofs don't say that a request finishes, or how soon. One that [takes too long](#speed), or in which a number overflows or is out of range, ends its connection.
 
 ## What's only tested
@@ -176,7 +182,8 @@ The proofs don't say that a request finishes, or how soon. One that [takes too l
 - **Getting into a full server:** counting each client in and out, the number of connections that there really are, and making room (test/full_server.py, test/crowds.py, and slow/slow_line.py by hand).
 - **An open move:** that others are served meanwhile, and that it's closed after a minute.
 - **`ignore`:** that no batch is sent when every change is small, and that other screens and desks aren't affected.
-- **Sharing the core** between desks and screens (test/busy_screens.py), but only for a desk that sends ahead without waiting for replies, and not against screens that ask `why`.
+- **Sharing the core:** that desks and screens each get about half (src/turns.tests, test/shares.py and test/busy_screens.py), that expiries are about as prompt as pulls (test/expiries.py), and that a batch gives the time of its moment (src/talk.tests). slow/busy_market.py has closer limits on time, and has to be run by hand on an idle machine.
+- **`watch`:** that lines which arrive together share a batch, and where it comes among the replies.
 - **`why`** answers with the price that the screen has. Its chains are proved, but not that the right one is looked up.
 - **Slow screens,** including the minute's wait for an `ack`, both on the simulated network and on real sockets (test/slow_screen.py).
 - Refusing what's over a quota, which of several new or held quotes goes live first, that the shorter of two equal chains wins, and that the search for a loop ends.
@@ -184,12 +191,23 @@ The proofs don't say that a request finishes, or how soon. One that [takes too l
 src/model.tests compares holding and pricing with a brute-force model, across the whole range of prices. src/mirror.tests runs the whole server on drawn mixes of quotes, pulls, moves, expiries, `watch`, `unwatch`, `pace`, `ignore` and `ack`, one event at a time, and checks each reply, batch and `why` against that model. Events that coincide are tested in fixed scenes, in src/main.tests. test/largest.py runs the built server at its largest sizes, and compares its prices with Python's fractions. test/follow_market.py has a desk make 200 moves, a line each millisecond, while screens watch.
 
 ## Speed
-It runs on one core. With 200 quotes in 40 currencies, and 200 screens that each watch 30 pairs four times a second, it took about 3,000 quotes a second. With 2,000 quotes in 250 currencies, a batch of 1,000 pairs takes about 0.3 s, and replacing a quote that blocks 1,000 others took 0.6 s. Other clients wait meanwhile, even for a withdrawal.
+It runs on one core. The *small market* here has 200 quotes in 40 currencies, and the *large market* has 2,000 in 250. In the small one, with 200 screens that each watch 30 pairs four times a second, it took about 6,900 quotes a second. In the large one, a batch of 1,000 pairs takes about 0.1 s, and replacing a quote that blocks 1,000 others took 0.6 s. Other clients wait meanwhile, even for a withdrawal.
 
-`ignore` saves sending prices, but not working them out.
+Desks and screens are served in rounds. All the screens that are waiting have a turn, or all the desks do, and a round isn't interrupted. The screens in a round share most of the work of pricing, so a request or a withdrawal waits for a round or two. In the large market, a `pull` took up to 0.3 s beside 200 busy screens of 500 pairs, and 1.7 s beside 680 of 1,000 pairs.
 
-When both are busy, desks and pricing get about half of the time each. With those 2,000 quotes, and 40 screens that each watched 500 pairs at `pace 10`, a desk that sent 50 quotes a second was never more than 0.6 s behind.
+When both are busy, desks and screens get about half of the time each, whatever the screens ask for. **A desk counts as busy if it sends its next request within 5 ms of a reply.** One that takes longer than that should send ahead, or it may get just one request in for each round.
 
-A move takes about as long as its quotes would one by one, but nobody else is served once its `end` has been read. One of 100 quotes took 0.01 s among those 200, and 0.12 s among the 2,000. When 19 desks all sent such moves into the larger market at once, another client waited up to 2.4 s, as a withdrawal would.
+| Market | Load | Result |
+|-|-|-|
+| Large | 40 screens of 500 pairs at `pace 10`, and a desk that sends 50 quotes a second | The desk was at most 0.2 s behind |
+| Small | 200 screens that keep asking `why` of 1,000 pairs, and the same desk | It was at most 0.2 s behind |
+| Large | One screen of 500 pairs at `pace 10`, and a desk that waits for each reply | 100 quotes took 0.5 s, against 0.2 s alone |
+| Small | 200 screens of 30 pairs at `pace 10`, and the same desk | 1,000 quotes took 0.35 s, against 0.2 s alone |
+| Large | 200 screens of 500 pairs, and 20 expiries a second | The last withdrawal was 0.4 s late, and a `pull` took 0.15 s |
+| Large | 1,000 `watch` lines in one write, beside 50 quotes a second | All the prices came in 0.4 s |
+
+Each batch prices the whole screen. So a screen should send all of its `watch` lines without waiting for replies, and with no other request between them. `ignore` saves sending prices, but not working them out.
+
+A move takes about as long as its quotes would one by one, but nobody else is served once its `end` has been read. One of 100 quotes took 0.015 s in the small market, and 0.2 s in the large one. When 19 desks all sent such moves into the large market at once, another client waited up to 2.8 s, as a withdrawal would.
 
 Long chains are far slower. With 250 currencies quoted in one line, each against the next, a quote took up to 0.3 s, and pulling one that blocked 1,600 others took 8 s. With each link quoted six times, a move of 100 quotes took 2 s. A request that needs over 10 s changes nothing and has its connection reset, so in such a market **a `pull` or a move can fail and leave the old quotes live.**

@@ -1,5 +1,7 @@
 # Reviews
 
+The four bugs below have since been fixed, and so has the token with a space in it. The owner has settled the other questions with no change of behavior, and README.md and NOTES.md say what holds.
+
 ## 2027-01-07, at d291b50
 Two bugs, both against rule 8 of NOTES.md, and both seen on the built server. No wrong price, wrong hold or mixed batch was found.
 
