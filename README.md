@@ -142,7 +142,7 @@ The proofs are about the server's own record of the quotes, and of what each scr
 - To a screen, a move is one change, and a live quote that it replaces with a live one doesn't count as pulled. That leaves out a move that comes just as a quote expires.
 
 **Prices**
-- The prices that are taken for a batch or a `price` reply, and kept for `why`, all come from the quotes that were live at one moment, none of which had expired then. That moment is the present, or else is no earlier than the start of the [round](#speed) that they're taken in.
+- The prices that are taken for a batch or a `price` reply, and kept for `why`, all come from the quotes that were live at one moment, none of which had expired then. That it's no earlier than the request for them is only tested.
 - Each side comes from a real chain of up to three of those quotes, and no other such chain is better. Each pair that was asked for has a price whenever its best chains' rates are in range.
 - A bid is its chain's exact rate rounded down to ten places, and an ask is rounded up. A bid is never above its ask.
 - A watched pair is only left out of a batch if the screen has that same price, from the same quotes.
@@ -172,7 +172,6 @@ What's proved is how that time is worked out, given that the screen's prices cam
 
 **Sharing the core**
 - By the server's count of the time that each has had, the desks aren't picked for a round ahead of waiting screens that have had less, nor the screens ahead of such desks. A desk that was just answered holds the screens back too, if they're over 5 ms ahead. Counting the time is only tested.
-- Taking prices never starts over for a quote that has only expired since the round began, and since the last prices were taken or the quotes last changed.
 
 The proofs don't say that a request finishes, or how soon. One that [takes too long](#speed), or in which a number overflows or is out of range, ends its connection.
 
