@@ -125,6 +125,37 @@ test "a desk's commands need its token" {
   })
 }
 
+test "a desk's command is checked for faults before its sender is" {
+  with_server(() => {
+    _ = send("london", "quote EUR/USD 1.25 1.28 60000")
+    expect send("stranger", "quote EUR/USD 2 1 1000\npull EUR/EUR\npull EUR/USD")
+      == lines(["error bid_above_ask", "error bad_pair", "error not_a_desk"])
+  })
+}
+
+test "a connection that signs in again acts for the new desk, and leaves the old one's quotes" {
+  with_server(() => {
+    _ = send("london", "quote EUR/USD 1.25 1.28 60000")
+    expect send("london", "desk {token_of("tokyo")}") == "ok tokyo\n"
+    expect send("london", "quotes") == "quotes\nend\n"
+    expect send("london", "pull EUR/USD") == "error no_such_quote\n"
+
+    reply = write_bytes("london", "desk wrong\n", 1s)
+    expect reply.bytes() == "error bad_token\n" and reply.is_closed()
+    expect untimed(send("sales", "price EUR/USD")) == "price EUR/USD 1.25 1.28\n"
+  })
+}
+
+test "the server doesn't start if a desk's name isn't one word" {
+  settings = ["--listen", "127.0.0.1:8090", "DESK_TOKENS=new york:0123456789abcdef0123"]
+  scenarios.run(main, autostart: false, settings: settings, () => {
+    since = checkpoint()
+    scenarios.start([])
+    expect since.exit_codes() == [2] and since.output() == ""
+    expect since.was_logged("each desk's name in DESK_TOKENS has to be one word")
+  })
+}
+
 test "a token may have spaces in it, and has to match apart from those around it" {
   token = "abcdefgh 0123456789abcdef"
   (line, answer) = each(
@@ -156,6 +187,16 @@ test "a desk is shown the loop that holds its quote back, and can see when that 
     expect send("london", "quotes") == "quotes\nquote 3 EUR/JPY 190 191 held\nend\n"
     wait(5s)
     expect send("london", "quotes") == "quotes\nquote 3 EUR/JPY 190 191 live\nend\n"
+  })
+}
+
+test "a desk's live quotes are listed before its held ones" {
+  with_server(() => {
+    _ = send("london", "quote EUR/USD 1.25 1.28 60000")
+    expect send("tokyo", "quote EUR/USD 1.3 1.31 60000").starts_with("held 2\n")
+    _ = send("tokyo", "quote USD/JPY 150 151 60000")
+    expect send("tokyo", "quotes")
+      == lines(["quotes", "quote 3 USD/JPY 150 151 live", "quote 2 EUR/USD 1.3 1.31 held", "end"])
   })
 }
 
@@ -235,6 +276,25 @@ test "watch lines that arrive together share a batch, which comes before any oth
       "end",
       "why EUR/JPY 187.5 187.60001",
     ]))
+  })
+}
+
+test "a watch line that's over the quota doesn't stop the next one from sharing a batch" {
+  with_server(() => {
+    _ = send("london", "quote EUR/USD 1.25 1.28 60000")
+    for pairs in List.filled_by(998, n => "{nth_pair(n)}").chunks(499) {
+      expect send("sales", "watch {pairs.join(" ")}").starts_with("ok\n")
+    }
+
+    expect untimed(send("sales", "watch EUR/USD\nwatch EUR/JPY EUR/CHF\nwatch USD/EUR")) == lines([
+      "ok",
+      "error too_many_pairs",
+      "ok",
+      "batch 3",
+      "price EUR/USD 1.25 1.28",
+      "price USD/EUR 0.78125 0.8",
+      "end",
+    ])
   })
 }
 
@@ -777,6 +837,20 @@ test "a move that's refused changes nothing, and uses no ids" {
   })
 }
 
+test "a quote's line is read the same way alone and in a move" {
+  with_server(() => {
+    _ = send("london", "quote EUR/USD 1.25 1.28 60000")
+    good = "quote USD/JPY 1.5e2 150.020000000000 60000"
+    expect send("london", good) == "live 2\n"
+    expect send("london", move_of([good])) == lines(["moved", "live 3", "end"])
+    expect untimed(send("london", "price USD/JPY")) == "price USD/JPY 150 150.02\n"
+
+    bad = "quote USD/JPY 150 150.02000000001 0"
+    expect send("london", bad) == "error bad_price\n"
+    expect send("london", move_of([bad])) == "error bad_price 1\n"
+  })
+}
+
 test "a 201st line, one that's too long, or an end with no move closes the connection" {
   with_server(() => {
     quote_triangle()
@@ -1134,6 +1208,20 @@ test "a screen is told the best chain for each side" {
     expect send("sales", "why EUR/CHF") == lines(["why EUR/CHF", "end"])
     expect send("sales", "why EUR/USD") == "error not_watched\n"
     expect send("sales", "unwatch EUR/JPY\nwhy EUR/JPY") == "ok\nerror not_watched\n"
+  })
+}
+
+test "a desk's quotes for a pair and for its inverse can each make one side of a price" {
+  with_server(() => {
+    _ = send("london", "quote EUR/USD 1.25 1.28 60000")
+    expect send("london", "quote USD/EUR 0.79 0.81 60000") == "live 2\n"
+    _ = send("sales", "watch EUR/USD")
+    expect send("sales", "why EUR/USD") == lines([
+      "why EUR/USD 1.25 1.2658227849",
+      "bid sell EUR/USD 1.25 london 1",
+      "ask sell USD/EUR 0.79 london 2",
+      "end",
+    ])
   })
 }
 
