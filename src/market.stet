@@ -290,6 +290,11 @@ fn Market.pairs_cleared_by(self, move: Move) -> List<Pair> {
   cleared.map(quote => quote.slot.pair)
 }
 
+// Whether none of its quotes, live or held, has expired by that time.
+pub spec fn Market.is_fresh(self, time: MonotonicTime) -> Bool {
+  every quote in @quotes() { time < quote.expires }
+}
+
 // Whether this market has just those of the earlier one's quotes that are fresh, and the ones that
 // were live still are.
 pub spec fn Market.is_fresh_part_of(self, earlier: Market, now: MonotonicTime) -> Bool {

@@ -209,9 +209,11 @@ fn State.snapshot(
   claim result.quotes == @market.live and @has_counted_since(result)
   claim @market.is_fresh_part_of((old @market).value, result.time)
 
-  // That's now, or else no earlier than it was asked for, or than any other change or snapshot.
+  // That's now, unless every quote was fresh at `earliest` and one has expired since. `earliest` is
+  // when it was asked for, or the time of any later change or snapshot.
   spec earliest = max(asked, old @as_of)
-  claim @as_of == result.time and (result.time == now or result.time == earliest)
+  spec has_just_expired = (old @market).is_fresh(earliest) and not (old @market).is_fresh(now)
+  claim @as_of == result.time and result.time == if has_just_expired { earliest } else { now }
 
   // A quote that has only expired since then doesn't make it start on a new board.
   claim if not (old @market).has_stale(earliest) { @version == old @version }

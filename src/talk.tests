@@ -21,6 +21,17 @@ fn times_in(batch: Str) -> (Moment?, List<Int>) {
   (time.parse(last_words[0]), last_words.filter_map(word => word.to_int()))
 }
 
+test "screens that wait together each get the present moment, if no quote expires meanwhile"
+    with Shared = state.new() {
+  sim.set_max_delay(0ms)
+  start = Moment.from_ms(Clock.now().ms())
+  _ = state.submit(Slot { desk: "london", pair: nth_pair(0) }, two_way("1", "2"), 1s)
+
+  batches = tasks.map_index(3, _ => slow_batch())
+  expect batches.sorted().map(batch => times_in(batch))
+    == [(some(start), [1000]), (some(start + 150ms), [850]), (some(start + 300ms), [700])]
+}
+
 test "screens that wait together share one moment, however many quotes expire meanwhile"
     with Shared = state.new() {
   sim.set_max_delay(0ms)
