@@ -59,7 +59,7 @@ pub fn Cross.expires(self) -> MonotonicTime {
   first
 }
 
-pub fn Cross.rests_on(self, matches: pure fn(Quote) -> Bool) -> Bool {
+pub fn Cross.rests_on_any(self, matches: pure fn(Quote) -> Bool) -> Bool {
   @bid_legs.any(leg => matches(leg.quote)) or @ask_legs.any(leg => matches(leg.quote))
 }
 

@@ -255,11 +255,11 @@ fn Mirror.acknowledge(edit self, number: Int) {
 }
 
 // Whether the screen mustn't be sent a batch, whatever has happened to its prices.
-fn Mirror.is_behind(self) -> Bool {
+fn Mirror.owes_ack(self) -> Bool {
   @acknowledged is some(number) and number < @batch_count and @shown.size == @watched.size
 }
 
-// Whether the screen has to get a batch at once, whatever its pace, unless it's behind.
+// Whether the screen has to get a batch at once, whatever its pace, unless it owes an ack.
 fn Mirror.is_owed_a_batch(self, world: World) -> Bool {
   @shown.size < @watched.size
     or @shown.any((_, view) => view.offers.any(offer => world.has_lost(offer)))
@@ -276,16 +276,16 @@ fn Mirror.check(edit self, world: World) {
   pairs = world.views.keys()
   questions = pairs.map(pair => "why {pair}").join("\n")
   var replies = messages(replace(edit @unread, "") + send(@name, questions))
-  is_behind = @is_behind()
+  owes_ack = @owes_ack()
   is_owed = @is_owed_a_batch(world)
   is_allowed = is_owed or world.now - @last_batch >= @pace
   if replies[0].starts_with("batch ") {
-    expect not is_behind and (is_allowed or @may_have_missed_one)
+    expect not owes_ack and (is_allowed or @may_have_missed_one)
     expect not @ignores(world)
     batch = replies.remove(0)
     @apply(batch, Map.of_pairs(List.filled_by(pairs.size, n => (pairs[n], replies[n]))), world)
   } else {
-    expect is_behind or not is_owed
+    expect owes_ack or not is_owed
   }
 
   expect replies.join("")
@@ -293,9 +293,9 @@ fn Mirror.check(edit self, world: World) {
   is_current = @ignores(world) or @shown.all((pair, view) => world.views[pair].has(view))
   if is_current { @last_current = world.now }
   is_late = not is_current and (@has_missed_one or is_owed or world.now - @last_current >= @pace)
-  expect is_behind or not is_late
+  expect owes_ack or not is_late
   @has_missed_one = is_late
-  @may_have_missed_one = is_behind and (is_allowed or @may_have_missed_one)
+  @may_have_missed_one = owes_ack and (is_allowed or @may_have_missed_one)
 }
 
 // A batch has to bring the whole screen up to date, and to have a line for just the pairs that need
@@ -399,7 +399,7 @@ fn run_against_model(
       world.change([], offer => offer.until <= now)
       if now % 2 == 0 {
         chosen = dealer.rng.below(2)
-        if screens.find_where(each => each.is_behind() and now - each.last_batch > 50) is some(at) {
+        if screens.find_where(each => each.owes_ack() and now - each.last_batch > 50) is some(at) {
           screens[at].acknowledge(screens[at].batch_count)
         } else if dealer.rng.below(100) < ack_percent {
           acknowledge(edit dealer, edit screens[chosen])
@@ -422,15 +422,19 @@ test "what desks and screens are sent agrees with the model" (seed: u32, spread:
   run_against_model(seed, spread, ack_percent: 0)
 }
 
-test "so does what's sent to screens that acknowledge" (seed: u32, spread: Spread) {
+test "what's sent to screens that acknowledge agrees with the model" (seed: u32, spread: Spread) {
   run_against_model(seed, spread, ack_percent: 25)
 }
 
-test "and so does what's sent when desks make moves" (seed: u32, spread: Spread, has_acks: Bool) {
+test "what's sent when desks make moves agrees with the model" (
+  seed: u32,
+  spread: Spread,
+  has_acks: Bool,
+) {
   run_against_model(seed, spread, ack_percent: if has_acks { 25 } else { 0 }, move_percent: 40)
 }
 
-test "and what's sent to screens that ignore small changes" (
+test "what's sent to screens that ignore small changes agrees with the model" (
   seed: u32,
   spread: Spread,
   has_acks: Bool,

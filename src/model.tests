@@ -267,7 +267,7 @@ fn move_of(plan: Plan, now: Int) -> Move {
   move
 }
 
-test "so do a market and its prices that are changed by moves" (seed: u32) {
+test "the market and its prices agree with the model after each move" (seed: u32) {
   var dealer = Dealer.new(seed, each(Spread.all), codes.size)
   var market = Market.new(), model = Model {}, lifetimes = random.new(seed)
   for now in 0..12 {

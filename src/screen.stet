@@ -119,7 +119,7 @@ pub fn Screen.set_threshold(edit self, threshold: Threshold) {
 pub fn Screen.acknowledge(edit self, number: Int) -> Bool {
   claim result == (0 <= number <= @batch_count)
   claim if result { @acknowledged == max(number, (old @acknowledged) else 0) }
-  claim if result and number == @batch_count { not @is_behind() }
+  claim if result and number == @batch_count { not @owes_ack() }
   claim if not result { @acknowledged == old @acknowledged }
 
   if not 0 <= number <= @batch_count { return false }
@@ -128,12 +128,12 @@ pub fn Screen.acknowledge(edit self, number: Int) -> Bool {
 }
 
 // Whether its next batch has to wait for an ack. The batch that a `watch` brings never does.
-pub fn Screen.is_behind(self) -> Bool {
+pub fn Screen.owes_ack(self) -> Bool {
   @acknowledged is some(number) and number < @batch_count and not @has_new_pairs
 }
 
 // Says when to take the next snapshot, given the current version of the live quotes. The pace only
-// holds back news. It never keeps a price on the screen after a quote behind it has expired.
+// delays news. It never keeps a price on the screen after a quote behind it has expired.
 pub fn Screen.due(self, version: Int) -> MonotonicTime {
   claim @lasts_until(result) and @allows_batch_at(result)
   claim if @has_new_pairs { result == MonotonicTime.distant_past() }
@@ -156,7 +156,9 @@ pub fn Screen.due(self, version: Int) -> MonotonicTime {
 pub fn Screen.rests_on_any(self, matches: pure fn(Quote) -> Bool) -> Bool {
   claim result == any quote: Quote { @rests_on(quote) and matches(quote) }
 
-  @shown.crosses.any((_, shown) => shown is some(cross) and cross.rests_on(quote => matches(quote)))
+  @shown.crosses.any(
+    (_, shown) => shown is some(cross) and cross.rests_on_any(quote => matches(quote))
+  )
 }
 
 // Returns true if the screen can keep what it shows, and false if the snapshot has to be sent. It's
@@ -219,9 +221,9 @@ pub fn Screen.show(edit self, take snapshot: Snapshot) -> List<Pair> {
   changed
 }
 
-// Takes the place of `show` for a screen that's behind. Quotes that it doesn't depend on may have
-// changed, so it takes a snapshot to tell whether there's a batch to wait for the ack.
-pub fn Screen.hold_back(edit self, take snapshot: Snapshot) {
+// Takes the place of `show` for a screen that owes an ack. Quotes that it doesn't depend on may
+// have changed, so it takes a snapshot to tell whether there's a batch to wait for the ack.
+pub fn Screen.defer(edit self, take snapshot: Snapshot) {
   proved require every pair: Pair { snapshot.crosses.has(pair) == @watched.has(pair) }
 
   // It goes on showing just what the client has, so the next batch will have all that it missed.

@@ -92,7 +92,7 @@ spec fn spares_others(earlier: Market, later: Market, slot: Slot, now: Monotonic
   }
 }
 
-// ## Changes, each of which expires quotes first, so that no request sees a stale one
+// ## Desks' requests, each of which expires quotes first, so that it doesn't see a stale one
 
 pub fn submit(slot: Slot, prices: TwoWay, lifetime: Duration) -> Admission {
   claim if succeeds {
@@ -185,6 +185,47 @@ pub fn quotes_of(desk: Str) -> List<Admission> {
   })
 }
 
+fn State.expire(edit self, edit tx: Tx, now: MonotonicTime) {
+  claim every quote in @market.live { now < quote.expires }
+  claim @market.is_fresh_part_of((old @market).value, now)
+
+  if not @market.has_stale(now) { return }
+  var market = copy @market.value
+  market.expire(now)
+  @publish(edit tx, market, now)
+}
+
+// Replaces the market, and wakes the screens if its live quotes are different.
+fn State.publish(edit self, edit tx: Tx, take market: Market, now: MonotonicTime) {
+  claim identical(@market.value, old market)
+  claim @as_of == now
+
+  // One live quote in place of another isn't a loss.
+  claim every slot, since in (old @live_since).value {
+    if @has_live(slot) { @live_since.get(slot) == since }
+  }
+
+  @market = Frozen.of(market)
+  @as_of = now
+  if @market.live == @board.quotes.value { return }
+  @board = Board.new(copy @market.live)
+  @version += 1
+  tx.wake_all(quotes_changed)
+
+  var live_since = Map<Slot, Int>()
+  for quote in @market.live {
+    live_since[quote.slot] = @live_since.get(quote.slot) else @version
+  }
+
+  earlier = replace(edit @live_since, Frozen.of(live_since))
+  if earlier.any((slot, _) => not @live_since.has(slot)) {
+    @last_loss = @version
+    tx.wake_all(quote_lost)
+  }
+}
+
+// ## Snapshots
+
 // An expiry throws away the board's routes, and finding them again can take longer than the next
 // quote has left. So once a quote has expired during a round, the rest of it keeps to the moment
 // when it began.
@@ -226,45 +267,6 @@ fn State.snapshot(
   }
 
   Snapshot.of(edit @board, pairs, @version, @as_of)
-}
-
-fn State.expire(edit self, edit tx: Tx, now: MonotonicTime) {
-  claim every quote in @market.live { now < quote.expires }
-  claim @market.is_fresh_part_of((old @market).value, now)
-
-  if not @market.has_stale(now) { return }
-  var market = copy @market.value
-  market.expire(now)
-  @publish(edit tx, market, now)
-}
-
-// Replaces the market, and wakes the screens if its live quotes are different.
-fn State.publish(edit self, edit tx: Tx, take market: Market, now: MonotonicTime) {
-  claim identical(@market.value, old market)
-  claim @as_of == now
-
-  // One live quote in place of another isn't a loss.
-  claim every slot, since in (old @live_since).value {
-    if @has_live(slot) { @live_since.get(slot) == since }
-  }
-
-  @market = Frozen.of(market)
-  @as_of = now
-  if @market.live == @board.quotes.value { return }
-  @board = Board.new(copy @market.live)
-  @version += 1
-  tx.wake_all(quotes_changed)
-
-  var live_since = Map<Slot, Int>()
-  for quote in @market.live {
-    live_since[quote.slot] = @live_since.get(quote.slot) else @version
-  }
-
-  earlier = replace(edit @live_since, Frozen.of(live_since))
-  if earlier.any((slot, _) => not @live_since.has(slot)) {
-    @last_loss = @version
-    tx.wake_all(quote_lost)
-  }
 }
 
 // ## Waiting

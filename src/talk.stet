@@ -13,7 +13,7 @@ import ./screen { Screen }
 import ./seats { Seat }
 import ./snapshot { Snapshot }
 import ./state
-import ./turns { Pass, Side, Turn }
+import ./turns { Pass, Group, Turn }
 
 const max_line_size = 4096
 const longest_wait = 30s  // A longer one is made in steps, to stay under the idle timeout.
@@ -55,7 +55,7 @@ pub fn handle_connection(edit connection: listener.Connection, tokens: Tokens) {
 
     line = session.next_line(edit connection)
     answer = {
-      turn = session.wait_for_turn(session.side())
+      turn = session.wait_for_turn(session.group())
       session.run(request.parse(line), turn, edit connection, tokens)
     } catch Refusal(reason) {
       if reason.ends_connection() { return connection.send(reply.refusal(reason)) }
@@ -91,12 +91,12 @@ fn turn_away(edit connection: listener.Connection, reason: Refusal) {
 }
 
 // All of a desk's requests count toward the desks' share of the core.
-fn Session.side(self) -> Side {
+fn Session.group(self) -> Group {
   if @role is :desk(_) { :desks } else { :screens }
 }
 
-fn Session.wait_for_turn(edit self, side: Side) -> Turn {
-  @pass.wait_for_turn(side) else fail listener.EndReason.draining
+fn Session.wait_for_turn(edit self, group: Group) -> Turn {
+  @pass.wait_for_turn(group) else fail listener.EndReason.draining
 }
 
 // Sends any batches that fall due while it waits.
@@ -121,7 +121,7 @@ fn Session.prepare_to_read(
 
   delay = @serve_screen(edit connection, grace_ends)
   if has_line(connection) {
-    _turn = @wait_for_turn(@side())  // Or the read could yield while this client isn't in line.
+    _turn = @wait_for_turn(@group())  // Or the read could yield while this client isn't in line.
     return true
   }
 
@@ -166,24 +166,24 @@ fn update_screen(
 ) -> Duration? {
   is_due = screen.overdue_since is not none or turn.round_began >= state.next_batch_due(screen)
   if not is_due { return none }
-  if screen.is_behind() { return hold_batch(edit screen, turn) }
+  if screen.owes_ack() { return defer_batch(edit screen, turn) }
 
   // The batch for a `watch` is part of its reply, and the next request may be a `why` about it.
   if not screen.has_new_pairs and backlog.delay(connection.socket) is some(delay) { return delay }
   send_batch(edit connection, edit screen, turn)
 
   // A large screen may be due again already. Its ack may well come sooner than we could price it
-  // again, and then `hold_batch` needn't.
-  if screen.is_behind() { Clock.monotonic() - screen.shown.time } else { none }
+  // again, and then `defer_batch` needn't.
+  if screen.owes_ack() { Clock.monotonic() - screen.shown.time } else { none }
 }
 
 // Returns how much longer a batch may wait for the screen's ack, or none if there's nothing to
 // send. It looks again before it drops the screen, in case the batch has become empty.
-fn hold_batch(edit screen: Screen, turn: Turn) -> Duration? {
+fn defer_batch(edit screen: Screen, turn: Turn) -> Duration? {
   if ack_time_left(screen) is some(left) and left > 0s { return left }
 
   snapshot = try check_prices(edit screen, turn)
-  screen.hold_back(snapshot)
+  screen.defer(snapshot)
   left = try ack_time_left(screen)
   if left <= 0s { fail listener.EndReason.idle }
   left

@@ -1,7 +1,7 @@
 // Shares the core between the desks and the screens. All work is done in turns, and turns come in
-// rounds: everyone who's waiting on one side has a turn, and nobody else runs until they all have.
+// rounds: everyone who's waiting on one group has a turn, and nobody else runs until they all have.
 // So the screens in a round share one board, whose routes cost far more than any one batch. When
-// both sides are waiting, the next round goes to the one that has had less time.
+// both groups are waiting, the next round goes to the one that has had less time.
 import tasks
 
 // How long a client may go on starting work, once its turn has come. It's under the millisecond
@@ -14,9 +14,9 @@ pub const grace = 5ms
 const desks_called = tasks.Notify.new()
 const screens_called = tasks.Notify.new()
 
-pub type Side = desks | screens
+pub type Group = desks | screens
 
-fn Side.called(self) -> tasks.Notify {
+fn Group.called(self) -> tasks.Notify {
   if self is :desks { desks_called } else { screens_called }
 }
 
@@ -24,7 +24,7 @@ pub shared port Turns = Ledger {
   join,
   expect_desk,
   leave,
-  next_side,
+  next_group,
   begin_round,
   start_of_round,
   charge,
@@ -48,9 +48,9 @@ pub type Ledger {
   charged_until: MonotonicTime = MonotonicTime.distant_past(),
 }
 
-fn Ledger.join(edit self, side: Side) -> Int {
+fn Ledger.join(edit self, group: Group) -> Int {
   @last_ticket += 1
-  if side is :desks { @desks.add(@last_ticket) } else { @screens.add(@last_ticket) }
+  if group is :desks { @desks.add(@last_ticket) } else { @screens.add(@last_ticket) }
   @last_ticket
 }
 
@@ -73,16 +73,16 @@ fn Ledger.leave(edit self, ticket: Int) {
   }
 }
 
-// Time in which nobody has a turn goes to the side that's behind. That's how a desk that waits for
-// each reply uses up its share, and why nobody can save any up for later.
+// Time in which nobody has a turn goes to the group that has had less. That's how a desk that waits
+// for each reply uses up its share, and why nobody can save any up for later.
 fn Ledger.lead_at(self, now: MonotonicTime) -> Duration {
   idle = now - @charged_until
   if @lead > 0s { max(@lead - idle, 0s) } else { min(@lead + idle, 0s) }
 }
 
 // Returns none if no round can begin yet.
-fn Ledger.next_side(self, now: MonotonicTime) -> Side? {
-  // A side that has had more time never goes ahead of one that's waiting.
+fn Ledger.next_group(self, now: MonotonicTime) -> Group? {
+  // A group that has had more time never goes ahead of one that's waiting.
   claim if result == :desks { @screens.is_empty() or @lead_at(now) >= 0s }
   claim if result == :screens { @desks.is_empty() or @lead_at(now) < 0s }
   claim if result == :screens { @expected.is_empty() or @lead_at(now) <= grace }
@@ -102,23 +102,23 @@ fn Ledger.next_side(self, now: MonotonicTime) -> Side? {
   if @screens.is_empty() or (not @expected.is_empty() and lead > grace) { none } else { :screens }
 }
 
-// A side isn't owed for the rounds that it wasn't waiting through. The last one always counts,
+// A group isn't owed for the rounds that it wasn't waiting through. The last one always counts,
 // since its requests may have arrived during it.
 fn Ledger.begin_round(edit self, now: MonotonicTime) {
-  side = @next_side(now) else return
+  group = @next_group(now) else return
   @lead = @lead_at(now)
   if @desks.is_empty() and @expected.is_empty() { @lead = min(@lead, 0s) }
   if @screens.is_empty() { @lead = max(@lead, 0s) }
   @charged_until = now
   @round_began = now
-  if side is :desks {
+  if group is :desks {
     swap(edit @admitted, edit @desks)
   } else {
     swap(edit @admitted, edit @screens)
     @screen_rounds += 1
   }
 
-  side.called().wake_all()
+  group.called().wake_all()
 }
 
 // Returns none until the ticket's round has begun.
@@ -127,9 +127,9 @@ fn Ledger.start_of_round(self, ticket: Int) -> MonotonicTime? {
 }
 
 // This counts all the time since the last charge, so a round's reads and writes are paid for too.
-fn Ledger.charge(edit self, side: Side, now: MonotonicTime) {
+fn Ledger.charge(edit self, group: Group, now: MonotonicTime) {
   spent = now - @charged_until
-  @lead += if side is :screens { spent } else { -spent }
+  @lead += if group is :screens { spent } else { -spent }
   @charged_until = now
 }
 
@@ -145,14 +145,15 @@ pub unique type Ticket { number: Int } cleanup Turns.leave(number)
 // Counts a desk as waiting until the ticket is dropped, which has to be within its grace.
 pub fn expect_desk() -> Ticket { Ticket { number: Turns.expect_desk() } }
 
-// Its side is charged until this is dropped, so drop it before a wait.
-pub unique type Turn { side: Side, pub readonly round_began: MonotonicTime } cleanup end_turn(side)
+// Its group is charged until this is dropped, so drop it before a wait.
+pub unique type Turn { group: Group, pub readonly round_began: MonotonicTime }
+  cleanup end_turn(group)
 
-fn end_turn(side: Side) { Turns.charge(side, Clock.monotonic()) }
+fn end_turn(group: Group) { Turns.charge(group, Clock.monotonic()) }
 
 // One client's place in the latest round that it was in.
 pub type Pass {
-  side: Side = :screens,
+  group: Group = :screens,
   round_began: MonotonicTime = MonotonicTime.distant_past(),
   ends: MonotonicTime = MonotonicTime.distant_past(),
   last_screen_round: Int = 0,
@@ -161,14 +162,14 @@ pub type Pass {
 pub fn Pass.new() -> Pass { Pass {} }
 
 // Returns none if the task is canceled first.
-pub fn Pass.wait_for_turn(edit self, side: Side) -> Turn? {
-  if side != @side or Clock.monotonic() >= @ends {
-    @round_began = try wait_for_round(side)
-    @side = side
+pub fn Pass.wait_for_turn(edit self, group: Group) -> Turn? {
+  if group != @group or Clock.monotonic() >= @ends {
+    @round_began = try wait_for_round(group)
+    @group = group
     @ends = Clock.monotonic() + slice
   }
 
-  Turn { side, round_began: @round_began }
+  Turn { group, round_began: @round_began }
 }
 
 // A request that arrives later has to be in a later round, so call this before waiting for input.
@@ -179,20 +180,20 @@ pub fn Pass.give_up(edit self) { @ends = MonotonicTime.distant_past() }
 pub fn Pass.turn_for_own_screen(edit self, take turn: Turn) -> Turn? {
   _ = take turn
   @last_screen_round = try Turns.admit_own_screen(@last_screen_round, Clock.monotonic())
-  Turn { side: :screens, round_began: @round_began }
+  Turn { group: :screens, round_began: @round_began }
 }
 
 // Returns when the round began, or none if the task is canceled.
-fn wait_for_round(side: Side) -> MonotonicTime? {
-  ticket = Ticket { number: Turns.join(side) }
+fn wait_for_round(group: Group) -> MonotonicTime? {
+  ticket = Ticket { number: Turns.join(group) }
   loop {
-    if Turns.next_side(Clock.monotonic()) is not none {
+    if Turns.next_group(Clock.monotonic()) is not none {
       // Everyone else who's ready gets in line first.
       if tasks.sleep(0s) is not :woke { return none }
       Turns.begin_round(Clock.monotonic())
     }
 
     if Turns.start_of_round(ticket.number) is some(began) { return began }
-    if side.called().wait() is not :woke { return none }
+    if group.called().wait() is not :woke { return none }
   }
 }

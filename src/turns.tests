@@ -3,8 +3,8 @@ import tasks
 import ./helpers { at }
 
 // Takes a turn that holds the core for this long.
-fn work(edit pass: Pass, side: Side, period: Duration) {
-  _turn = pass.wait_for_turn(side) else return
+fn work(edit pass: Pass, group: Group, period: Duration) {
+  _turn = pass.wait_for_turn(group) else return
   sim.block_core(period)
 }
 
@@ -21,11 +21,11 @@ fn tenths_to_wait() -> Int {
 }
 
 // Has a client always have another request waiting, and returns the time that it was given.
-fn keep_busy(side: Side, period: Duration, request: Duration = 10ms) -> Duration {
+fn keep_busy(group: Group, period: Duration, request: Duration = 10ms) -> Duration {
   ends = Clock.monotonic() + period
   var pass = Pass.new(), given = 0s
   while Clock.monotonic() < ends {
-    work(edit pass, side, request)
+    work(edit pass, group, request)
     given += request
   }
 
@@ -83,7 +83,7 @@ test "the turns of several screens add up while a desk is waiting" {
 // A client, and how many milliseconds each of its requests takes.
 type Load { request: Int } where 1 <= request <= 50
 
-test "each side gets about half of the core, however many it has and whatever they ask" (
+test "each group gets about half of the core, however many it has and whatever they ask" (
   desk: Load,
   screen: Load,
   desks: u8,
@@ -100,7 +100,11 @@ test "each side gets about half of the core, however many it has and whatever th
   expect 4500 <= for_desks.sum() <= 5900 and 4500 <= for_screens.sum() <= 5900
 }
 
-test "so does a desk that waits for each reply" (desk: Load, screen: Load, screens: u8) {
+test "a desk that waits for each reply gets about half of the core" (
+  desk: Load,
+  screen: Load,
+  screens: u8,
+) {
   sim.set_max_delay(0ms)
   pause = each(1ms, 4ms)
   (for_desk, for_screens) = tasks.all(
