@@ -10,6 +10,19 @@ import ./threshold { Threshold, is_small_change, moved_less_than }
 pub const max_watched = 1000
 const default_pace = 1s
 
+// A check is when the server works out a screen's prices, whether it then sends or ignores them.
+// Only the version of its snapshot is really kept.
+pub type Check {
+  pub readonly snapshot: ProofOnly<Snapshot>,
+  pub readonly version: Int,
+  pub readonly time: MonotonicTime,
+}
+  claim @snapshot.version == @version
+
+fn Check.of(snapshot: Snapshot) -> Check {
+  Check { snapshot: proof_only(snapshot), version: snapshot.version, time: snapshot.time }
+}
+
 pub type Screen {
   pub pace: Duration = default_pace,
   pub readonly threshold: Threshold = 0,
@@ -18,11 +31,7 @@ pub type Screen {
   pub readonly batch_count: Int = 0,
   pub readonly has_new_pairs: Bool = false,
   pub readonly acknowledged: Int? = none,  // none until the client turns acknowledging on
-
-  // The last snapshot that was shown or ignored. Only its version and time are really kept.
-  pub readonly checked: ProofOnly<Snapshot>,
-  pub readonly checked_version: Int = 0,
-  pub readonly checked_at: MonotonicTime = MonotonicTime.distant_past(),
+  pub readonly last_check: Check,
 
   // When a batch that's still to be sent first had to wait for an ack.
   pub readonly overdue_since: MonotonicTime? = none,
@@ -32,14 +41,14 @@ pub type Screen {
   claim every pair in @watched { @has_new_pairs or @shown.crosses.has(pair) }
 
   // However many changes it has ignored, its prices are near those that it last checked.
-  claim @checked.version == @checked_version
   claim every pair, sent in @shown.crosses {
-    @checked.crosses.get(pair) is some(current) and can_stand_for(sent, current, @threshold)
+    @last_check.snapshot.crosses.get(pair) is some(current)
+      and can_stand_for(sent, current, @threshold)
   }
 
   // Only a check starts its pace again.
   claim every method {
-    @checked_at == old @checked_at or @checked_at == @checked.time
+    @last_check.time == old @last_check.time or @last_check.time == @last_check.snapshot.time
   }
 
   // Only a batch that has been sent can be acknowledged, and an ack is never taken back.
@@ -73,14 +82,14 @@ pub spec fn Screen.lasts_until(self, time: MonotonicTime) -> Bool {
 // Whether a batch at this time would keep to the screen's pace, or else be for a new pair or an
 // expiry.
 pub spec fn Screen.allows_batch_at(self, time: MonotonicTime) -> Bool {
-  @checked_at + @pace <= time
+  @last_check.time + @pace <= time
     or @has_new_pairs
     or any quote: Quote { @rests_on(quote) and quote.expires <= time }
 }
 
 pub fn Screen.new() -> Screen {
   shown = Snapshot.empty()
-  Screen { checked: proof_only(shown), shown }
+  Screen { last_check: Check.of(shown), shown }
 }
 
 // Returns false, and adds none of them, if that would be too many pairs.
@@ -103,13 +112,15 @@ pub fn Screen.unwatch(edit self, pairs: [Pair]) {
 }
 
 pub fn Screen.set_threshold(edit self, threshold: Threshold) {
-  claim @threshold == threshold and identical(@shown, old @shown) and @checked_at == old @checked_at
-  claim if threshold < old @threshold { identical(@checked, @shown) }
+  claim @threshold == threshold
+    and identical(@shown, old @shown)
+    and @last_check.time == old @last_check.time
+  claim if threshold < old @threshold { identical(@last_check.snapshot, @shown) }
 
-  // Changes that were ignored may no longer be small, so they count as news again.
+  // Changes that were ignored may no longer be small, so they count as news again. The pace still
+  // counts from the same time.
   if threshold < @threshold {
-    @checked = proof_only(@shown)
-    @checked_version = @shown.version
+    @last_check = Check { ..Check.of(@shown), time: @last_check.time }
   }
 
   @threshold = threshold
@@ -137,13 +148,13 @@ pub fn Screen.owes_ack(self) -> Bool {
 pub fn Screen.due(self, version: Int) -> MonotonicTime {
   claim @lasts_until(result) and @allows_batch_at(result)
   claim if @has_new_pairs { result == MonotonicTime.distant_past() }
-  claim if version != @checked_version { result <= @checked_at + @pace }
+  claim if version != @last_check.version { result <= @last_check.time + @pace }
 
   if @has_new_pairs { return MonotonicTime.distant_past() }
-  var due = if version == @checked_version {
+  var due = if version == @last_check.version {
     MonotonicTime.distant_future()
   } else {
-    @checked_at + @pace
+    @last_check.time + @pace
   }
 
   for _, shown in @shown.crosses {
@@ -180,7 +191,9 @@ pub fn Screen.ignore_if_small(edit self, snapshot: Snapshot) -> Bool {
   // Later changes are still measured from what the client has.
   claim identical(@shown, old @shown) and @batch_count == old @batch_count
   claim if result {
-    identical(@checked, snapshot) and @checked_at == snapshot.time and @overdue_since is none
+    identical(@last_check.snapshot, snapshot)
+      and @last_check.time == snapshot.time
+      and @overdue_since is none
   } else {
     identical(self, old self)
   }
@@ -189,9 +202,7 @@ pub fn Screen.ignore_if_small(edit self, snapshot: Snapshot) -> Bool {
   if @rests_on_any(quote => not quote.is_fresh(snapshot.time)) { return false }
   if not @watched.all(pair => @nearly_shows(pair, snapshot.crosses[pair])) { return false }
 
-  @checked = proof_only(snapshot)
-  @checked_version = snapshot.version
-  @checked_at = snapshot.time
+  @last_check = Check.of(snapshot)
   @overdue_since = none
   true
 }
@@ -208,7 +219,7 @@ pub fn Screen.show(edit self, take snapshot: Snapshot) -> List<Pair> {
   }
 
   // Its pace counts from this batch.
-  claim identical(@checked, @shown) and @checked_at == @shown.time
+  claim identical(@last_check.snapshot, @shown) and @last_check.time == @shown.time
 
   // Each batch has the next number, and so has yet to be acknowledged.
   claim @batch_count == (old @batch_count) + if result.is_empty() { 0 } else { 1 }
@@ -241,9 +252,7 @@ pub fn Screen.defer(edit self, take snapshot: Snapshot) {
 fn Screen.replace_shown(edit self, take snapshot: Snapshot) {
   proved require every pair: Pair { snapshot.crosses.has(pair) == @watched.has(pair) }
 
-  @checked = proof_only(snapshot)
-  @checked_version = snapshot.version
-  @checked_at = snapshot.time
+  @last_check = Check.of(snapshot)
   @shown = snapshot
   @overdue_since = none
 }

@@ -286,8 +286,9 @@ fn State.next_batch_due(self, screen: Screen) -> MonotonicTime {
 
   // Any other change waits for the screen's pace, and no longer.
   claim screen.allows_batch_at(result) or @has_let_down(screen)
-  claim if @has_counted_since(screen.checked) and screen.checked.quotes != @market.live {
-    result <= screen.checked_at + screen.pace
+  claim if @has_counted_since(screen.last_check.snapshot)
+      and screen.last_check.snapshot.quotes != @market.live {
+    result <= screen.last_check.time + screen.pace
   }
 
   if @has_lost_quote_behind(screen) { MonotonicTime.distant_past() } else { screen.due(@version) }
@@ -309,7 +310,7 @@ pub fn version() -> Int { shared_state.read(Shared, state => state.version) }
 // Says what could bring a screen's next batch forward. One that has news waiting for its pace
 // already needn't be woken by each new quote.
 pub fn news_for(screen: Screen) -> tasks.Notify {
-  if version() == screen.checked_version { quotes_changed } else { quote_lost }
+  if version() == screen.last_check.version { quotes_changed } else { quote_lost }
 }
 
 // Whether that has happened since the version `seen`. Every screen asks this out of turn, so it
@@ -317,7 +318,7 @@ pub fn news_for(screen: Screen) -> tasks.Notify {
 pub fn has_news_for(screen: Screen, seen: Int) -> Bool {
   shared_state.read(
     Shared,
-    state => seen < if seen == screen.checked_version { state.version } else { state.last_loss },
+    state => seen < if seen == screen.last_check.version { state.version } else { state.last_loss },
   )
 }
 
