@@ -1,7 +1,7 @@
 // The desks' quotes, and the rules for changing them.
 import ./arbitrage { allow_no_profit, gains }
 import ./chain { Leg }
-import ./move { Line, Move }
+import ./move { Change, Move }
 import ./quote { Currency, Pair, Quote, Slot, TwoWay }
 
 const max_quotes_per_desk = 100
@@ -151,7 +151,7 @@ pub fn Market.pull(edit self, slot: Slot) -> Bool {
 pub type Outcome = quoted(Admission) | pulled(Pair) | no_quote(Pair)
 
 // Whether this is about what the line asked for, at that time.
-pub spec fn Outcome.answers(self, line: Line, desk: Str, now: MonotonicTime) -> Bool {
+pub spec fn Outcome.answers(self, line: Change, desk: Str, now: MonotonicTime) -> Bool {
   match line {
     :quote(pair, prices, lifetime) => self is :quoted(admission)
       and admission.quote().slot == Slot { desk, pair }

@@ -1,9 +1,10 @@
 // Several changes to one desk's quotes, which are to be made in one moment.
 import ./quote { Pair, Slot, TwoWay }
 
-pub type Line = quote(pair: Pair, prices: TwoWay, lifetime: Duration) | pull(Pair)
+// What a `quote` or `pull` line asks for, whether it comes alone or in a move.
+pub type Change = quote(pair: Pair, prices: TwoWay, lifetime: Duration) | pull(Pair)
 
-pub fn Line.pair(self) -> Pair {
+pub fn Change.pair(self) -> Pair {
   match self {
     :quote(pair, _, _) | :pull(pair) => pair
   }
@@ -13,7 +14,7 @@ pub fn Line.pair(self) -> Pair {
 pub type Move {
   pub readonly desk: Text,
   pub readonly is_all: Bool,
-  pub readonly lines: List<Line> = [],
+  pub readonly lines: List<Change> = [],
 }
 
 // Whether a quote that's in this slot has to go.
@@ -27,7 +28,7 @@ pub spec fn Move.retires(self, slot: Slot) -> Bool {
 pub fn Move.new(desk: Str, is_all: Bool) -> Move { Move { desk, is_all } }
 
 // Returns false, and adds nothing, if an earlier line names the same pair.
-pub fn Move.add(edit self, line: Line) -> Bool {
+pub fn Move.add(edit self, line: Change) -> Bool {
   if @names(line.pair()) { return false }
   @lines.push(line)
   true

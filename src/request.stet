@@ -1,6 +1,6 @@
 // Parses the lines that clients send. README.md describes the protocol.
 import ./market { OverQuota }
-import ./move { Line }
+import ./move { Change }
 import ./quote { Amount, Pair, Price, TwoWay }
 import ./threshold { Threshold }
 
@@ -17,11 +17,9 @@ pub type Request =
   | ignore(Threshold)
   | why(Pair)
   | ack(batch: Int)
-  | desk(DeskRequest)
-  | move(is_all: Bool)  // for desks too, and its lines follow
-
-// What only a desk that has signed in may ask for.
-pub type DeskRequest = quote(pair: Pair, prices: TwoWay, lifetime: Duration) | pull(Pair) | list
+  | change(Change)
+  | quotes
+  | move(is_all: Bool)  // Its lines follow.
 
 // Why a request was refused. The client is sent the case's name.
 pub type Refusal =
@@ -54,37 +52,43 @@ pub table quota_refusal(quota: OverQuota) -> Refusal {
 pub fn parse(line: [u8]) -> Request fails Refusal {
   text = line.utf8() else fail Refusal.bad_command
   words = text.words().list()
+  if pairs_to_watch(words) is some(pairs) { return :watch(pairs) }
+
   match words {
     ["desk", _, ..] => :sign_in(text.trim().trim_prefix("desk").trim())
     ["price", pair] => :price(parse_pair(pair))
-    ["watch", _, ..] => :watch(words[1..].map(word => parse_pair(word)))
-    ["unwatch", _, ..] => :unwatch(words[1..].map(word => parse_pair(word)))
+    ["unwatch", _, ..] => :unwatch(parse_pairs(words[1..]))
     ["pace", gap] => :pace(parse_duration(gap, fastest_pace, slowest_pace))
     ["ignore", size] => :ignore(parse_threshold(size))
     ["why", pair] => :why(parse_pair(pair))
     ["ack", number] => :ack(number.to_int() else fail Refusal.no_such_batch)
-    ["quote", pair, bid, ask, lifetime] =>
-      :desk(:quote(parse_pair(pair), parse_two_way(bid, ask), parse_lifetime(lifetime)))
-    ["pull", pair] => :desk(:pull(parse_pair(pair)))
-    ["quotes"] => :desk(:list)
+    ["quotes"] => :quotes
     ["move"] => :move(false)
     ["move", "all"] => :move(true)
-    else => fail Refusal.bad_command
+    else => :change(parse_change(words))
   }
 }
 
 // Returns none for a line of any other kind, even a bad one.
 pub fn parse_if_watch(line: [u8]) -> List<Pair>? fails Refusal {
-  words = (try line.utf8()).words().list()
-  if words is ["watch", _, ..] { words[1..].map(word => parse_pair(word)) } else { none }
+  text = try line.utf8()
+  pairs_to_watch(text.words().list())
 }
 
 pub fn ends_move(line: [u8]) -> Bool { line.trim() == "end" }
 
 // Parses a line that comes between `move` and `end`.
-pub fn parse_move_line(line: [u8]) -> Line fails Refusal {
+pub fn parse_move_line(line: [u8]) -> Change fails Refusal {
   text = line.utf8() else fail Refusal.bad_command
-  match text.words().list() {
+  parse_change(text.words().list())
+}
+
+fn pairs_to_watch(words: [Str]) -> List<Pair>? {
+  if words is ["watch", _, ..] { parse_pairs(words[1..]) } else { none }
+}
+
+fn parse_change(words: [Str]) -> Change {
+  match words {
     ["quote", pair, bid, ask, lifetime] => {
       :quote(parse_pair(pair), parse_two_way(bid, ask), parse_lifetime(lifetime))
     }
@@ -92,6 +96,8 @@ pub fn parse_move_line(line: [u8]) -> Line fails Refusal {
     else => fail Refusal.bad_command
   }
 }
+
+fn parse_pairs(words: [Str]) -> List<Pair> { words.map(word => parse_pair(word)) }
 
 fn parse_pair(word: Str) -> Pair { Pair.parse(word) else fail Refusal.bad_pair }
 

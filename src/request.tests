@@ -1,10 +1,10 @@
 test "a quote's prices and lifetime may be at their limits" {
   expect parse("quote EUR/USD 0.0000000001 100000000 86400000")
-      is :desk(:quote(_, prices, lifetime))
+      is :change(:quote(_, prices, lifetime))
     and prices.bid.units == 1
     and prices.ask == 100_000_000
     and lifetime == 24h
-  expect parse("quote EUR/USD 1.1 1.1 1") is :desk(:quote(_, _, lifetime)) and lifetime == 1ms
+  expect parse("quote EUR/USD 1.1 1.1 1") is :change(:quote(_, _, lifetime)) and lifetime == 1ms
 }
 
 test "a price that's out of range, or would need rounding, is refused" {

@@ -6,9 +6,10 @@ import server/config { Tokens }
 import server/listener
 import ./backlog { Backlog, max_stall }
 import ./draft { Draft }
+import ./move { Change }
 import ./quote { Pair, Slot }
 import ./reply
-import ./request { DeskRequest, Refusal, Request }
+import ./request { Refusal, Request }
 import ./screen { Screen }
 import ./seats { Seat }
 import ./snapshot { Snapshot }
@@ -37,6 +38,11 @@ pub const options: listener.Options = listener.Options {
 
 // A client has to hold a seat or sign in, so only a desk can stay on a connection that's kept.
 type Role = guest(Seat) | desk(Text)
+
+fn Role.desk_name(self) -> Str fails Refusal {
+  :desk(name) = self else fail Refusal.not_a_desk
+  name
+}
 
 // What the server knows about one client.
 type Session { role: Role, screen: Screen, backlog: Backlog, pass: Pass }
@@ -314,12 +320,10 @@ fn Session.run(
       reply.explanation(pair, cross)
     }
     :ack(number) => if @screen.acknowledge(number) { "ok\n" } else { fail Refusal.no_such_batch }
-    :desk(desk_request) => {
-      :desk(desk) = @role else fail Refusal.not_a_desk
-      run_for_desk(desk, desk_request)
-    }
+    :change(change) => make_change(@role.desk_name(), change)
+    :quotes => reply.quote_list(state.quotes_of(@role.desk_name()))
     :move(is_all) => {
-      :desk(desk) = @role else fail Refusal.not_a_desk
+      desk = @role.desk_name()
       _ = take turn
       @run_move(Draft.new(desk, is_all), edit connection)
     }
@@ -392,8 +396,8 @@ fn desk_with_token(socket: net.Conn, token: Str, tokens: Tokens) -> Text {
   }
 }
 
-fn run_for_desk(desk: Str, asked: DeskRequest) -> Text {
-  match asked {
+fn make_change(desk: Str, change: Change) -> Text {
+  match change {
     :quote(pair, prices, lifetime) => {
       admission = state.submit(Slot { desk, pair }, prices, lifetime) catch quota {
         fail request.quota_refusal(quota)
@@ -402,7 +406,6 @@ fn run_for_desk(desk: Str, asked: DeskRequest) -> Text {
       reply.admission(admission)
     }
     :pull(pair) => if state.pull(Slot { desk, pair }) { "ok\n" } else { fail Refusal.no_such_quote }
-    :list => reply.quote_list(state.quotes_of(desk))
   }
 }
 
