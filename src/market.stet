@@ -36,19 +36,8 @@ pub spec fn Market.has(self, quote: Quote) -> Bool {
 
 pub spec fn Market.quotes(self) -> [Quote] { @live + @held.map(held => held.quote) }
 
-// Whether the desk has fewer than 100 other quotes, and `known` lists 250 currencies at most, among
-// them all that the market would have.
-pub spec fn Market.has_room_for(self, slot: Slot, known: [Currency]) -> Bool {
-  @quotes().count(quote => quote.slot.desk == slot.desk and quote.slot != slot) < 100
-    and known.size <= 250
-    and known.has(slot.pair.base)
-    and known.has(slot.pair.counter)
-    and every quote in @quotes() {
-      known.has(quote.slot.pair.base) and known.has(quote.slot.pair.counter)
-    }
-}
-
-// The same for a change that removes some quotes, and gives the desk new ones for `added`.
+// Whether removing some quotes, and giving the desk new ones for `added`, would leave it with 100
+// at most, and leave the market with no currencies but those in `known`, which lists 250 at most.
 spec fn Market.would_fit(
   self,
   desk: Str,
@@ -112,8 +101,10 @@ pub fn Market.submit(edit self, slot: Slot, prices: TwoWay, expires: MonotonicTi
   }
 
   // A quote is refused only if it's over a quota, and that changes nothing.
-  claim every currencies: Currencies {
-    if (old self).has_room_for(slot, currencies.known) { succeeds }
+  claim every listed: Currencies {
+    if (old self).would_fit(slot.desk, [slot.pair], quote => quote.slot == slot, listed.known) {
+      succeeds
+    }
   }
 
   claim if fails { identical(self, old self) }
