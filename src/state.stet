@@ -337,7 +337,7 @@ pub fn expire_on_time() {
 // It waits for its turn as a pull would, so as not to break into a round of the screens'.
 fn expire_in_turn() {
   var pass = Pass.new()
-  _turn = pass.wait_for_turn(:desks) else return
+  _turn = pass.wait_for_turn(:desks) catch _ { return }  // The task was canceled.
   shared_state.change(Shared, (state, tx) => state.expire(edit tx, Clock.monotonic()))
 }
 

@@ -61,7 +61,7 @@ pub fn handle_connection(edit connection: listener.Connection, tokens: Tokens) {
 
     line = session.next_line(edit connection)
     answer = {
-      turn = session.wait_for_turn(session.group())
+      turn = session.pass.wait_for_turn(session.group())
       session.run(request.parse(line), turn, edit connection, tokens)
     } catch Refusal(reason) {
       if reason.ends_connection() { return connection.send(reply.refusal(reason)) }
@@ -101,40 +101,33 @@ fn Session.group(self) -> Group {
   if @role is :desk(_) { :desks } else { :screens }
 }
 
-fn Session.wait_for_turn(edit self, group: Group) -> Turn {
-  @pass.wait_for_turn(group) else fail listener.EndReason.draining
-}
-
 // Sends any batches that fall due while it waits.
 fn Session.next_line(edit self, edit connection: listener.Connection) -> List<u8> {
   claim identical(@role, old @role)
 
-  grace_ends = Clock.monotonic() + if @role is :desk(_) { turns.grace } else { 0s }
+  if @role is :desk(_) { @pass.start_grace() }
   loop {
     connection.mark_idle()  // A shutdown doesn't wait for a connection that is between lines.
-    if @prepare_to_read(edit connection, grace_ends) { return connection.read_line(max_line_size) }
+    if @prepare_to_read(edit connection) { return connection.read_line(max_line_size) }
   }
 }
 
 // Gives the screen its turn, and then waits for a line or for the next batch. Returns false if a
 // batch may be due, and true if it's time to read a line.
-fn Session.prepare_to_read(
-  edit self,
-  edit connection: listener.Connection,
-  grace_ends: MonotonicTime,
-) -> Bool {
+fn Session.prepare_to_read(edit self, edit connection: listener.Connection) -> Bool {
   claim identical(@role, old @role)
 
-  delay = @serve_screen(edit connection, grace_ends)
+  delay = @serve_screen(edit connection)
   if has_line(connection) {
-    _turn = @wait_for_turn(@group())  // Or the read could yield while this client isn't in line.
+    // Or the read could yield while this client isn't in line.
+    _turn = @pass.wait_for_turn(@group())
     return true
   }
 
   @pass.give_up()
   connection.flush()  // This may wait for the client, so it has to come before the ticket.
-  grace_left = grace_ends - Clock.monotonic()
-  if grace_left <= 0s {
+  grace_left = @pass.grace_left()
+  if grace_left == 0s {
     return @screen.watched.is_empty()
       or wait_for_work(edit connection, @screen, delay, longest_wait)
   }
@@ -144,23 +137,19 @@ fn Session.prepare_to_read(
 }
 
 // Returns how long to leave the screen alone, or none to look again when a batch may be due.
-fn Session.serve_screen(
-  edit self,
-  edit connection: listener.Connection,
-  grace_ends: MonotonicTime,
-) -> Duration? {
+fn Session.serve_screen(edit self, edit connection: listener.Connection) -> Duration? {
   claim identical(@role, old @role)
 
   if @screen.watched.is_empty() { return forever }
-  is_waiting_desk = @role is :desk(_) and (has_line(connection) or Clock.monotonic() < grace_ends)
-  turn = if is_waiting_desk and not @screen.has_new_pairs {
-    desk_turn = @wait_for_turn(:desks)
-    @pass.turn_for_own_screen(desk_turn) else return grace_ends - Clock.monotonic()
-  } else {
-    @wait_for_turn(:screens)
-  }
-
+  turn = @pass.wait_for_screen_turn(@screen_waits_with(connection)) else return @pass.grace_left()
   update_screen(edit connection, edit @screen, edit @backlog, turn)
+}
+
+// A busy desk stays with the desks even to update its screen, or it would get just one request in
+// for each of the screens' rounds. But that may put a batch off, and a `watch` needs its batch now.
+fn Session.screen_waits_with(self, connection: listener.Connection) -> Group {
+  is_busy = has_line(connection) or @pass.grace_left() > 0s
+  if is_busy and not @screen.has_new_pairs { @group() } else { :screens }
 }
 
 // Sends a batch if one is due. If one is held up, it returns how long to wait before trying again.
@@ -324,7 +313,7 @@ fn Session.run(
     :quotes => reply.quote_list(state.quotes_of(@role.desk_name()))
     :move(is_all) => {
       desk = @role.desk_name()
-      _ = take turn
+      turn.end()  // Or the desks would be charged for all the time that the move is open.
       @run_move(Draft.new(desk, is_all), edit connection)
     }
   }
@@ -366,7 +355,7 @@ fn Session.run_move(edit self, take draft: Draft, edit connection: listener.Conn
   reading = tasks.within(max_move_time, () => @read_move(edit draft, edit connection))
   if reading is :cut_short(_) { fail listener.EndReason.idle }
 
-  _turn = @wait_for_turn(:desks)
+  _turn = @pass.wait_for_turn(:desks)
   move = draft.finish() catch fault { return reply.faulty_move(fault) }
   outcomes = state.apply(move) catch quota { fail request.quota_refusal(quota) }
   reply.moved(outcomes)

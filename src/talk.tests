@@ -9,7 +9,7 @@ import ./state { Shared }
 fn slow_batch() -> Text {
   var screen = Screen.new(), pass = Pass.new()
   expect screen.watch(List.filled_by(5, nth_pair))
-  turn = pass.wait_for_turn(:screens) else panic("nothing cancels this")
+  turn = pass.wait_for_turn(:screens)
   batch = take_batch(edit screen, turn) else panic("new pairs bring a batch")
   sim.block_core(150ms)
   batch

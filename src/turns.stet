@@ -3,6 +3,7 @@
 // So the screens in a round share one board, whose routes cost far more than any one batch. When
 // both groups are waiting, the next round goes to the one that has had less time.
 import tasks
+import server/listener
 
 // How long a client may go on starting work, once its turn has come. It's under the millisecond
 // after which a read lets other tasks run, since the client wouldn't be in line meanwhile.
@@ -28,7 +29,7 @@ pub shared port Turns = Ledger {
   begin_round,
   start_of_round,
   charge,
-  admit_own_screen,
+  lets_screen_in,
 }
 
 default Turns = Ledger {}
@@ -41,7 +42,7 @@ pub type Ledger {
   admitted: Set<Int> = Set(),  // those in this round whose turns are still to come
   last_ticket: Int = 0,
   round_began: MonotonicTime = MonotonicTime.distant_past(),
-  screen_rounds: Int = 0,
+  screens_picked_at: MonotonicTime = MonotonicTime.distant_past(),
 
   // How much more time the screens had had than the desks, as of `charged_until`.
   lead: Duration = 0s,
@@ -115,7 +116,7 @@ fn Ledger.begin_round(edit self, now: MonotonicTime) {
     swap(edit @admitted, edit @desks)
   } else {
     swap(edit @admitted, edit @screens)
-    @screen_rounds += 1
+    @screens_picked_at = now
   }
 
   group.called().wake_all()
@@ -133,11 +134,13 @@ fn Ledger.charge(edit self, group: Group, now: MonotonicTime) {
   @charged_until = now
 }
 
-// A busy desk's own screen has one turn for each of the screens' rounds. If nobody's waiting for a
-// round, it counts as one whenever the screens could have had it.
-fn Ledger.admit_own_screen(edit self, last_round: Int, now: MonotonicTime) -> Int? {
-  if @screens.is_empty() and @lead_at(now) <= grace { @screen_rounds += 1 }
-  if @screen_rounds > last_round { @screen_rounds } else { none }
+// Whether a screen may have a turn in the desks' round, given when it last did. It gets one each
+// time that the screens are picked. If none of them is in line to begin a round, they're picked
+// here instead, whenever they wouldn't have to wait for a desk's grace.
+fn Ledger.lets_screen_in(edit self, last_let_in: MonotonicTime, now: MonotonicTime) -> Bool {
+  is_picked_now = @screens.is_empty() and @lead_at(now) <= grace
+  if is_picked_now { @screens_picked_at = now }
+  is_picked_now or last_let_in < @screens_picked_at
 }
 
 pub unique type Ticket { number: Int } cleanup Turns.leave(number)
@@ -151,49 +154,60 @@ pub unique type Turn { group: Group, pub readonly round_began: MonotonicTime }
 
 fn end_turn(group: Group) { Turns.charge(group, Clock.monotonic()) }
 
+pub fn Turn.end(take self) {}
+
 // One client's place in the latest round that it was in.
 pub type Pass {
   group: Group = :screens,
   round_began: MonotonicTime = MonotonicTime.distant_past(),
-  ends: MonotonicTime = MonotonicTime.distant_past(),
-  last_screen_round: Int = 0,
+  slice_ends: MonotonicTime = MonotonicTime.distant_past(),
+  grace_ends: MonotonicTime = MonotonicTime.distant_past(),
+  screen_let_in_at: MonotonicTime = MonotonicTime.distant_past(),
 }
 
 pub fn Pass.new() -> Pass { Pass {} }
 
-// Returns none if the task is canceled first.
-pub fn Pass.wait_for_turn(edit self, group: Group) -> Turn? {
-  if group != @group or Clock.monotonic() >= @ends {
-    @round_began = try wait_for_round(group)
+pub fn Pass.wait_for_turn(edit self, group: Group) -> Turn {
+  if group != @group or Clock.monotonic() >= @slice_ends {
+    @round_began = wait_for_round(group)
     @group = group
-    @ends = Clock.monotonic() + slice
+    @slice_ends = Clock.monotonic() + slice
   }
 
   Turn { group, round_began: @round_began }
 }
 
-// A request that arrives later has to be in a later round, so call this before waiting for input.
-pub fn Pass.give_up(edit self) { @ends = MonotonicTime.distant_past() }
+// Waits with that group for a turn that's charged to the screens. With the desks, it returns none
+// if they have to go first.
+pub fn Pass.wait_for_screen_turn(edit self, waits_with: Group) -> Turn? {
+  turn = @wait_for_turn(waits_with)
+  if waits_with is :screens { return turn }
 
-// Lets a desk update its own screen without leaving its place in line. Returns none if the desks
-// go first.
-pub fn Pass.turn_for_own_screen(edit self, take turn: Turn) -> Turn? {
-  _ = take turn
-  @last_screen_round = try Turns.admit_own_screen(@last_screen_round, Clock.monotonic())
+  turn.end()  // This charges the desks for their round so far, which the screens mustn't pay for.
+  now = Clock.monotonic()
+  if not Turns.lets_screen_in(@screen_let_in_at, now) { return none }
+  @screen_let_in_at = now
   Turn { group: :screens, round_began: @round_began }
 }
 
-// Returns when the round began, or none if the task is canceled.
-fn wait_for_round(group: Group) -> MonotonicTime? {
+// A request that arrives later has to be in a later round, so call this before waiting for input.
+pub fn Pass.give_up(edit self) { @slice_ends = MonotonicTime.distant_past() }
+
+pub fn Pass.start_grace(edit self) { @grace_ends = Clock.monotonic() + grace }
+
+pub fn Pass.grace_left(self) -> Duration { max(@grace_ends - Clock.monotonic(), 0s) }
+
+// Returns when the round began. It fails if the task is canceled first, as by a shutdown.
+fn wait_for_round(group: Group) -> MonotonicTime {
   ticket = Ticket { number: Turns.join(group) }
   loop {
     if Turns.next_group(Clock.monotonic()) is not none {
       // Everyone else who's ready gets in line first.
-      if tasks.sleep(0s) is not :woke { return none }
+      if tasks.sleep(0s) is not :woke { fail listener.EndReason.draining }
       Turns.begin_round(Clock.monotonic())
     }
 
     if Turns.start_of_round(ticket.number) is some(began) { return began }
-    if group.called().wait() is not :woke { return none }
+    if group.called().wait() is not :woke { fail listener.EndReason.draining }
   }
 }

@@ -4,7 +4,7 @@ import ./helpers { at }
 
 // Takes a turn that holds the core for this long.
 fn work(edit pass: Pass, group: Group, period: Duration) {
-  _turn = pass.wait_for_turn(group) else return
+  _turn = pass.wait_for_turn(group)
   sim.block_core(period)
 }
 
@@ -115,4 +115,25 @@ test "a desk that waits for each reply gets about half of the core" (
     ),
   )
   expect for_desk >= 4500 and for_screens.sum() >= 4500
+}
+
+// Has a busy desk update its own screen between requests, and returns the time given to the screen.
+fn keep_own_screen_busy(period: Duration) -> Duration {
+  ends = Clock.monotonic() + period
+  var pass = Pass.new(), given = 0s
+  while Clock.monotonic() < ends {
+    work(edit pass, :desks, 10ms)
+    _turn = pass.wait_for_screen_turn(:desks) else continue
+    sim.block_core(100ms)
+    given += 100ms
+  }
+
+  given
+}
+
+test "busy desks' own screens get about half of the core, in equal parts" {
+  sim.set_max_delay(0ms)
+  desks = each(1..=4)
+  given = tasks.map_index(desks, _ => keep_own_screen_busy(10s).ms())
+  expect given.all(ms => 4500 <= ms * desks <= 5500)
 }
