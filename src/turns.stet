@@ -1,7 +1,19 @@
-// Shares the core between the desks and the screens. All work is done in turns, and turns come in
-// rounds: everyone who's waiting on one group has a turn, and nobody else runs until they all have.
-// So the screens in a round share one board, whose routes cost far more than any one batch. When
-// both groups are waiting, the next round goes to the one that has had less time.
+// Shares the core between two groups, the desks and the screens. All work is done in turns, and
+// turns come in rounds: everyone who's waiting in one group has a turn, and nobody else runs until
+// they all have. So the screens in a round share one board, whose routes cost far more than any one
+// batch. When both groups are waiting, the next round goes to the one that has had less time.
+//
+// - The server has one Ledger. It knows who's in line and how much time each group has had, and so
+//   picks the group for each round.
+// - Each client has one Pass, for as long as it's connected, and asks that for all of its turns.
+// - A Ticket is a place in the ledger's line. A pass holds one while it waits for a round, and a
+//   desk holds one during its grace.
+// - A Turn is what a pass returns. The client holds it while it works, and when it ends, the ledger
+//   charges the time to its group.
+//
+// So `wait_for_turn` takes a ticket, waits until the ledger has begun a round with that ticket in
+// it, and swaps the ticket for a turn. For one slice after that, the pass gives further turns
+// without getting in line again. No task runs the ledger: the clients in line begin each round.
 import tasks
 import server/listener
 
@@ -20,6 +32,8 @@ pub type Group = desks | screens
 fn Group.called(self) -> tasks.Notify {
   if self is :desks { desks_called } else { screens_called }
 }
+
+// ## The ledger
 
 pub shared port Turns = Ledger {
   join,
@@ -143,24 +157,31 @@ fn Ledger.lets_screen_in(edit self, last_let_in: MonotonicTime, now: MonotonicTi
   is_picked_now or last_let_in < @screens_picked_at
 }
 
+// ## Tickets and turns
+
+// Dropping this leaves the line, so a client that panics or is canceled can't block a round.
 pub unique type Ticket { number: Int } cleanup Turns.leave(number)
 
 // Counts a desk as waiting until the ticket is dropped, which has to be within its grace.
 pub fn expect_desk() -> Ticket { Ticket { number: Turns.expect_desk() } }
 
-// Its group is charged until this is dropped, so drop it before a wait.
+// Its group is charged until this is ended or dropped, so do that before a wait.
 pub unique type Turn { group: Group, pub readonly round_began: MonotonicTime }
-  cleanup end_turn(group)
+  cleanup charge_until_now(group)
 
-fn end_turn(group: Group) { Turns.charge(group, Clock.monotonic()) }
+fn charge_until_now(group: Group) { Turns.charge(group, Clock.monotonic()) }
 
 pub fn Turn.end(take self) {}
 
-// One client's place in the latest round that it was in.
+// ## Passes
+
 pub type Pass {
+  // The latest round that the client was in.
   group: Group = :screens,
   round_began: MonotonicTime = MonotonicTime.distant_past(),
   slice_ends: MonotonicTime = MonotonicTime.distant_past(),
+
+  // These are only set for a desk.
   grace_ends: MonotonicTime = MonotonicTime.distant_past(),
   screen_let_in_at: MonotonicTime = MonotonicTime.distant_past(),
 }

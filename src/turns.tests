@@ -71,13 +71,14 @@ test "pricing goes on as soon as the last desk has caught up" {
   expect waited == 20
 }
 
-test "the turns of several screens add up while a desk is waiting" {
+test "the turns of several screens add up, from when their round began" {
   var ledger = Ledger {}
-  ledger.begin_round(at(0))
-  _ = ledger.join(:desks)
-  ledger.charge(:screens, at(1))
-  ledger.charge(:screens, at(3))
-  expect ledger.lead_at(at(5)) == 1s and ledger.lead_at(at(6)) == 0s
+  _ = ledger.join(:screens)
+  ledger.begin_round(at(10))
+  ledger.charge(:screens, at(11))
+  ledger.charge(:screens, at(13))
+  expect ledger.lead_at(at(13)) == 3s
+  expect ledger.lead_at(at(15)) == 1s and ledger.lead_at(at(16)) == 0s
 }
 
 // A client, and how many milliseconds each of its requests takes.
