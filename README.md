@@ -181,7 +181,7 @@ The proofs don't say that a request finishes, or how soon. One that [takes too l
 - **Getting into a full server:** counting each client in and out, the number of connections that there really are, and making room (test/full_server.py, test/crowds.py, and slow/slow_line.py by hand).
 - **An open move:** that others are served meanwhile, and that it's closed after a minute.
 - **`ignore`:** that no batch is sent when every change is small, and that other screens and desks aren't affected.
-- **Sharing the core:** that desks and screens each get about half (src/turns.tests, test/shares.py and test/busy_screens.py), that expiries are about as prompt as pulls (test/expiries.py), and that a batch gives the time of its moment (src/talk.tests). slow/busy_market.py has closer limits on time, and has to be run by hand on an idle machine.
+- **Sharing the core:** that desks and screens each get about half (src/turns.tests, test/shares.py and test/busy_screens.py), that expiries are about as prompt as pulls (test/expiries.py), and that a batch gives the time of its moment (src/feed.tests). slow/busy_market.py has closer limits on time, and has to be run by hand on an idle machine.
 - **`watch`:** that lines which arrive together share a batch, and where it comes among the replies.
 - **`why`** answers with the price that the screen has. Its chains are proved, but not that the right one is looked up.
 - **Slow screens,** including the minute's wait for an `ack`, both on the simulated network and on real sockets (test/slow_screen.py).

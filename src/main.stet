@@ -9,6 +9,7 @@ import tasks
 import server/config
 import server/listener
 import ./draft
+import ./feed
 import ./market
 import ./reply
 import ./request
@@ -43,7 +44,7 @@ claim never uses market.Market.apply except [state.apply]
 claim never uses snapshot.Snapshot.of except [state.State.snapshot]
 
 // No batch is written while the screen has one to acknowledge, unless a `watch` has added pairs.
-claim before reply.batch(_, _, _) inside talk.take_batch {
+claim before reply.batch(_, _, _) inside feed.take_batch {
   screen.Screen.show called and not reply.batch called
 }
 
@@ -54,7 +55,7 @@ claim before screen.Screen.show(earlier, _) {
 }
 
 // Nothing is ignored once a quote behind the screen's prices has been lost.
-claim before screen.Screen.ignore_if_small(_, _) inside talk.check_prices {
+claim before screen.Screen.ignore_if_small(_, _) inside feed.check_prices {
   last state.has_lost_quote_behind returned false
 }
 

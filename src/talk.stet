@@ -4,23 +4,20 @@ import tasks
 import server/auth_throttle
 import server/config { Tokens }
 import server/listener
-import ./backlog { Backlog, max_stall }
+import ./backlog { max_stall }
 import ./draft { Draft }
+import ./feed { Feed, NextStep, NextUpdate }
+import ./input { has_line, max_line_size }
 import ./move { Change }
 import ./quote { Pair, Slot }
 import ./reply
 import ./request { Refusal, Request }
 import ./screen { Screen }
 import ./seats { Seat }
-import ./snapshot { Snapshot }
 import ./state
 import ./turns { Pass, Group, Turn }
 
-const max_line_size = 4096
-const longest_wait = 30s  // A longer one is made in steps, to stay under the idle timeout.
-const max_ack_wait = 60s
 const max_move_time = 60s
-const never_woken = tasks.Notify.new()
 
 pub const options: listener.Options = listener.Options {
   shutdown_timeout: 4s,
@@ -45,14 +42,14 @@ fn Role.desk_name(self) -> Str fails Refusal {
 }
 
 // What the server knows about one client.
-type Session { role: Role, screen: Screen, backlog: Backlog, pass: Pass }
+type Session { role: Role, feed: Feed, pass: Pass }
 
 pub fn handle_connection(edit connection: listener.Connection, tokens: Tokens) {
   role = admit(edit connection, tokens) catch Refusal(reason) {
     return turn_away(edit connection, reason)
   }
 
-  var session = Session { role, screen: Screen.new(), backlog: Backlog.new(), pass: Pass.new() }
+  var session = Session { role, feed: Feed.new(), pass: Pass.new() }
   loop {
     // This is why main.stet's claims about who may change a quote hold.
     invariant if session.role is :desk(desk) {
@@ -108,153 +105,53 @@ fn Session.next_line(edit self, edit connection: listener.Connection) -> List<u8
   if @role is :desk(_) { @pass.start_grace() }
   loop {
     connection.mark_idle()  // A shutdown doesn't wait for a connection that is between lines.
-    if @prepare_to_read(edit connection) { return connection.read_line(max_line_size) }
+    next_update = @update_screen(edit connection)
+    match @wait(edit connection, next_update) {
+      :read_line => return connection.read_line(max_line_size)
+      :update_screen => continue
+    }
   }
 }
 
-// Gives the screen its turn, and then waits for a line or for the next batch. Returns false if a
-// batch may be due, and true if it's time to read a line.
-fn Session.prepare_to_read(edit self, edit connection: listener.Connection) -> Bool {
+fn Session.update_screen(edit self, edit connection: listener.Connection) -> NextUpdate {
   claim identical(@role, old @role)
 
-  delay = @serve_screen(edit connection)
-  if has_line(connection) {
-    // Or the read could yield while this client isn't in line.
-    _turn = @pass.wait_for_turn(@group())
-    return true
-  }
-
-  @pass.give_up()
-  connection.flush()  // This may wait for the client, so it has to come before the ticket.
-  grace_left = @pass.grace_left()
-  if grace_left == 0s {
-    return @screen.watched.is_empty()
-      or wait_for_work(edit connection, @screen, delay, longest_wait)
-  }
-
-  _ticket = turns.expect_desk()
-  wait_for_work(edit connection, @screen, delay, grace_left)
-}
-
-// Returns how long to leave the screen alone, or none to look again when a batch may be due.
-fn Session.serve_screen(edit self, edit connection: listener.Connection) -> Duration? {
-  claim identical(@role, old @role)
-
-  if @screen.watched.is_empty() { return forever }
-  turn = @pass.wait_for_screen_turn(@screen_waits_with(connection)) else return @pass.grace_left()
-  update_screen(edit connection, edit @screen, edit @backlog, turn)
+  if @feed.screen.watched.is_empty() { return :not_needed }
+  group = @screen_waits_with(connection)
+  turn = @pass.wait_for_screen_turn(group) else return :after(@pass.grace_left())
+  @feed.update(edit connection, turn)
 }
 
 // A busy desk stays with the desks even to update its screen, or it would get just one request in
 // for each of the screens' rounds. But that may put a batch off, and a `watch` needs its batch now.
 fn Session.screen_waits_with(self, connection: listener.Connection) -> Group {
-  is_busy = has_line(connection) or @pass.grace_left() > 0s
-  if is_busy and not @screen.has_new_pairs { @group() } else { :screens }
+  is_busy_desk = @role is :desk(_) and (has_line(connection) or @pass.grace_left() > 0s)
+  if is_busy_desk and not @feed.screen.has_new_pairs { :desks } else { :screens }
 }
 
-// Sends a batch if one is due. If one is held up, it returns how long to wait before trying again.
-fn update_screen(
+fn Session.wait(
+  edit self,
   edit connection: listener.Connection,
-  edit screen: Screen,
-  edit backlog: Backlog,
-  take turn: Turn,
-) -> Duration? {
-  is_due = screen.overdue_since is not none or turn.round_began >= state.next_batch_due(screen)
-  if not is_due { return none }
-  if screen.owes_ack() { return defer_batch(edit screen, turn) }
+  next_update: NextUpdate,
+) -> NextStep {
+  claim identical(@role, old @role)
 
-  // The batch for a `watch` is part of its reply, and the next request may be a `why` about it.
-  if not screen.has_new_pairs and backlog.delay(connection.socket) is some(delay) { return delay }
-  send_batch(edit connection, edit screen, turn)
-
-  // A large screen may be due again already. Its ack may well come sooner than we could price it
-  // again, and then `defer_batch` needn't.
-  if screen.owes_ack() { Clock.monotonic() - screen.shown.time } else { none }
-}
-
-// Returns how much longer a batch may wait for the screen's ack, or none if there's nothing to
-// send. It looks again before it drops the screen, in case the batch has become empty.
-fn defer_batch(edit screen: Screen, turn: Turn) -> Duration? {
-  if ack_time_left(screen) is some(left) and left > 0s { return left }
-
-  snapshot = try check_prices(edit screen, turn)
-  screen.defer(snapshot)
-  left = try ack_time_left(screen)
-  if left <= 0s { fail listener.EndReason.idle }
-  left
-}
-
-fn ack_time_left(screen: Screen) -> Duration? {
-  (try screen.overdue_since) + max_ack_wait - Clock.monotonic()
-}
-
-fn send_batch(edit connection: listener.Connection, edit screen: Screen, take turn: Turn) {
-  batch = take_batch(edit screen, turn) else return
-  connection.send(batch)
-  connection.flush()
-  connection.mark_idle()
-}
-
-// Returns none if nothing on the screen has changed enough to be sent.
-fn take_batch(edit screen: Screen, take turn: Turn) -> Text? {
-  snapshot = try check_prices(edit screen, turn)
-  date = Clock.now() - (Clock.monotonic() - snapshot.time)
-  changed = screen.show(snapshot)
-  if changed.is_empty() { none } else { reply.batch(screen, changed, date) }
-}
-
-// Prices the watched pairs, and returns none if the screen ignores what has changed.
-fn check_prices(edit screen: Screen, turn: Turn) -> Snapshot? {
-  snapshot = state.snapshot(screen.watched, turn)
-  is_ignored = not state.has_lost_quote_behind(screen) and screen.ignore_if_small(snapshot)
-  if is_ignored { none } else { snapshot }
-}
-
-fn wait_for_work(
-  edit connection: listener.Connection,
-  screen: Screen,
-  delay: Duration?,
-  limit: Duration,
-) -> Bool {
-  match delay {
-    some(time_left) => wait_for_line(edit connection, min(time_left, limit))
-    none => wait_for_line_or_batch(edit connection, screen, limit)
-  }
-}
-
-fn wait_for_line_or_batch(
-  edit connection: listener.Connection,
-  screen: Screen,
-  limit: Duration,
-) -> Bool {
-  // It never asks to wait past the expiry of a quote that's behind a price on the screen.
-  claim before listener.Connection.wait_for_more_input_or(_, _, timeout, _) {
-    last Clock.monotonic returned now and screen.lasts_until(now + timeout)
+  if has_line(connection) {
+    // Without a turn, the read could yield while this client isn't in line.
+    _turn = @pass.wait_for_turn(@group())
+    return :read_line
   }
 
-  claim before listener.Connection.wait_for_more_input_or(_, _, timeout, _) {
-    timeout <= longest_wait
+  @pass.give_up()
+  connection.flush()  // This may wait for the client, so it has to come before the ticket.
+  grace_left = @pass.grace_left()
+  if grace_left > 0s {
+    _ticket = turns.expect_desk()
+    return @feed.wait(edit connection, next_update, limit: grace_left)
   }
 
-  seen = state.version()
-  due = state.next_batch_due(screen)
-  event = connection.wait_for_more_input_or(
-    state.news_for(screen),
-    min(due - Clock.monotonic(), min(limit, longest_wait)),
-    () => state.has_news_for(screen, seen),
-  )
-
-  event is :input and has_line(connection)
-}
-
-fn wait_for_line(edit connection: listener.Connection, timeout: Duration) -> Bool {
-  event = connection.wait_for_more_input_or(never_woken, min(timeout, longest_wait), () => false)
-  event is :input and has_line(connection)
-}
-
-// Input that's too long for a line counts too, so that reading it fails. The 1 allows for a CR.
-fn has_line(connection: listener.Connection) -> Bool {
-  connection.buffered().has('\n') or connection.buffered_size() > max_line_size + 1
+  // With no screen to update, the read can do the waiting, and drop a client that stays silent.
+  if next_update is :not_needed { :read_line } else { @feed.wait(edit connection, next_update) }
 }
 
 fn Session.run(
@@ -286,29 +183,33 @@ fn Session.run(
       reply.price(pair, snapshot.crosses[pair], snapshot.time)
     }
     :watch(pairs) => {
-      first = watch(edit @screen, pairs)
+      first = watch(edit @feed.screen, pairs)
       connection.evict_when_full = :never  // Not even if it's slow to finish a line.
-      first + watch_more(edit @screen, edit connection)
+      first + watch_more(edit @feed.screen, edit connection)
     }
     :unwatch(pairs) => {
-      @screen.unwatch(pairs)
+      @feed.screen.unwatch(pairs)
       "ok\n"
     }
     :pace(pace) => {
-      @screen.pace = pace
+      @feed.screen.pace = pace
       "ok\n"
     }
     :ignore(threshold) => {
-      @screen.set_threshold(threshold)
+      @feed.screen.set_threshold(threshold)
       "ok\n"
     }
     :why(pair) => {
       // The answer is about the price that this screen was sent, though the quotes may have moved
       // on.
-      cross = @screen.shown.crosses.get(pair) else fail Refusal.not_watched
+      cross = @feed.screen.shown.crosses.get(pair) else fail Refusal.not_watched
       reply.explanation(pair, cross)
     }
-    :ack(number) => if @screen.acknowledge(number) { "ok\n" } else { fail Refusal.no_such_batch }
+    :ack(number) => if @feed.screen.acknowledge(number) {
+      "ok\n"
+    } else {
+      fail Refusal.no_such_batch
+    }
     :change(change) => make_change(@role.desk_name(), change)
     :quotes => reply.quote_list(state.quotes_of(@role.desk_name()))
     :move(is_all) => {

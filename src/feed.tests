@@ -3,7 +3,9 @@ import sim
 import tasks
 import time
 import ./helpers { nth_pair, two_way }
+import ./quote { Slot }
 import ./state { Shared }
+import ./turns { Pass }
 
 // Has a screen take a batch of five pairs, which holds the core for 150 ms.
 fn slow_batch() -> Text {
