@@ -8,6 +8,7 @@ import net
 import tasks
 import server/config
 import server/listener
+import ./access
 import ./draft
 import ./feed
 import ./market
@@ -21,15 +22,15 @@ import ./talk
 
 // A quote is only made or pulled for a desk whose token was accepted on that same connection.
 claim before state.submit(slot, _, _) inside talk.handle_connection {
-  last talk.desk_with_token returned desk and slot.desk == desk
+  last access.desk_with_token returned desk and slot.desk == desk
 }
 
 claim before state.pull(slot) inside talk.handle_connection {
-  last talk.desk_with_token returned desk and slot.desk == desk
+  last access.desk_with_token returned desk and slot.desk == desk
 }
 
 claim before state.apply(move) inside talk.handle_connection {
-  last talk.desk_with_token returned desk and move.desk == desk
+  last access.desk_with_token returned desk and move.desk == desk
 }
 
 // A move is only carried out once its `end` has come, and if no line was at fault.

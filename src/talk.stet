@@ -1,9 +1,9 @@
 // Handles one connection: it reads each line, carries it out, and sends the reply.
 import net
 import tasks
-import server/auth_throttle
 import server/config { Tokens }
 import server/listener
+import ./access { Role }
 import ./backlog { max_stall }
 import ./draft { Draft }
 import ./feed { Feed, NextStep, NextUpdate }
@@ -13,7 +13,6 @@ import ./quote { Pair, Slot }
 import ./reply
 import ./request { Refusal, Request }
 import ./screen { Screen }
-import ./seats { Seat }
 import ./state
 import ./turns { Pass, Group, Turn }
 
@@ -33,32 +32,24 @@ pub const options: listener.Options = listener.Options {
   first_byte_timeout_when_full: 20ms,
 }
 
-// A client has to hold a seat or sign in, so only a desk can stay on a connection that's kept.
-type Role = guest(Seat) | desk(Text)
-
-fn Role.desk_name(self) -> Str fails Refusal {
-  :desk(name) = self else fail Refusal.not_a_desk
-  name
-}
-
 // What the server knows about one client.
 type Session { role: Role, feed: Feed, pass: Pass }
 
 pub fn handle_connection(edit connection: listener.Connection, tokens: Tokens) {
-  role = admit(edit connection, tokens) catch Refusal(reason) {
-    return turn_away(edit connection, reason)
+  role = access.admit(edit connection, tokens) catch Refusal(reason) {
+    return access.turn_away(edit connection, reason)
   }
 
   var session = Session { role, feed: Feed.new(), pass: Pass.new() }
   loop {
     // This is why main.stet's claims about who may change a quote hold.
     invariant if session.role is :desk(desk) {
-      last desk_with_token returned signed_in and signed_in == desk
+      last access.desk_with_token returned signed_in and signed_in == desk
     }
 
     line = session.next_line(edit connection)
     answer = {
-      turn = session.pass.wait_for_turn(session.group())
+      turn = session.pass.wait_for_turn(session.role.group())
       session.run(request.parse(line), turn, edit connection, tokens)
     } catch Refusal(reason) {
       if reason.ends_connection() { return connection.send(reply.refusal(reason)) }
@@ -67,35 +58,6 @@ pub fn handle_connection(edit connection: listener.Connection, tokens: Tokens) {
 
     connection.send(answer)
   }
-}
-
-// If every seat is taken, and still is when its first request comes, a newcomer has to sign in.
-fn admit(edit connection: listener.Connection, tokens: Tokens) -> Role {
-  if seats.take_free() is some(seat) { return :guest(seat) }
-
-  connection.mark_idle()
-  while not has_line(connection) { connection.fill_buffer() }
-  if seats.take_free() is some(seat) { return :guest(seat) }
-
-  line = connection.read_line(max_line_size) catch :too_long { fail Refusal.full }
-  asked = request.parse(line) catch _ { fail Refusal.full }
-  :sign_in(token) = asked else fail Refusal.full
-  desk = sign_in(edit connection, token, tokens)
-  connection.send(reply.welcome(desk))
-  :desk(desk)
-}
-
-// The listener would wait seconds for the client to stop sending, and a desk may need its place.
-fn turn_away(edit connection: listener.Connection, reason: Refusal) {
-  connection.send(reply.refusal(reason))
-  connection.flush()
-  Net.shutdown(connection.socket)
-  Net.close(connection.socket)
-}
-
-// All of a desk's requests count toward the desks' share of the core.
-fn Session.group(self) -> Group {
-  if @role is :desk(_) { :desks } else { :screens }
 }
 
 // Sends any batches that fall due while it waits.
@@ -138,7 +100,7 @@ fn Session.wait(
 
   if has_line(connection) {
     // Without a turn, the read could yield while this client isn't in line.
-    _turn = @pass.wait_for_turn(@group())
+    _turn = @pass.wait_for_turn(@role.group())
     return :read_line
   }
 
@@ -164,17 +126,17 @@ fn Session.run(
   // Only a sign-in changes who the client is.
   claim if asked is :sign_in(_) {
     if succeeds {
-      @role is :desk(desk) and last desk_with_token returned signed_in and signed_in == desk
+      @role is :desk(desk) and last access.desk_with_token returned signed_in and signed_in == desk
     } else {
       fails :bad_token | :try_later
     }
   } else {
-    identical(@role, old @role) and desk_with_token never called
+    identical(@role, old @role) and access.desk_with_token never called
   }
 
   match asked {
     :sign_in(token) => {
-      desk = sign_in(edit connection, token, tokens)
+      desk = access.sign_in(edit connection, token, tokens)
       @role = :desk(desk)
       reply.welcome(desk)
     }
@@ -250,7 +212,7 @@ fn Session.run_move(edit self, take draft: Draft, edit connection: listener.Conn
 
   // This is why main.stet's claim about whose move it is holds.
   claim before state.apply(move) {
-    move.desk == (old draft).desk() and not desk_with_token called
+    move.desk == (old draft).desk() and not access.desk_with_token called
   }
 
   reading = tasks.within(max_move_time, () => @read_move(edit draft, edit connection))
@@ -269,20 +231,6 @@ fn Session.read_move(edit self, edit draft: Draft, edit connection: listener.Con
     line = @next_line(edit connection)
     if request.ends_move(line) { return }
     draft.add(line)
-  }
-}
-
-fn sign_in(edit connection: listener.Connection, token: Str, tokens: Tokens) -> Text {
-  desk = desk_with_token(connection.socket, token, tokens)
-  connection.idle_timeout = forever  // A desk may be quiet for as long as its quotes last.
-  desk
-}
-
-fn desk_with_token(socket: net.Conn, token: Str, tokens: Tokens) -> Text {
-  match auth_throttle.verify_token_text(socket, token, tokens) {
-    :valid(desk) => desk
-    :invalid => fail Refusal.bad_token
-    :try_later => fail Refusal.try_later
   }
 }
 
