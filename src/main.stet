@@ -34,7 +34,7 @@ claim before state.apply(move) inside talk.handle_connection {
 }
 
 // A move is only carried out once its `end` has come, and if no line was at fault.
-claim before state.apply(move) inside talk.Session.run {
+claim before state.apply(move) inside talk.run {
   last request.ends_move returned true and last draft.Draft.finish returned ready and ready == move
 }
 

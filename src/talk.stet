@@ -1,22 +1,20 @@
 // Handles one connection: it reads each line, carries it out, and sends the reply.
 import net
-import tasks
 import server/config { Tokens }
 import server/listener
-import ./access { Role }
+import ./access
 import ./backlog { max_stall }
 import ./draft { Draft }
-import ./feed { Feed, NextStep, NextUpdate }
-import ./input { has_line, max_line_size }
+import ./input { max_line_size }
 import ./move { Change }
+import ./open_move
 import ./quote { Pair, Slot }
 import ./reply
 import ./request { Refusal, Request }
 import ./screen { Screen }
+import ./session { Session }
 import ./state
-import ./turns { Pass, Group, Turn }
-
-const max_move_time = 60s
+import ./turns { Turn }
 
 pub const options: listener.Options = listener.Options {
   shutdown_timeout: 4s,
@@ -32,25 +30,22 @@ pub const options: listener.Options = listener.Options {
   first_byte_timeout_when_full: 20ms,
 }
 
-// What the server knows about one client.
-type Session { role: Role, feed: Feed, pass: Pass }
-
 pub fn handle_connection(edit connection: listener.Connection, tokens: Tokens) {
   role = access.admit(edit connection, tokens) catch Refusal(reason) {
     return access.turn_away(edit connection, reason)
   }
 
-  var session = Session { role, feed: Feed.new(), pass: Pass.new() }
+  var client = Session.new(role)
   loop {
     // This is why main.stet's claims about who may change a quote hold.
-    invariant if session.role is :desk(desk) {
+    invariant if client.role is :desk(desk) {
       last access.desk_with_token returned signed_in and signed_in == desk
     }
 
-    line = session.next_line(edit connection)
+    line = client.next_line(edit connection)
     answer = {
-      turn = session.pass.wait_for_turn(session.role.group())
-      session.run(request.parse(line), turn, edit connection, tokens)
+      turn = client.pass.wait_for_turn(client.role.group())
+      run(edit client, request.parse(line), turn, edit connection, tokens)
     } catch Refusal(reason) {
       if reason.ends_connection() { return connection.send(reply.refusal(reason)) }
       reply.refusal(reason)
@@ -60,64 +55,8 @@ pub fn handle_connection(edit connection: listener.Connection, tokens: Tokens) {
   }
 }
 
-// Sends any batches that fall due while it waits.
-fn Session.next_line(edit self, edit connection: listener.Connection) -> List<u8> {
-  claim identical(@role, old @role)
-
-  if @role is :desk(_) { @pass.start_grace() }
-  loop {
-    connection.mark_idle()  // A shutdown doesn't wait for a connection that is between lines.
-    next_update = @update_screen(edit connection)
-    match @wait(edit connection, next_update) {
-      :read_line => return connection.read_line(max_line_size)
-      :update_screen => continue
-    }
-  }
-}
-
-fn Session.update_screen(edit self, edit connection: listener.Connection) -> NextUpdate {
-  claim identical(@role, old @role)
-
-  if @feed.screen.watched.is_empty() { return :not_needed }
-  group = @screen_waits_with(connection)
-  turn = @pass.wait_for_screen_turn(group) else return :after(@pass.grace_left())
-  @feed.update(edit connection, turn)
-}
-
-// A busy desk stays with the desks even to update its screen, or it would get just one request in
-// for each of the screens' rounds. But that may put a batch off, and a `watch` needs its batch now.
-fn Session.screen_waits_with(self, connection: listener.Connection) -> Group {
-  is_busy_desk = @role is :desk(_) and (has_line(connection) or @pass.grace_left() > 0s)
-  if is_busy_desk and not @feed.screen.has_new_pairs { :desks } else { :screens }
-}
-
-fn Session.wait(
-  edit self,
-  edit connection: listener.Connection,
-  next_update: NextUpdate,
-) -> NextStep {
-  claim identical(@role, old @role)
-
-  if has_line(connection) {
-    // Without a turn, the read could yield while this client isn't in line.
-    _turn = @pass.wait_for_turn(@role.group())
-    return :read_line
-  }
-
-  @pass.give_up()
-  connection.flush()  // This may wait for the client, so it has to come before the ticket.
-  grace_left = @pass.grace_left()
-  if grace_left > 0s {
-    _ticket = turns.expect_desk()
-    return @feed.wait(edit connection, next_update, limit: grace_left)
-  }
-
-  // With no screen to update, the read can do the waiting, and drop a client that stays silent.
-  if next_update is :not_needed { :read_line } else { @feed.wait(edit connection, next_update) }
-}
-
-fn Session.run(
-  edit self,
+fn run(
+  edit client: Session,
   asked: Request,
   take turn: Turn,
   edit connection: listener.Connection,
@@ -126,18 +65,20 @@ fn Session.run(
   // Only a sign-in changes who the client is.
   claim if asked is :sign_in(_) {
     if succeeds {
-      @role is :desk(desk) and last access.desk_with_token returned signed_in and signed_in == desk
+      client.role is :desk(desk)
+        and last access.desk_with_token returned signed_in
+        and signed_in == desk
     } else {
       fails :bad_token | :try_later
     }
   } else {
-    identical(@role, old @role) and access.desk_with_token never called
+    identical(client.role, old client.role) and access.desk_with_token never called
   }
 
   match asked {
     :sign_in(token) => {
       desk = access.sign_in(edit connection, token, tokens)
-      @role = :desk(desk)
+      client.role = :desk(desk)
       reply.welcome(desk)
     }
     :price(pair) => {
@@ -145,39 +86,39 @@ fn Session.run(
       reply.price(pair, snapshot.crosses[pair], snapshot.time)
     }
     :watch(pairs) => {
-      first = watch(edit @feed.screen, pairs)
+      first = watch(edit client.feed.screen, pairs)
       connection.evict_when_full = :never  // Not even if it's slow to finish a line.
-      first + watch_more(edit @feed.screen, edit connection)
+      first + watch_more(edit client.feed.screen, edit connection)
     }
     :unwatch(pairs) => {
-      @feed.screen.unwatch(pairs)
+      client.feed.screen.unwatch(pairs)
       "ok\n"
     }
     :pace(pace) => {
-      @feed.screen.pace = pace
+      client.feed.screen.pace = pace
       "ok\n"
     }
     :ignore(threshold) => {
-      @feed.screen.set_threshold(threshold)
+      client.feed.screen.set_threshold(threshold)
       "ok\n"
     }
     :why(pair) => {
       // The answer is about the price that this screen was sent, though the quotes may have moved
       // on.
-      cross = @feed.screen.shown.crosses.get(pair) else fail Refusal.not_watched
+      cross = client.feed.screen.shown.crosses.get(pair) else fail Refusal.not_watched
       reply.explanation(pair, cross)
     }
-    :ack(number) => if @feed.screen.acknowledge(number) {
+    :ack(number) => if client.feed.screen.acknowledge(number) {
       "ok\n"
     } else {
       fail Refusal.no_such_batch
     }
-    :change(change) => make_change(@role.desk_name(), change)
-    :quotes => reply.quote_list(state.quotes_of(@role.desk_name()))
+    :change(change) => make_change(client.role.desk_name(), change)
+    :quotes => reply.quote_list(state.quotes_of(client.role.desk_name()))
     :move(is_all) => {
-      desk = @role.desk_name()
+      desk = client.role.desk_name()
       turn.end()  // Or the desks would be charged for all the time that the move is open.
-      @run_move(Draft.new(desk, is_all), edit connection)
+      open_move.run(edit client, Draft.new(desk, is_all), edit connection)
     }
   }
 }
@@ -203,34 +144,6 @@ fn watch_more(edit screen: Screen, edit connection: listener.Connection) -> Text
 
     replies.add(answer)
     connection.skip(line.size + 1)
-  }
-}
-
-// Nothing is shared until `end` has come, so a move is forgotten if its connection ends sooner.
-fn Session.run_move(edit self, take draft: Draft, edit connection: listener.Connection) -> Text {
-  claim identical(@role, old @role)
-
-  // This is why main.stet's claim about whose move it is holds.
-  claim before state.apply(move) {
-    move.desk == (old draft).desk() and not access.desk_with_token called
-  }
-
-  reading = tasks.within(max_move_time, () => @read_move(edit draft, edit connection))
-  if reading is :cut_short(_) { fail listener.EndReason.idle }
-
-  _turn = @pass.wait_for_turn(:desks)
-  move = draft.finish() catch fault { return reply.faulty_move(fault) }
-  outcomes = state.apply(move) catch quota { fail request.quota_refusal(quota) }
-  reply.moved(outcomes)
-}
-
-fn Session.read_move(edit self, edit draft: Draft, edit connection: listener.Connection) {
-  claim draft.desk() == (old draft).desk()
-
-  loop {
-    line = @next_line(edit connection)
-    if request.ends_move(line) { return }
-    draft.add(line)
   }
 }
 

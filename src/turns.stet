@@ -22,7 +22,7 @@ import server/listener
 const slice = 500us
 
 // A desk that has been answered counts as waiting for this long, as it may be about to ask again.
-pub const grace = 5ms
+const grace = 5ms
 
 const desks_called = tasks.Notify.new()
 const screens_called = tasks.Notify.new()
@@ -171,7 +171,7 @@ pub unique type Turn { group: Group, pub readonly round_began: MonotonicTime }
 
 fn charge_until_now(group: Group) { Turns.charge(group, Clock.monotonic()) }
 
-pub fn Turn.end(take self) {}
+pub fn Turn.end(take self) {}  // Dropping it here runs its cleanup.
 
 // ## Passes
 
