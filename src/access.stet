@@ -13,6 +13,8 @@ import ./turns { Group }
 pub type Role = guest(Seat) | desk(Text)
 
 pub fn Role.desk_name(self) -> Str fails Refusal {
+  claim if succeeds { self is :desk(desk) and result == desk }
+
   :desk(name) = self else fail Refusal.not_a_desk
   name
 }

@@ -75,6 +75,7 @@ fn run(
     identical(client.role, old client.role) and access.desk_with_token never called
   }
 
+  edit screen = client.feed.screen
   match asked {
     :sign_in(token) => {
       desk = access.sign_in(edit connection, token, tokens)
@@ -86,39 +87,35 @@ fn run(
       reply.price(pair, snapshot.crosses[pair], snapshot.time)
     }
     :watch(pairs) => {
-      first = watch(edit client.feed.screen, pairs)
+      first = watch(edit screen, pairs)
       connection.evict_when_full = :never  // Not even if it's slow to finish a line.
-      first + watch_more(edit client.feed.screen, edit connection)
+      first + watch_more(edit screen, edit connection)
     }
     :unwatch(pairs) => {
-      client.feed.screen.unwatch(pairs)
+      screen.unwatch(pairs)
       "ok\n"
     }
     :pace(pace) => {
-      client.feed.screen.pace = pace
+      screen.pace = pace
       "ok\n"
     }
     :ignore(threshold) => {
-      client.feed.screen.set_threshold(threshold)
+      screen.set_threshold(threshold)
       "ok\n"
     }
     :why(pair) => {
       // The answer is about the price that this screen was sent, though the quotes may have moved
       // on.
-      cross = client.feed.screen.shown.crosses.get(pair) else fail Refusal.not_watched
+      cross = screen.shown.crosses.get(pair) else fail Refusal.not_watched
       reply.explanation(pair, cross)
     }
-    :ack(number) => if client.feed.screen.acknowledge(number) {
-      "ok\n"
-    } else {
-      fail Refusal.no_such_batch
-    }
+    :ack(number) => if screen.acknowledge(number) { "ok\n" } else { fail Refusal.no_such_batch }
     :change(change) => make_change(client.role.desk_name(), change)
     :quotes => reply.quote_list(state.quotes_of(client.role.desk_name()))
     :move(is_all) => {
-      desk = client.role.desk_name()
+      draft = Draft.new(client.role.desk_name(), is_all)
       turn.end()  // Or the desks would be charged for all the time that the move is open.
-      open_move.run(edit client, Draft.new(desk, is_all), edit connection)
+      open_move.run(edit client, draft, edit connection)
     }
   }
 }
