@@ -12,11 +12,10 @@ from concurrent.futures import ThreadPoolExecutor
 from pathlib import Path
 
 sys.path.insert(0, str(Path(__file__).parent.parent / "test"))
-from harness import Client, pair, server
+from harness import HOUR, Client, pair, server
 
 CURRENCIES = 12
 PAIRS = [pair(*each) for each in itertools.permutations(range(CURRENCIES), 2)]
-HOUR = 3_600_000
 
 
 def seconds_to_second_batch(screen, pause):

@@ -8,18 +8,16 @@ import time
 from pathlib import Path
 
 sys.path.insert(0, str(Path(__file__).parent.parent / "test"))
-from harness import Client, empty_server
+from harness import FULL, Client, empty_server, fill
 
 with empty_server("a screen with a slow line keeps its place", ["london"], open_files=64) as tokens:
     screen = Client()
     screen.watch(["EUR/USD"])
-    desks = []
-    while (desk := Client()).ask(f"desk {tokens['london']}") != [["error", "full"]]:
-        desks.append(desk)
+    desks = fill(f"desk {tokens['london']}")
 
     for byte in b"pace 100":
         screen.socket.sendall(bytes([byte]))
         time.sleep(9)
 
-    assert Client().ask("watch EUR/USD") == [["error", "full"]]
+    assert Client().ask("watch EUR/USD") == FULL
     assert screen.ask("") == [["ok"]]

@@ -11,11 +11,10 @@ import struct
 import threading
 import time
 
-from harness import Client, pair, server
+from harness import HOUR, Client, pair, server
 from loads import seconds_for
 
 CURRENCIES, QUOTES_PER_DESK, BURST = 249, 50, 500
-HOUR = 3_600_000
 SPARE_PAIR = pair(0, CURRENCIES)  # No chain can price this.
 
 rng = random.Random(1)

@@ -6,25 +6,10 @@ import socket
 import threading
 import time
 
-from harness import PORT, Client, empty_server
+from harness import PORT, Client, arrive, empty_server, fill
 
 OPEN_FILES = 64
-FULL = [["error", "full"]]
 FIRST_REQUESTS = ["watch EUR/USD", "price EUR/USD", "pace 10", "why EUR/USD", "quotes", "price EUR"]
-
-
-def arrive(request):
-    """Returns a new client that has sent this request, or none if it's told that we're full."""
-    client = Client()
-    if client.ask(request) != FULL:
-        return client
-    assert client.input.read() == ""
-    client.input.close()
-    client.socket.close()
-
-
-def fill(request):
-    return list(iter(lambda: arrive(request), None))
 
 
 def comings_and_goings(desk_count):

@@ -5,20 +5,9 @@ The number of connections comes from the limit on open files, so this needs the 
 """
 import time
 
-from harness import Client, empty_server
+from harness import FULL, Client, Desk, empty_server, fill
 
 NAMES = ["london", "tokyo"]
-FULL = [["error", "full"]]
-
-
-def fill(request):
-    """Connects clients that send this request until one is refused, and returns the others."""
-    clients = []
-    while (client := Client()).ask(request) != FULL:
-        clients.append(client)
-    assert client.input.read() == ""
-    client.leave()
-    return clients
 
 
 def fill_with_screens():
@@ -28,14 +17,8 @@ def fill_with_screens():
     return screens
 
 
-def signed_in(tokens, name):
-    desk = Client()
-    assert (reply := desk.ask(f"desk {tokens[name]}")) == [["ok", name]], reply
-    return desk
-
-
 def quote_and_leave(tokens):
-    desk = signed_in(tokens, "london")
+    desk = Desk("london", tokens["london"])
     assert desk.ask("quote EUR/USD 1.0850 1.0852 60000") == [["live", "1"]]
     desk.leave()
 
@@ -50,7 +33,7 @@ def watching_screens():
     with empty_server("a server that's full of screens", NAMES, open_files=1024) as tokens:
         quote_and_leave(tokens)
         screens = fill_with_screens()
-        desks = [signed_in(tokens, name) for name in NAMES * 2]
+        desks = [Desk(name, tokens[name]) for name in NAMES * 2]
         pull_from_every_screen(desks[0], screens)
 
 
@@ -58,7 +41,7 @@ def polling_clients():
     with empty_server("a server that's full of polling clients", NAMES, open_files=1024) as tokens:
         clients = fill("price EUR/USD")
         assert fill("watch EUR/USD") == []
-        desk = signed_in(tokens, "london")
+        desk = Desk("london", tokens["london"])
         assert Client().ask("desk london") == [["error", "bad_token"]]
         clients.pop().leave()
         assert len(fill_with_screens()) == 1

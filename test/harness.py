@@ -7,6 +7,8 @@ import time
 
 PORT = int(os.environ["PORT"])
 DESKS = 20
+HOUR = 3_600_000
+FULL = [["error", "full"]]
 
 
 class Client:
@@ -46,8 +48,37 @@ class Client:
         """Closes the connection, once the server has closed its side."""
         self.socket.shutdown(socket.SHUT_WR)
         self.input.read()
+        self.close()
+
+    def close(self):
         self.input.close()
         self.socket.close()
+
+
+class Desk(Client):
+    """A client that has signed in."""
+
+    def __init__(self, name, token, receive_buffer=None):
+        super().__init__(receive_buffer)
+        self.name, self.token = name, token
+        assert (reply := self.ask(f"desk {token}")) == [["ok", name]], reply
+
+    def another_connection(self, receive_buffer=None):
+        return Desk(self.name, self.token, receive_buffer)
+
+
+def arrive(request):
+    """Returns a new client that has sent this request, or None if it's told that we're full."""
+    client = Client()
+    if client.ask(request) != FULL:
+        return client
+    assert client.input.read() == ""
+    client.close()
+
+
+def fill(request):
+    """Connects clients that send this request until one is refused, and returns the others."""
+    return list(iter(lambda: arrive(request), None))
 
 
 @contextlib.contextmanager
@@ -76,11 +107,7 @@ def empty_server(title, names, open_files=None):
 def server(title):
     """Starts the server, and yields its desks, signed in."""
     with empty_server(title, [f"desk{n}" for n in range(DESKS)]) as tokens:
-        desks = [Client() for _ in tokens]
-        for desk, (name, token) in zip(desks, tokens.items()):
-            assert desk.ask(f"desk {token}") == [["ok", name]]
-            desk.token = token
-        yield desks
+        yield [Desk(name, token) for name, token in tokens.items()]
 
 
 def pair(base, counter):

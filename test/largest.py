@@ -8,11 +8,10 @@ import random
 import time
 from fractions import Fraction
 
-from harness import DESKS, Client, pair, server
+from harness import DESKS, HOUR, Client, pair, server
 
 QUOTES_PER_DESK, CURRENCIES, WATCHED = 100, 250, 1000
 SCALE = 10**10
-HOUR = 3_600_000
 
 
 def decimal(units):

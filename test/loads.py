@@ -4,9 +4,7 @@ import multiprocessing
 import selectors
 import time
 
-from harness import Client, pair
-
-HOUR = 3_600_000
+from harness import HOUR, Client, pair
 
 
 class Market:

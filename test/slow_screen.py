@@ -89,8 +89,7 @@ def withdrawal():
 
 def requests():
     with server("a client's requests are carried out while its screen is behind") as desks:
-        client = Client(RECEIVE_BUFFER)
-        assert client.ask(f"desk {desks[1].token}")[0][0] == "ok"
+        client = desks[1].another_connection(RECEIVE_BUFFER)
         start_watching(client)
         fall_behind(desks[0])
         client.send("watch USD/EUR\nwhy USD/EUR\nquote EUR/USD 1 2 60000")
