@@ -34,7 +34,7 @@ def run_of_expiries(watched, gap):
             assert last.ask(market.quote("EUR/USD", 15_000))[0][0] == "live"
             for n, desk in enumerate(desks[:8]):
                 lifetimes = range(10_000 + n * 100 * gap, 10_000 + (n + 1) * 100 * gap, gap)
-                desk.send("\n".join(map(market.quote, desk.book, lifetimes)))
+                desk.send("\n".join(map(market.quote, market.book(desk), lifetimes)))
 
             sleep_until(start + 16)
             assert last.ask("pull EUR/CHF") == [["ok"]]
@@ -82,7 +82,7 @@ def screens_that_ask_why():
         with Crowd(screens, "why ", lambda each: [f"why {name}" for name in each.pairs]) as crowd:
             time.sleep(1)
             answered = list(crowd.counts)
-            lines = [*market.quotes(desk, 250), f"pull {desk.book[0]}"]
+            lines = [*market.quotes(desk, 250), f"pull {market.book(desk)[0]}"]
             sent, delays = send_steadily(desk, lines), []
             for n in range(len(lines)):
                 assert desk.read()[0][0] == ("live" if n < 250 else "ok")
@@ -101,8 +101,8 @@ def desk_that_waits(make_market, quotes, screens, watched):
                 assert desk.ask(line)[0][0] == "live"
 
         alone = seconds_for(ask_each)
-        assert desks[1].ask(f"pull {desks[1].book[0]}") == [["ok"]]
-        expiring = desks[1].book[0]
+        expiring = market.book(desks[1])[0]
+        assert desks[1].ask(f"pull {expiring}") == [["ok"]]
         clients = [screen(market.sample(watched), "pace 10") for _ in range(screens)]
         with Crowd(clients, "batch ") as crowd:
             expect_within(3 * alone + 1, seconds_for(ask_each), f"{quotes} quotes")

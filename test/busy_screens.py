@@ -6,38 +6,28 @@ of what the same work takes on this machine with nothing else going on.
 """
 import contextlib
 import random
-import socket
-import struct
-import threading
 import time
 
-from harness import HOUR, Client, pair, server
-from loads import seconds_for
+from harness import pair, server
+from loads import Crowd, Market, screen, seconds_for
 
 CURRENCIES, QUOTES_PER_DESK, BURST = 249, 50, 500
 SPARE_PAIR = pair(0, CURRENCIES)  # No chain can price this.
 
-rng = random.Random(1)
-every_pair = [pair(a, b) for a in range(CURRENCIES) for b in range(CURRENCIES) if a != b]
+
+def singles(market, desk, count=BURST):
+    return [market.quote(market.book(desk)[-1]) for _ in range(count)]
 
 
-def quote(name):
-    return f"quote {name} 0.99{rng.randrange(100):02} 1.00{rng.randrange(100):02} {HOUR}"
-
-
-def singles(desk):
-    return [quote(desk.pair) for _ in range(BURST)]
-
-
-def moves(desk):
+def moves(market, desk):
     """Makes as many quotes as `singles`, by moves of the desk's whole book."""
-    return ["move", *map(quote, desk.book), "end"] * (BURST // QUOTES_PER_DESK)
+    return ["move", *map(market.quote, market.book(desk)), "end"] * (BURST // QUOTES_PER_DESK)
 
 
-def burst(desk, limit=120, requests=singles):
+def burst(market, desk, limit=120, requests=singles):
     """Sends many quotes and then a pull, and returns whether they were carried out in time."""
     deadline = time.monotonic() + limit
-    desk.send("\n".join(requests(desk) + [f"pull {desk.pair}"]))
+    desk.send("\n".join(requests(market, desk) + [f"pull {market.book(desk)[-1]}"]))
     with contextlib.suppress(TimeoutError):
         while (left := deadline - time.monotonic()) > 0:
             desk.socket.settimeout(left)
@@ -46,115 +36,73 @@ def burst(desk, limit=120, requests=singles):
     return False
 
 
-def signed_in(desk):
-    """Opens another connection for a desk."""
-    client = Client()
-    assert client.ask(f"desk {desk.token}")[0][0] == "ok"
-    client.pair, client.book = desk.pair, desk.book
-    return client
-
-
-def watching(client, count):
-    assert client.ask("pace 10") == [["ok"]]
-    assert len(client.watch(rng.sample(every_pair, count))) == count
-    return client
-
-
-def close(client):
-    client.socket.setsockopt(socket.SOL_SOCKET, socket.SO_LINGER, struct.pack("ii", 1, 0))
-    client.socket.shutdown(socket.SHUT_RDWR)
-    client.input.close()
-    client.socket.close()
-
-
-@contextlib.contextmanager
-def kept_busy(clients, requests):
-    """Has each client read all that it's sent, and send `requests(client)` over and over."""
-
-    def read(client):
-        with contextlib.suppress(OSError):
-            while client.socket.recv(1 << 20):
-                pass
-
-    def write(client, lines):
-        with contextlib.suppress(OSError):
-            while lines:
-                client.send("\n".join(lines))
-
-    for client in clients:
-        threading.Thread(target=read, args=(client,), daemon=True).start()
-        threading.Thread(target=write, args=(client, requests(client)), daemon=True).start()
-    yield
-    for client in clients:
-        close(client)
-
-
 def only_read(_):
     return []
 
 
-def watch_again(_):
-    pairs = " ".join(rng.sample(every_pair, 200))
+def watch_again(market):
+    pairs = " ".join(market.sample(200))
     return [f"watch {pairs}", f"unwatch {pairs}"]
 
 
-def poll(_):
-    return [f"price {name}" for name in rng.sample(every_pair, 200)]
+def poll(market):
+    return [f"price {name}" for name in market.sample(200)]
 
 
-def requote(desk):
-    return [quote(desk.pair) for _ in range(200)]
-
-
-# Each way to ask for a lot of pricing: the clients, what they send, and how many pairs the desk
-# watches on its own connection.
+# Each way to ask for a lot of pricing: the number of clients, how many pairs each one watches, what
+# they send, and how many pairs the desk watches on its own connection.
 LOADS = {
-    "a large screen": (lambda: [watching(Client(), 500)], only_read, 0),
-    "many screens": (lambda: [watching(Client(), 30) for _ in range(40)], only_read, 0),
-    "screens that keep adding pairs": (lambda: [Client() for _ in range(3)], watch_again, 0),
-    "clients that poll": (lambda: [Client() for _ in range(60)], poll, 0),
-    "the desk's own screen": (lambda: [], only_read, 500),
+    "a large screen": (1, 500, only_read, 0),
+    "many screens": (40, 30, only_read, 0),
+    "screens that keep adding pairs": (3, 0, watch_again, 0),
+    "clients that poll": (60, 0, poll, 0),
+    "the desk's own screen": (0, 0, only_read, 500),
 }
 
 
-def holds_up_a_desk(load, desk, limit):
-    clients, requests, own_pairs = load
-    client = watching(signed_in(desk), own_pairs) if own_pairs else signed_in(desk)
-    with kept_busy(clients(), requests):
+def fast_screen(market, watched):
+    return screen(market.sample(watched), "pace 10")
+
+
+def holds_up_a_desk(market, load, desk, limit):
+    count, watched, requests, own_pairs = load
+    sender = desk.another_connection()
+    if own_pairs:
+        sender.start_screen(market.sample(own_pairs), "pace 10")
+
+    clients = [fast_screen(market, watched) if watched else screen([]) for _ in range(count)]
+    with Crowd(clients, "\n", lambda _: requests(market), sends_ahead=True):
         time.sleep(1)  # The load takes a moment to get going.
-        was_in_time = burst(client, limit) and burst(client, limit, moves)
-    close(client)
+        was_in_time = burst(market, sender, limit) and burst(market, sender, limit, moves)
+    sender.abort()
     return not was_in_time
 
 
-def seconds_to_withdraw(desks, requests):
-    """Lets a quote expire while all the other desks send quotes as fast as they can."""
-    screen = watching(Client(), 500)
-    with kept_busy([signed_in(desk) for desk in desks[1:]], requests):
+def seconds_to_withdraw(market, desks, requests):
+    """Lets a quote expire while all the other desks send `requests(desk)` as fast as they can."""
+    witness = fast_screen(market, 500)
+    others = [desk.another_connection() for desk in desks[1:]]
+    with Crowd(others, "\n", requests, sends_ahead=True):
         assert desks[0].ask(f"quote {SPARE_PAIR} 1 1 1000")[0][0] == "live"
         expires = time.monotonic() + 1
-        screen.send(f"watch {SPARE_PAIR}")
-        while ["no_price", SPARE_PAIR] not in screen.read():
+        witness.send(f"watch {SPARE_PAIR}")
+        while ["no_price", SPARE_PAIR] not in witness.read():
             pass
         return time.monotonic() - expires
 
 
 with server("desks and screens share the core") as desks:
-    for desk in desks:
-        desk.book = rng.sample(every_pair, QUOTES_PER_DESK)
-        for desk.pair in desk.book:
-            assert desk.ask(quote(desk.pair))[0][0] == "live"
-
-    alone = seconds_for(lambda: burst(desks[0]))
-    first = Client()
-    one_batch = seconds_for(lambda: watching(first, 500))
-    close(first)
+    market = Market(random.Random(1), desks, CURRENCIES, QUOTES_PER_DESK)
+    alone = seconds_for(lambda: burst(market, desks[0]))
+    one_batch = seconds_for(lambda: fast_screen(market, 500).abort())
     limit = 10 * (alone + one_batch)
 
-    too_slow = [name for name, load in LOADS.items() if holds_up_a_desk(load, desks[0], limit)]
+    too_slow = [name for name in LOADS if holds_up_a_desk(market, LOADS[name], desks[0], limit)]
     assert not too_slow, f"a pull waited over {limit:.1f} s for {too_slow}"
-    assert seconds_to_withdraw(desks, requote) < 20 * one_batch
+    late = seconds_to_withdraw(market, desks, lambda desk: singles(market, desk, 200))
+    assert late < 20 * one_batch
 
     # A move can't be interrupted, so a withdrawal may wait for a few from each desk.
     one_each = len(desks) * alone * QUOTES_PER_DESK / BURST
-    assert seconds_to_withdraw(desks, moves) < 20 * one_batch + 4 * one_each
+    late = seconds_to_withdraw(market, desks, lambda desk: moves(market, desk))
+    assert late < 20 * one_batch + 4 * one_each

@@ -43,7 +43,8 @@ def going(market, desks, gap, by_expiry):
     lifetimes = {desk: range(100 + n * gap, HOUR, len(desks) * gap) for n, desk in enumerate(desks)}
     if by_expiry:
         for desk in desks:
-            desk.send("\n".join(["move", *map(market.quote, desk.book, lifetimes[desk]), "end"]))
+            quotes = map(market.quote, market.book(desk), lifetimes[desk])
+            desk.send("\n".join(["move", *quotes, "end"]))
         yield
         return
 
@@ -51,7 +52,7 @@ def going(market, desks, gap, by_expiry):
     schedule = [
         (start + ms / 1000, desk, name)
         for desk in desks
-        for name, ms in zip(desk.book, lifetimes[desk])
+        for name, ms in zip(market.book(desk), lifetimes[desk])
     ]
     schedule.sort(key=lambda step: step[0])
     threading.Thread(target=pull_on_time, args=(schedule, is_over), daemon=True).start()

@@ -2,6 +2,7 @@
 import contextlib
 import os
 import socket
+import struct
 import subprocess
 import time
 
@@ -19,6 +20,7 @@ class Client:
         self.socket.settimeout(120)
         self.socket.connect(("127.0.0.1", PORT))
         self.input = self.socket.makefile("r")
+        self.pairs = []  # Those that `watch` has added.
 
     def send(self, line):
         self.socket.sendall(f"{line}\n".encode())
@@ -42,12 +44,27 @@ class Client:
     def watch(self, pairs):
         """Adds pairs, and returns the lines of the batch that follows."""
         assert self.ask("watch " + " ".join(pairs)) == [["ok"]]
+        self.pairs += pairs
         return self.read()[1:-1]
+
+    def start_screen(self, pairs, *settings):
+        """Sends settings such as "pace 10", watches the pairs, and reads their first prices."""
+        for line in settings:
+            assert self.ask(line) == [["ok"]]
+        for start in range(0, len(pairs), 500):
+            one_line = pairs[start : start + 500]
+            assert len(self.watch(one_line)) == len(one_line)
 
     def leave(self):
         """Closes the connection, once the server has closed its side."""
         self.socket.shutdown(socket.SHUT_WR)
         self.input.read()
+        self.close()
+
+    def abort(self):
+        """Resets the connection, so that the server drops any requests that it has yet to read."""
+        self.socket.setsockopt(socket.SOL_SOCKET, socket.SO_LINGER, struct.pack("ii", 1, 0))
+        self.socket.shutdown(socket.SHUT_RDWR)
         self.close()
 
     def close(self):

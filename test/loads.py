@@ -2,20 +2,26 @@
 import contextlib
 import multiprocessing
 import selectors
+import threading
 import time
 
 from harness import HOUR, Client, pair
 
 
 class Market:
-    """Gives each desk a `book` of random pairs, and quotes them so that all go live."""
+    """Gives each desk a book of random pairs, and quotes them so that all go live."""
 
     def __init__(self, rng, desks, currencies, quotes_each):
         self.rng = rng
         self.pairs = [pair(a, b) for a in range(currencies) for b in range(currencies) if a != b]
+        self.books = {}
         for desk in desks:
-            desk.book = self.sample(quotes_each)
-            self.requote(desk, [HOUR] * quotes_each)
+            self.books[desk.name] = self.sample(quotes_each)
+            reply = desk.move(map(self.quote, self.book(desk)))
+            assert [line[0] for line in reply[1:-1]] == ["live"] * quotes_each
+
+    def book(self, desk):
+        return self.books[desk.name]
 
     def sample(self, count):
         return self.rng.sample(self.pairs, count)
@@ -25,21 +31,13 @@ class Market:
         return f"quote {name} 0.99{bid:02} 1.00{ask:02} {lifetime}"
 
     def quotes(self, desk, count):
-        return [self.quote(self.rng.choice(desk.book)) for _ in range(count)]
-
-    def requote(self, desk, lifetimes):
-        reply = desk.move(map(self.quote, desk.book, lifetimes))
-        assert all(line[0] == "live" for line in reply[1:-1])
+        return [self.quote(self.rng.choice(self.book(desk))) for _ in range(count)]
 
 
 def screen(pairs, *settings):
     """Connects a screen, and reads its first prices."""
     client = Client()
-    for line in settings:
-        assert client.ask(line) == [["ok"]]
-    for start in range(0, len(pairs), 500):
-        client.watch(pairs[start : start + 500])
-    client.pairs = pairs
+    client.start_screen(pairs, *settings)
     return client
 
 
@@ -56,14 +54,15 @@ def sleep_until(moment):
 class Crowd(contextlib.AbstractContextManager):
     """Has clients read all that they're sent, in a process of their own so as not to slow a desk.
 
-    Each sends `requests(client)` in one write, reads the replies, and does it again. For each one,
-    `counts` has how often it has read `marker`, and `first_seen` has when it first did.
+    Each sends `requests(client)` in one write, reads the replies, and does it again. With
+    `sends_ahead`, it doesn't wait for the replies. For each client, `counts` has how often it has
+    read `marker`, and `first_seen` has when it first did.
     """
 
     LAST_REQUEST, LAST_REPLY = "why ZZY/ZZZ", b"error not_watched\n"
 
-    def __init__(self, clients, marker, requests=lambda client: []):
-        self.clients, self.marker = clients, marker.encode()
+    def __init__(self, clients, marker, requests=lambda client: [], sends_ahead=False):
+        self.clients, self.marker, self.sends_ahead = clients, marker.encode(), sends_ahead
         self.rounds = [requests(client) for client in clients]
         self.counts = multiprocessing.RawArray("q", len(clients))
         self.first_seen = multiprocessing.RawArray("d", len(clients))
@@ -74,21 +73,27 @@ class Crowd(contextlib.AbstractContextManager):
         was_reading = self.process.is_alive()
         self.process.kill()
         self.process.join()
-        for client in self.clients:
-            client.input.close()
-            client.socket.close()
         assert was_reading, "a client was dropped"
+        for client in self.clients:
+            client.abort()
 
     def send_round(self, n):
         if self.rounds[n]:
             self.clients[n].send("\n".join([*self.rounds[n], self.LAST_REQUEST]))
+
+    def keep_sending(self, n):
+        while self.rounds[n]:
+            self.clients[n].send("\n".join(self.rounds[n]))
 
     def run(self):
         selector = selectors.DefaultSelector()
         partial_lines = [b""] * len(self.clients)
         for n, client in enumerate(self.clients):
             selector.register(client.socket, selectors.EVENT_READ, n)
-            self.send_round(n)
+            if self.sends_ahead:
+                threading.Thread(target=self.keep_sending, args=(n,), daemon=True).start()
+            else:
+                self.send_round(n)
 
         while True:
             for key, _ in selector.select():

@@ -21,11 +21,6 @@ def requote(desk, turn, lifetime=60_000):
         assert desk.ask(line)[0][0] == "live"
 
 
-def start_watching(screen):
-    assert screen.ask("pace 10") == [["ok"]]
-    assert len(screen.watch(PAIRS)) == len(PAIRS)
-
-
 def fall_behind(desk):
     """Makes several hundred kilobytes of batches come due."""
     for turn in range(200):
@@ -58,7 +53,7 @@ def read_slowly(screen, desk, seconds, max_age, lifetime):
 def slow_reader():
     with server("a screen that reads 20 kB a second stays close behind") as desks:
         screen = Client(RECEIVE_BUFFER)
-        start_watching(screen)
+        screen.start_screen(PAIRS, "pace 10")
         list(read_slowly(screen, desks[0], seconds=8, max_age=3, lifetime=60_000))
 
 
@@ -66,7 +61,7 @@ def acknowledging_reader():
     with server("one that acknowledges stays within a batch, with the usual buffers") as desks:
         screen = Client()
         assert (reply := screen.ask("ack 0")) == [["ok"]], reply
-        start_watching(screen)
+        screen.start_screen(PAIRS, "pace 10")
         assert screen.ask("ack 1") == [["ok"]]
         for number in read_slowly(screen, desks[0], seconds=15, max_age=1, lifetime=2000):
             assert screen.ask(f"ack {number}") == [["ok"]]
@@ -75,7 +70,7 @@ def acknowledging_reader():
 def withdrawal():
     with server("a withdrawal isn't stuck behind old batches") as desks:
         screen = Client(RECEIVE_BUFFER)
-        start_watching(screen)
+        screen.start_screen(PAIRS, "pace 10")
         fall_behind(desks[0])
         assert desks[0].ask(f"pull {pair(0, CURRENCIES)}") == [["ok"]]
 
@@ -90,7 +85,7 @@ def withdrawal():
 def requests():
     with server("a client's requests are carried out while its screen is behind") as desks:
         client = desks[1].another_connection(RECEIVE_BUFFER)
-        start_watching(client)
+        client.start_screen(PAIRS, "pace 10")
         fall_behind(desks[0])
         client.send("watch USD/EUR\nwhy USD/EUR\nquote EUR/USD 1 2 60000")
 
