@@ -12,7 +12,7 @@ from pathlib import Path
 
 sys.path.insert(0, str(Path(__file__).parent.parent / "test"))
 from harness import server
-from loads import Crowd, Market, screen, seconds_for, sleep_until
+from loads import Crowd, Market, euro_on_many_screens, screen, seconds_for, sleep_until
 
 rng = random.Random(1)
 
@@ -23,24 +23,19 @@ def expect_within(limit, seconds, what):
 
 
 def run_of_expiries(watched, gap):
-    with server(f"screens of {watched} pairs, and an expiry every {gap} ms") as (last, *desks):
-        market = Market(rng, desks, currencies=246, quotes_each=100)
-        for name in ("EUR/USD", "EUR/CHF"):
-            assert last.ask(market.quote(name))[0][0] == "live"
+    title = f"screens of {watched} pairs, and an expiry every {gap} ms"
+    with euro_on_many_screens(title, rng, watched) as (market, euro_desk, desks, crowd):
+        start = time.monotonic()
+        assert euro_desk.ask(market.quote("EUR/USD", 15_000))[0][0] == "live"
+        for n, desk in enumerate(desks[:8]):
+            lifetimes = range(10_000 + n * 100 * gap, 10_000 + (n + 1) * 100 * gap, gap)
+            desk.send("\n".join(map(market.quote, market.book(desk), lifetimes)))
 
-        screens = [screen(["EUR/USD", *market.sample(watched - 1)]) for _ in range(200)]
-        with Crowd(screens, "no_price EUR/USD\n") as crowd:
-            start = time.monotonic()
-            assert last.ask(market.quote("EUR/USD", 15_000))[0][0] == "live"
-            for n, desk in enumerate(desks[:8]):
-                lifetimes = range(10_000 + n * 100 * gap, 10_000 + (n + 1) * 100 * gap, gap)
-                desk.send("\n".join(map(market.quote, market.book(desk), lifetimes)))
-
-            sleep_until(start + 16)
-            assert last.ask("pull EUR/CHF") == [["ok"]]
-            pulled = time.monotonic()
-            expect_within(2, crowd.last_to_see() - (start + 15), "the last withdrawal")
-            expect_within(2, pulled - (start + 16), "the pull")
+        sleep_until(start + 16)
+        assert euro_desk.ask("pull EUR/CHF") == [["ok"]]
+        pulled = time.monotonic()
+        expect_within(2, crowd.last_to_see() - (start + 15), "the last withdrawal")
+        expect_within(2, pulled - (start + 16), "the pull")
 
 
 def expiries_under_large_screens():

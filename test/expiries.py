@@ -9,8 +9,8 @@ import random
 import threading
 import time
 
-from harness import server
-from loads import HOUR, Crowd, Market, screen, sleep_until
+from harness import HOUR
+from loads import Crowd, euro_on_many_screens, screen, sleep_until
 
 LEAD_IN = 4  # Seconds from when the quotes start to go until the one that's timed does.
 rng = random.Random(1)
@@ -63,19 +63,15 @@ def going(market, desks, gap, by_expiry):
 def delay(watched, setting, gap, others, by_expiry):
     """Returns how late the last screen's withdrawal or a desk's pull was, whichever was later."""
     title = f"{watched} pairs, {setting}, {others.__name__}, a quote goes every {gap} ms"
-    with server(f"{title} by {'expiry' if by_expiry else 'pull'}") as (last, *desks):
-        market = Market(random.Random(1), desks, currencies=246, quotes_each=100)
-        for name in ("EUR/USD", "EUR/CHF"):
-            assert last.ask(market.quote(name))[0][0] == "live"
-
-        screens = [screen(["EUR/USD", *market.sample(watched - 1)], setting) for _ in range(200)]
-        with Crowd(screens, "no_price EUR/USD\n") as crowd, others(market, desks[8:]):
-            assert last.ask(market.quote("EUR/USD", LEAD_IN * 1000))[0][0] == "live"
-            expires = time.monotonic() + LEAD_IN
-            with going(market, desks[:8], gap, by_expiry):
-                sleep_until(expires)
-                assert last.ask("pull EUR/CHF") == [["ok"]]
-                return max(time.monotonic(), crowd.last_to_see()) - expires
+    title += " by expiry" if by_expiry else " by pull"
+    scene = euro_on_many_screens(title, random.Random(1), watched, setting)
+    with scene as (market, euro_desk, desks, crowd), others(market, desks[8:]):
+        assert euro_desk.ask(market.quote("EUR/USD", LEAD_IN * 1000))[0][0] == "live"
+        expires = time.monotonic() + LEAD_IN
+        with going(market, desks[:8], gap, by_expiry):
+            sleep_until(expires)
+            assert euro_desk.ask("pull EUR/CHF") == [["ok"]]
+            return max(time.monotonic(), crowd.last_to_see()) - expires
 
 
 choices = [

@@ -5,7 +5,7 @@ import selectors
 import threading
 import time
 
-from harness import HOUR, Client, pair
+from harness import HOUR, Client, pair, server
 
 
 class Market:
@@ -114,3 +114,20 @@ class Crowd(contextlib.AbstractContextManager):
             assert time.monotonic() < deadline, f"a client never read {self.marker}"
             time.sleep(0.01)
         return max(self.first_seen)
+
+
+@contextlib.contextmanager
+def euro_on_many_screens(title, rng, watched, *settings):
+    """Starts a server with a large market, and 200 screens that have EUR/USD among their pairs.
+
+    One desk quotes just EUR/USD and EUR/CHF, which nothing else can price. This yields the market,
+    that desk, the other desks, and the screens as a Crowd that looks out for EUR/USD's withdrawal.
+    """
+    with server(title) as (euro_desk, *desks):
+        market = Market(rng, desks, currencies=246, quotes_each=100)
+        for name in ("EUR/USD", "EUR/CHF"):
+            assert euro_desk.ask(market.quote(name))[0][0] == "live"
+
+        screens = [screen(["EUR/USD", *market.sample(watched - 1)], *settings) for _ in range(200)]
+        with Crowd(screens, "no_price EUR/USD\n") as crowd:
+            yield market, euro_desk, desks, crowd
