@@ -1,49 +1,88 @@
 # One set of currency prices
 
-A TCP server that takes several desks' currency quotes, and derives a price for any pair from the best chain of up to three fresh quotes on each side. It holds back a quote that would let someone profit by trading around a loop. Screens get their prices in coherent batches, each at its own pace, and a price is replaced or withdrawn as soon as a quote behind it expires.
+This TCP server gives a bank one consistent set of currency prices. It has two kinds of client:
+- A **desk** is a team of traders. It signs in, and sends a **quote** for each pair of currencies that it trades, such as EUR/USD. A quote has a **bid** at which the desk buys the first currency, an **ask** at which it sells it, and a lifetime.
+- A **screen** is any client that watches prices, such as a salesperson's display. It's sent them in **batches**, at a pace that it chooses, and each batch comes from one moment's quotes.
+
+A screen can watch a pair that no desk quotes. The server derives each bid and each ask from the best **chain** of up to three quotes, so quotes for EUR/USD and USD/JPY make a price for EUR/JPY. A better chain beats a direct quote, and the shorter of two equal chains wins. A price is replaced or withdrawn as soon as a quote behind it expires.
+
+If a new quote would let someone profit by trading around a loop of currencies, it's **held** back, and makes no prices until that conflict ends. All other quotes are **live**.
+
+## Running it
+These commands build the server, and start it with one desk, called london. It runs until you press Ctrl-C.
 
     stet build
     DESK_TOKENS=london:london-0123456789abcdef tmp/main --listen 127.0.0.1:9000
 
-`DESK_TOKENS` lists a `name:token` for each desk, separated by commas. Use random tokens of 16 bytes or more. A token has to fit in a line, which allows 4,091 bytes, and may have spaces inside it. Screens don't sign in, they can see every desk's quotes, and nothing is encrypted, so listen only on a trusted network. Nothing is saved, so desks quote again after a restart.
+`DESK_TOKENS` lists a `name:token` for each desk, separated by commas. Each name has to be one word. Use random tokens of 16 bytes or more. A token has to fit in a line, which allows 4,091 bytes, and may have spaces inside it. Screens don't sign in, they can see every desk's quotes, and nothing is encrypted, so listen only on a trusted network. Nothing is saved, so desks quote again after a restart.
+
+Desks and screens all connect to that one port, and send lines of text. Any TCP client will do, such as `nc 127.0.0.1 9000`.
 
 ## An example
-A desk connects, and sends the lines that are marked `>`.
+Start the server as above, and run `bash` in a second terminal. Then enter each line that's marked `$`. The quotes last for a day, so there's no hurry.
 
-    > desk london-0123456789abcdef
+The first three lines define `london` and `sales`. Each sends a request on its own connection, and prints what comes back.
+
+    $ ask() { echo "$2" >&$1; while read -r -t 1 line <&$1; do echo "$line"; done; }
+    $ london() { ask 3 "$1"; }
+    $ sales() { ask 4 "$1"; }
+
+The desk connects, signs in and makes two quotes.
+
+    $ exec 3<>/dev/tcp/127.0.0.1/9000; london 'desk london-0123456789abcdef'
     ok london
-    > quote EUR/USD 1.0850 1.0852 30000
+    $ london 'quote EUR/USD 1.0850 1.0852 86400000'
     live 1
-    > quote USD/JPY 150.10 150.13 60000
+    $ london 'quote USD/JPY 150.10 150.13 86400000'
     live 2
-    > quote EUR/JPY 163.50 163.55 10000
+
+Its third quote is held, because a customer could sell a euro for 163.5 yen, and buy it back through dollars for less. So the desk pulls it.
+
+    $ london 'quote EUR/JPY 163.50 163.55 86400000'
     held 3
     loop sell EUR/JPY 163.5 london 3
     loop buy USD/JPY 150.13 london 2
     loop buy EUR/USD 1.0852 london 1
     end
-
-Then a screen connects. Its second batch comes when the EUR/USD quote expires.
-
-    > pace 500
+    $ london 'pull EUR/JPY'
     ok
-    > watch EUR/JPY JPY/EUR
+
+A screen connects, watches EUR/JPY, and asks which quotes made its price.
+
+    $ exec 4<>/dev/tcp/127.0.0.1/9000; sales 'watch EUR/JPY'
     ok
-    batch 1 2027-01-07T15:56:31.593Z
-    price EUR/JPY 162.8585 162.921076 29197
-    price JPY/EUR 0.0061379412 0.0061402998 29197
+    batch 1 2027-01-08T09:30:21.593Z
+    price EUR/JPY 162.8585 162.921076 86379197
     end
-    > why EUR/JPY
+    $ sales 'why EUR/JPY'
     why EUR/JPY 162.8585 162.921076
     bid sell EUR/USD 1.085 london 1
     bid sell USD/JPY 150.1 london 2
     ask buy USD/JPY 150.13 london 2
     ask buy EUR/USD 1.0852 london 1
     end
-    batch 2 2027-01-07T15:57:00.817Z
+
+When the desk pulls one of those quotes, the screen is sent a withdrawal without asking.
+
+    $ london 'pull EUR/USD'
+    ok
+    $ head -n 3 <&4
+    batch 2 2027-01-08T09:30:40.817Z
     no_price EUR/JPY
-    no_price JPY/EUR
     end
+
+Only the last word of each `batch` and `price` line varies. In a `batch` line it's the time, and in a `price` line it's the number of milliseconds that the price has left. Restart the server before you run the example again, or the quotes will have higher ids.
+
+## What's proved and tested, in short
+The compiler proves these things of the server's own record of the quotes and the screens, for every input:
+- Nobody can profit by trading around the live quotes, or around the prices on one screen.
+- Each bid and ask comes from its best chain, and rounding never narrows the gap between them.
+- A screen's prices all come from one moment's live quotes, and its next batch is due by the time that any quote behind them expires.
+- A connection only changes the quotes of the desk that signed in on it, and a [move](#moves) makes all of its changes or none.
+
+Reading requests, checking tokens, writing replies and sending batches on time are only tested. So are the server's speed, and how it really behaves when it's full or busy, or a screen is slow.
+
+To check it all, run `stet prove --thorough`, and then `stet test --thorough --scripts`. The details are under [What's proved](#whats-proved) and [What's only tested](#whats-only-tested).
 
 ## The protocol
 A request is one line of up to 4,096 bytes, or several for a move. Replies come in order, and a batch may come between any two. A message that begins with `batch`, `held`, `moved`, `quotes` or `why` goes on until `end`.
@@ -65,6 +104,7 @@ A request is one line of up to 4,096 bytes, or several for a move. Replies come 
 
 - **A pair** is two codes of three capital letters. **A price** has up to ten decimal places, and is above 0 and at most 100,000,000.
 - **A batch** has a `price` or `no_price` line for each watched pair that has changed. Apply it as a whole, at `end`. Each price is good for MS milliseconds from the batch's time, so a screen that's behind can tell when to drop it. That time is the moment whose quotes made the batch, which on a [busy server](#speed) may be a little before it's sent.
+- **A batch doesn't wait for the screen's pace** if a quote behind one of its prices expires, is pulled, or is replaced by one that's held or has expired. If a live quote replaces it, the screen hears at its own pace, or when the old quote would have expired if that's sooner.
 - **A screen that's cut off should drop all of its prices.** A shutdown withdraws nothing, and the quotes behind them may be gone.
 - **A desk should pull a held quote that it didn't mean.** The server can't tell which of two conflicting quotes is the mistake. A held quote goes live by itself once the conflict ends, without its desk being told, and a quote outlives its desk's connection.
 - **A `price` reply** has no time of its own, and may be sent along with later replies, so count its MS from when you asked.
@@ -142,7 +182,7 @@ The proofs are about the server's own record of the quotes, and of what each scr
 - To a screen, a move is one change, and a live quote that it replaces with a live one doesn't count as pulled. That leaves out a move that comes just as a quote expires.
 
 **Prices**
-- The prices that are taken for a batch or a `price` reply, and kept for `why`, all come from the quotes that were live at one moment, none of which had expired then. That it's no earlier than the request for them is only tested.
+- The prices that are taken for a batch or a `price` reply, and kept for `why`, all come from the quotes that were live at one moment, none of which had expired then. That moment is the present, with one exception. If every quote was fresh when the current [round](#speed) began, or at the last change or pricing if that was later, and one has expired since, then it's that earlier moment. Reading the clock, and that the round began no earlier than the request, are only tested.
 - Each side comes from a real chain of up to three of those quotes, and no other such chain is better. Each pair that was asked for has a price whenever its best chains' rates are in range.
 - A bid is its chain's exact rate rounded down to ten places, and an ask is rounded up. A bid is never above its ask.
 - A watched pair is only left out of a batch if the screen has that same price, from the same quotes.
@@ -154,7 +194,7 @@ A *check* is when the server works out a screen's prices, whether or not it send
 - It's due at once if a pair is newly watched, or a quote behind a price is lost.
 - After any other change to the live quotes, it's due within one pace of the last check. Only the two rules above make it due sooner than the pace.
 
-What's proved is how that time is worked out, given that the screen's prices came from this server's quotes. That the batch then goes out is only tested, and it may wait for a screen that's [behind with its reading or its acks](#slow-screens), or for [busy desks](#speed).
+What's proved is how that time is worked out, given that the screen's prices came from this server's quotes. That the batch then goes out is only tested, and it may wait for a screen that [reads slowly or owes an ack](#slow-screens), or for [busy desks](#speed).
 
 **Ignoring**
 - However many changes a screen has ignored, each bid and ask at its last check was the same as the one that it has, or less than N basis points from it, compared exactly. Gaining or losing a price is never ignored.
@@ -165,7 +205,7 @@ What's proved is how that time is worked out, given that the screen's prices cam
 **Acknowledging**
 - Once a screen acknowledges, no batch is made for it while its last one is unacknowledged, unless a `watch` has added a pair.
 - An `ack` is accepted just when its number is from 0 to that of the last batch, and is never taken back.
-- The batch that follows an `ack` has all that changed while it was held back.
+- The batch that follows an `ack` has all that changed while it waited.
 
 **Connections**
 - By the server's count, clients that haven't signed in always leave two connections for each desk, or half of all the connections if that's fewer. The count only refuses such a client when just those are left.
