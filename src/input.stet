@@ -1,4 +1,4 @@
-// Splits what a client sends into lines.
+// Tells when a client has sent a whole line.
 import server/listener
 
 pub const max_line_size = 4096
